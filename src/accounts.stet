@@ -1,0 +1,48 @@
+// Signing up, logging in, and the roles that an admin gives out.
+import error
+import json { Json }
+import server/http { Anyone, NoLimit, Request, Response, SignedIn, Staff }
+import server/members
+import server/verbs { Verbs }
+import ./access
+import ./state { database, Role }
+
+pub fn add_routes(edit router: http.Router<Text>) {
+  router.write("POST /logout", log_out)
+  router.write("PUT /members/:name/roles", set_roles)
+
+  // These hash a password, so they get a longer time limit.
+  router.with(members.slow, group => {
+    group.write("POST /join", join)
+    group.write("POST /login", log_in)
+  })
+}
+
+// server/members limits the rate of these two itself.
+fn join(_: Anyone<NoLimit>, request: Request) -> Response {
+  members.sign_up_by_name(request, database)
+}
+
+fn log_in(_: Anyone<NoLimit>, request: Request) -> Response {
+  members.log_in_by_name(request, database)
+}
+
+fn log_out(caller: SignedIn<Text>, request: Request) -> Response {
+  members.log_out(request, caller, database)
+}
+
+data Roles is Json { roles: List<Role> }
+
+// Replaces all of a member's roles, so an empty list takes their access away.
+fn set_roles(caller: Staff<Text>, request: Request, name: Str, wanted: Roles) -> Response {
+  roles = Role.all.filter(role => wanted.roles.has(role))
+  database.write(request, caller, (state, tx) => {
+    access.require_admin(tx)
+    member = tx.members.by_name(name) else fail error.not_found("there's no such member")
+    state.roles.put(member.id, roles)
+
+    // Otherwise they could still replay a write, and be shown what it answered.
+    if roles.is_empty() { tx.withhold_stored_responses(member.id) }
+    http.json_of(200, Roles { roles })
+  })
+}

@@ -1,0 +1,28 @@
+// Helpers for the tests that run the real server on a simulated network, disk and clock.
+import json
+import server/scenarios { TestClient, anonymous, as_user }
+import ./main
+
+pub fn with_server(scene: fn()) {
+  scenarios.run(main.main, settings: ["ADMIN_NAME=chief", "ADMIN_PASSWORD=chief password"], scene)
+}
+
+pub fn sign_up(name: Str) -> TestClient {
+  as_user(name).with_login(anonymous().post("/join", "name={name}&password={name}+password", :form))
+}
+
+pub fn logged_in(name: Str) -> TestClient {
+  as_user(name)
+    .with_login(anonymous().post("/login", "name={name}&password={name}+password", :form))
+}
+
+pub fn give_roles(name: Str, roles: [Text]) {
+  body = json.object().put("roles", roles).finish()
+  expect logged_in("chief").put("/members/{name}/roles", body).status() == 200
+}
+
+pub fn member_with(name: Str, roles: [Text]) -> TestClient {
+  client = sign_up(name)
+  give_roles(name, roles)
+  client
+}
