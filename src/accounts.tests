@@ -1,5 +1,5 @@
 import server/scenarios { anonymous }
-import ./scenes { logged_in, member_with, with_server }
+import ./scenes { give_roles, logged_in, member_with, sign_up, with_server }
 
 test "only an admin gives out roles" with scenarios {
   with_server(() => {
@@ -10,5 +10,16 @@ test "only an admin gives out roles" with scenarios {
     expect chief.put("/members/ann/roles", wanted).json_at("roles") == `["reader","correlator"]`
     expect chief.put("/members/bo/roles", wanted).status() == 404
     expect chief.put("/members/ann/roles", `{"roles":["captain"]}`).status() == 400
+  })
+}
+
+test "a member reads only while they have a role" with scenarios {
+  with_server(() => {
+    ann = sign_up("ann")
+    expect anonymous().get("/types").status() == 401 and ann.get("/types").status() == 403
+    give_roles("ann", [each("reader", "lab_lead", "technician", "correlator")])
+    expect ann.get("/types").status() == 200
+    give_roles("ann", [])
+    expect ann.get("/types").status() == 403
   })
 }

@@ -2,12 +2,25 @@
 import server/access_test { Customer }
 import server/request_search
 import server/scenarios
-import ./scenes { logged_in, member_with, with_server }
+import ./scenes { define_type, logged_in, member_with, sign_up, with_server }
 
 // Sends each route a request that works, for the searches to copy and vary.
 fn set_up_party(name: Str) -> Customer {
   scientist = member_with(name, ["lab_lead", "technician", "correlator"])
-  Customer { people: [scientist], staff: [logged_in("chief")], staff_only: ["/members/*"] }
+  define_type(scientist, name)
+
+  (reader, stranger) = (member_with("{name}-reader", ["reader"]), sign_up("{name}-stranger"))
+  spare = logged_in(name)
+  Customer {
+    people: [scientist, reader, stranger],
+    staff: [logged_in("chief")],
+    staff_only: ["/members/*"],
+    refused: [
+      (reader, "POST PUT DELETE /* except /join /login /logout"),
+      (stranger, "/* except /join /login /logout /healthz"),
+    ],
+    leavers: [(spare, spare.new_request("POST", "/logout", ""))],
+  }
 }
 
 // Everyone aboard shares the data, so this is about roles, guests and forged credentials.

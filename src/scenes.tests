@@ -26,3 +26,10 @@ pub fn member_with(name: Str, roles: [Text]) -> TestClient {
   give_roles(name, roles)
   client
 }
+
+// Defines a type whose values are numbers from 0 up.
+pub fn define_type(lab_lead: TestClient, name: Str) {
+  values = json.object().put("kind", "number").put("unit", "SI").put("min", 0)
+  body = json.object().put("name", name).object("values", values).finish()
+  expect lab_lead.post("/types", body).status() == 201
+}

@@ -1,6 +1,8 @@
 // The stored data, and the rules that every change to it has to follow.
 import server/saved_state { Tx }
 import server/store
+import ./names { Remark }
+import ./values { Accepted }
 
 // Each role includes reading, so `reader` is for someone who does nothing else.
 pub type Role = reader | lab_lead | technician | correlator
@@ -8,23 +10,38 @@ pub type Role = reader | lab_lead | technician | correlator
 // The server library's role for an admin, who hands out the roles above.
 pub const admin_rank = 1
 
+// Who added a row, by their name, and when.
+pub data Signature { by: Text, at: Moment }
+
+pub data MeasurementType { description: Remark, values: Accepted, defined: Signature }
+
 pub type State {
-  pub roles: store.Table<Text, List<Role>> = store.Table(),  // by member id
+  pub roles: store.Table<Text, List<Role>> = store.Table(),       // by member id
+  pub types: store.Table<Text, MeasurementType> = store.Table(),  // by name
 }
 
 pub State is store.Tables
 
 pub const database = saved_state.Database<State>.new()
 
+pub fn State.has_role(self, member_id: Str, role: Role) -> Bool {
+  @roles.get(member_id) is some(roles) and roles.has(role)
+}
+
 pub State is saved_state.Stored {
   keeps_members = true
 
   // This runs after every change, whichever route made it. If a rule is broken, nothing is saved.
   fn rules(before: State, after: State, edit tx: Tx) {
-    State { roles } = after  // A new table won't compile until it's listed here.
+    State { roles, types } = after  // A new table won't compile until it's listed here.
 
     by_admin = roles.all_changes(before.roles, (_, _, _) => tx.role >= admin_rank)
     kept_by_admin = tx.keeps_rule("only an admin changes roles", by_admin)
     proved require kept_by_admin
+
+    is_lab_lead = before.has_role(tx.user_id, :lab_lead)
+    types_added = types.all_changes(before.types, (_, was, _) => is_lab_lead and was is none)
+    kept_types_added = tx.keeps_rule("a lab lead adds a type, which never changes", types_added)
+    proved require kept_types_added
   }
 }

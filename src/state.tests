@@ -1,10 +1,17 @@
 // These tests break each rule in `State.rules` on purpose. The routes never do, so nothing else
 // would notice if a rule were weakened or removed.
 
+fn signature() -> Signature { Signature { by: "ann", at: Moment.epoch() } }
+
+fn text_type(description: Remark) -> MeasurementType {
+  MeasurementType { description, values: :text, defined: signature() }
+}
+
 // Each member is named after their one role.
 fn example_state() -> State {
   var state = State {}
   for role in Role.all { state.roles.put(role.name, [role]) }
+  state.types.put("color", text_type("wet"))
   state
 }
 
@@ -22,4 +29,11 @@ test "only an admin changes roles" {
   expect is_allowed("admin", state => state.roles.put("reader", [:correlator]))
   expect not is_allowed("reader", state => state.roles.put("reader", [:correlator]))
   expect not is_allowed("lab_lead", state => state.roles.remove("reader"))
+}
+
+test "a lab lead adds a type, which never changes" {
+  expect is_allowed("lab_lead", state => state.types.put("smell", text_type("")))
+  expect not is_allowed("technician", state => state.types.put("smell", text_type("")))
+  expect not is_allowed("lab_lead", state => state.types.put("color", text_type("dry")))
+  expect not is_allowed("lab_lead", state => state.types.remove("color"))
 }

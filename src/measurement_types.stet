@@ -1,0 +1,47 @@
+// The routes by which lab leads say what can be measured.
+import error
+import json { Json }
+import server/http { Created, Reply, Request, Response, SignedIn }
+import server/verbs { Verbs }
+import ./access { Reader }
+import ./names { Name, Remark }
+import ./paging { Listing, Paging }
+import ./state { database, MeasurementType, Signature, State }
+import ./values { Accepted }
+
+pub fn add_routes(edit router: http.Router<Text>) {
+  router.write("POST /types", define)
+  router.read("GET /types", list)
+  router.read("GET /types/:name", show)
+}
+
+pub fn named(state: State, name: Str) -> MeasurementType {
+  state.types.get(name) else fail error.not_found("there's no such measurement type")
+}
+
+data NewType is Json { name: Name, description: Remark = "", values: Accepted }
+data TypeView is Json { name: Text, description: Text, values: Accepted, defined: Signature }
+
+fn view(name: Str, stored: MeasurementType) -> TypeView {
+  TypeView { name, description: stored.description, values: stored.values, defined: stored.defined }
+}
+
+fn define(caller: SignedIn<Text>, request: Request, new: NewType) -> Response {
+  database.write(request, caller, (state, tx) => {
+    defined = access.sign_as(state, tx, :lab_lead)
+    if state.types.has(new.name) { fail error.conflict("that name is in use", code: "taken") }
+    stored = MeasurementType { description: new.description, values: new.values, defined }
+    state.types.insert(new.name, stored)
+    Created(view(new.name, stored)).respond()
+  })
+}
+
+fn list(_: Reader, request: Request, paging: Paging) -> Listing<TypeView> {
+  database.read(request, state => {
+    Listing(
+      state.types.all().page(paging.cursor, paging.limit, (name, stored) => view(name, stored))
+    )
+  })
+}
+
+fn show(_: Reader, name: Str) -> TypeView { view(name, named(database.state(), name)) }
