@@ -2,12 +2,13 @@
 import server/access_test { Customer }
 import server/request_search
 import server/scenarios
-import ./scenes { define_type, logged_in, member_with, sign_up, with_server }
+import ./scenes { define_type, log_core, logged_in, member_with, sign_up, with_server }
 
 // Sends each route a request that works, for the searches to copy and vary.
 fn set_up_party(name: Str) -> Customer {
   scientist = member_with(name, ["lab_lead", "technician", "correlator"])
   define_type(scientist, name)
+  log_core(scientist, name, 1, 0)
 
   (reader, stranger) = (member_with("{name}-reader", ["reader"]), sign_up("{name}-stranger"))
   spare = logged_in(name)

@@ -1,6 +1,7 @@
 // Helpers for the tests that run the real server on a simulated network, disk and clock.
 import json
 import server/scenarios { TestClient, anonymous, as_user }
+import ./geometry { Meters }
 import ./main
 
 pub fn with_server(scene: fn()) {
@@ -32,4 +33,15 @@ pub fn define_type(lab_lead: TestClient, name: Str) {
   values = json.object().put("kind", "number").put("unit", "SI").put("min", 0)
   body = json.object().put("name", name).object("values", values).finish()
   expect lab_lead.post("/types", body).status() == 201
+}
+
+// Logs a core of 3 m, in two equal sections.
+pub fn log_core(technician: TestClient, hole: Str, core: Int, top_m: Meters) {
+  body = json.object()
+    .put("hole", hole)
+    .put("core", core)
+    .put("top_m", top_m)
+    .put("section_lengths_cm", [150, 150])
+    .finish()
+  expect technician.post("/cores", body).status() == 201
 }

@@ -1,6 +1,7 @@
 // The stored data, and the rules that every change to it has to follow.
 import server/saved_state { Tx }
 import server/store
+import ./geometry { Core, CoreId }
 import ./names { Remark }
 import ./values { Accepted }
 
@@ -15,9 +16,12 @@ pub data Signature { by: Text, at: Moment }
 
 pub data MeasurementType { description: Remark, values: Accepted, defined: Signature }
 
+pub data LoggedCore { core: Core, logged: Signature }
+
 pub type State {
   pub roles: store.Table<Text, List<Role>> = store.Table(),       // by member id
   pub types: store.Table<Text, MeasurementType> = store.Table(),  // by name
+  pub cores: store.Table<CoreId, LoggedCore> = store.Table(),
 }
 
 pub State is store.Tables
@@ -33,7 +37,7 @@ pub State is saved_state.Stored {
 
   // This runs after every change, whichever route made it. If a rule is broken, nothing is saved.
   fn rules(before: State, after: State, edit tx: Tx) {
-    State { roles, types } = after  // A new table won't compile until it's listed here.
+    State { roles, types, cores } = after  // A new table won't compile until it's listed here.
 
     by_admin = roles.all_changes(before.roles, (_, _, _) => tx.role >= admin_rank)
     kept_by_admin = tx.keeps_rule("only an admin changes roles", by_admin)
@@ -43,5 +47,10 @@ pub State is saved_state.Stored {
     types_added = types.all_changes(before.types, (_, was, _) => is_lab_lead and was is none)
     kept_types_added = tx.keeps_rule("a lab lead adds a type, which never changes", types_added)
     proved require kept_types_added
+
+    is_technician = before.has_role(tx.user_id, :technician)
+    cores_added = cores.all_changes(before.cores, (_, was, _) => is_technician and was is none)
+    kept_cores_added = tx.keeps_rule("a technician adds a core, which never changes", cores_added)
+    proved require kept_cores_added
   }
 }

@@ -1,0 +1,75 @@
+// The routes by which technicians log each core as it comes aboard.
+import error
+import json { Json }
+import server/http { Created, Reply, Request, Response, SignedIn }
+import server/verbs { Verbs }
+import ./access { Reader }
+import ./geometry { Core, CoreId, CoreNumber, DrilledDepth, Meters, SectionLengths, Spot }
+import ./names { Name }
+import ./paging { Listing, Paging }
+import ./state { database, LoggedCore, Signature, State }
+
+pub fn add_routes(edit router: http.Router<Text>) {
+  router.write("POST /cores", add)
+  router.read("GET /cores", list)
+  router.read("GET /cores/:hole/:core", show)
+}
+
+pub fn named(state: State, id: CoreId) -> Core { logged(state, id).core }
+
+fn logged(state: State, id: CoreId) -> LoggedCore {
+  state.cores.get(id) else fail error.not_found("there's no such core")
+}
+
+data NewCore is Json {
+  hole: Name,
+  core: CoreNumber,
+  top_m: DrilledDepth,
+  section_lengths_cm: SectionLengths,
+}
+
+data CoreView is Json {
+  hole: Text,
+  core: Int,
+  top_m: Meters,
+  bottom_m: Meters,
+  section_lengths_cm: SectionLengths,
+  logged: Signature,
+}
+
+fn view(id: CoreId, stored: LoggedCore) -> CoreView {
+  CoreView {
+    hole: id.hole,
+    core: id.core,
+    top_m: stored.core.top,
+    bottom_m: stored.core.top + stored.core.length(),
+    section_lengths_cm: stored.core.sections,
+    logged: stored.logged,
+  }
+}
+
+// A core may overlap its neighbors, since it expands once it's out of the hole.
+fn add(caller: SignedIn<Text>, request: Request, new: NewCore) -> Response {
+  id = CoreId { hole: new.hole, core: new.core }
+  core = Core { top: new.top_m, sections: new.section_lengths_cm }
+  database.write(request, caller, (state, tx) => {
+    stored = LoggedCore { core, logged: access.sign_as(state, tx, :technician) }
+    if state.cores.has(id) {
+      fail error.conflict("that core is already logged", code: "taken")
+    }
+
+    state.cores.insert(id, stored)
+    Created(view(id, stored)).respond()
+  })
+}
+
+fn list(_: Reader, request: Request, paging: Paging) -> Listing<CoreView> {
+  database.read(request, state => {
+    Listing(state.cores.all().page(paging.cursor, paging.limit, (id, stored) => view(id, stored)))
+  })
+}
+
+fn show(_: Reader, hole: Name, core: CoreNumber) -> CoreView {
+  id = CoreId { hole, core }
+  view(id, logged(database.state(), id))
+}

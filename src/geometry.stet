@@ -1,0 +1,80 @@
+// A core as it lies on the bench, cut into sections, and the ways to name a point in it.
+// Every length is a whole number of tenths of a millimeter, so sums and comparisons are exact.
+import ./names { Name }
+
+pub type Meters = Decimal(4)
+pub type Centimeters = Decimal(2)
+
+// The limits in this module are far beyond any real core, and keep the arithmetic in range.
+pub type Depth = Meters where -100_000 <= it <= 100_000
+pub type DrilledDepth = Meters where 0 <= it <= 100_000
+pub type SectionLength = Centimeters where 0 < it <= 1_000
+pub type Offset = Centimeters where 0 <= it <= 1_000
+pub type SectionNumber = Int where 1 <= it <= 100
+pub type CoreNumber = Int where 1 <= it <= 1_000_000
+
+// A distance from the top of a core, through its sections laid end to end.
+pub type Position = Meters where 0 <= it <= 1_000
+
+pub data CoreId { hole: Name, core: CoreNumber }
+pub CoreId is Ordered
+
+// A point in a core, as a technician records it.
+pub data Spot { section: SectionNumber, offset: Offset }
+pub Spot is Ordered
+
+pub type SectionLengths = List<SectionLength>
+  where 1 <= it.size <= 100, "must have 1 to 100 sections"
+
+// `top` is the driller's depth of the core's top, below the seabed.
+pub data Core { top: DrilledDepth, sections: SectionLengths }
+
+pub fn Core.has(self, spot: Spot) -> Bool {
+  spot.section <= @sections.size and spot.offset <= @sections[spot.section - 1]
+}
+
+// The length of the first `count` sections, in tenths of a millimeter.
+spec fn Core.units_in(self, count: Int) -> Int {
+  @sections[..count.clamp(0, @sections.size)].sum(length => length.units)
+}
+
+fn Core.length_of(self, count: Size) -> Position {
+  require count <= @sections.size
+  claim result.units == @units_in(count)
+
+  Meters.units(@sections[..count].sum(length => length.units))
+}
+
+pub fn Core.length(self) -> Position { @length_of(@sections.size) }
+
+pub fn Core.position_of(self, spot: Spot) -> Position {
+  require @has(spot)
+  claim result.units == @units_in(spot.section - 1) + spot.offset.units
+
+  @length_of(spot.section - 1) + Meters.units(spot.offset.units)
+}
+
+// Where two sections meet, this returns the bottom of the upper one.
+pub fn Core.spot_at(self, position: Position) -> Spot {
+  require position <= @length()
+  claim @has(result) and @position_of(result) == position
+
+  var left = Centimeters.units(position.units)
+  for i, length in @sections {
+    invariant left.units == position.units - @units_in(i) and left >= 0
+    invariant i == 0 or left > 0
+
+    if left <= length { return Spot { section: i + 1, offset: left } }
+    left -= length
+  }
+
+  panic("the sections add up to the core's length")
+}
+
+// A later section, or a greater offset in the same one, is never nearer the core's top.
+pub proof fn positions_follow_spots(core: Core, upper: Spot, lower: Spot) {
+  require core.has(upper), core.has(lower)
+  require upper.section < lower.section
+    or (upper.section == lower.section and upper.offset <= lower.offset)
+  claim core.position_of(upper) <= core.position_of(lower)
+}
