@@ -17,6 +17,10 @@ pub fn add_routes(edit router: http.Router<Text>) {
 
 pub fn named(state: State, id: CoreId) -> Core { logged(state, id).core }
 
+pub fn outside_core() -> error.Error {
+  error.new(422, "isn't within one of the core's sections", code: "outside_core")
+}
+
 fn logged(state: State, id: CoreId) -> LoggedCore {
   state.cores.get(id) else fail error.not_found("there's no such core")
 }

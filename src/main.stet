@@ -11,12 +11,14 @@ import server/saved_state
 import ./accounts
 import ./core_log
 import ./measurement_types
+import ./samples
 import ./state { admin_rank, database }
 
 fn add_routes(edit router: http.Router<Text>) {
   accounts.add_routes(edit router)
   measurement_types.add_routes(edit router)
   core_log.add_routes(edit router)
+  samples.add_routes(edit router)
   router.health("/healthz", () => true)
 }
 

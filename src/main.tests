@@ -1,14 +1,18 @@
 // Tests of the whole server, which find each route by themselves.
+import json
 import server/access_test { Customer }
 import server/request_search
 import server/scenarios
-import ./scenes { define_type, log_core, logged_in, member_with, sign_up, with_server }
+import ./scenes { define_type, log_core, logged_in, member_with, record_at, sign_up, with_server }
 
 // Sends each route a request that works, for the searches to copy and vary.
 fn set_up_party(name: Str) -> Customer {
   scientist = member_with(name, ["lab_lead", "technician", "correlator"])
   define_type(scientist, name)
   log_core(scientist, name, 1, 0)
+  ids = record_at(scientist, name, name, 1, [(1, 10), (2, 150)])
+  withdrawal = json.object().put("samples", [ids[0]]).put("reason", name).finish()
+  expect scientist.post("/withdrawals", withdrawal).status() == 204
 
   (reader, stranger) = (member_with("{name}-reader", ["reader"]), sign_up("{name}-stranger"))
   spare = logged_in(name)

@@ -1,7 +1,7 @@
 // Helpers for the tests that run the real server on a simulated network, disk and clock.
-import json
+import json { Json }
 import server/scenarios { TestClient, anonymous, as_user }
-import ./geometry { Meters }
+import ./geometry { Centimeters, Meters }
 import ./main
 
 pub fn with_server(scene: fn()) {
@@ -44,4 +44,26 @@ pub fn log_core(technician: TestClient, hole: Str, core: Int, top_m: Meters) {
     .put("section_lengths_cm", [150, 150])
     .finish()
   expect technician.post("/cores", body).status() == 201
+}
+
+data Reading is Json { section: Int, offset_cm: Centimeters, value: Int }
+
+// Records a sample at each section and offset, whose value is its index. Returns their ids.
+pub fn record_at(
+  technician: TestClient,
+  type_name: Str,
+  hole: Str,
+  core: Int,
+  spots: [(Int, Centimeters)],
+) -> List<Text> {
+  samples = List.filled_by(spots.size, i => Reading {
+    section: spots[i].0,
+    offset_cm: spots[i].1,
+    value: i,
+  })
+
+  body = json.object().put("type", type_name).put("hole", hole).put("core", core)
+  reply = technician.post("/samples", body.put("samples", samples).finish())
+  expect reply.status() == 201
+  List.filled_by(spots.size, i => reply.text_at("ids.{i}"))
 }

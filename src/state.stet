@@ -1,9 +1,9 @@
 // The stored data, and the rules that every change to it has to follow.
 import server/saved_state { Tx }
 import server/store
-import ./geometry { Core, CoreId }
-import ./names { Remark }
-import ./values { Accepted }
+import ./geometry { Core, CoreId, Spot }
+import ./names { Name, Remark }
+import ./values { Accepted, Value }
 
 // Each role includes reading, so `reader` is for someone who does nothing else.
 pub type Role = reader | lab_lead | technician | correlator
@@ -18,10 +18,23 @@ pub data MeasurementType { description: Remark, values: Accepted, defined: Signa
 
 pub data LoggedCore { core: Core, logged: Signature }
 
+// A sample has no depth of its own. That's worked out from its spot, for whichever scale is wanted.
+pub data Sample {
+  type: Name,
+  core: CoreId,
+  spot: Spot,
+  value: Value,
+  recorded: Signature,
+  withdrawal: Withdrawal? = none,
+}
+
+pub data Withdrawal { reason: Remark, signed: Signature }
+
 pub type State {
   pub roles: store.Table<Text, List<Role>> = store.Table(),       // by member id
   pub types: store.Table<Text, MeasurementType> = store.Table(),  // by name
   pub cores: store.Table<CoreId, LoggedCore> = store.Table(),
+  pub samples: store.Table<Text, Sample> = store.Table(),  // by id
 }
 
 pub State is store.Tables
@@ -32,12 +45,21 @@ pub fn State.has_role(self, member_id: Str, role: Role) -> Bool {
   @roles.get(member_id) is some(roles) and roles.has(role)
 }
 
+fn State.has_place_for(self, sample: Sample) -> Bool {
+  @types.has(sample.type) and @cores.get(sample.core) is some(row) and row.core.has(sample.spot)
+}
+
+fn Sample.is_withdrawn_copy_of(self, earlier: Sample) -> Bool {
+  earlier == Sample { ..self, withdrawal: none }
+}
+
 pub State is saved_state.Stored {
   keeps_members = true
 
   // This runs after every change, whichever route made it. If a rule is broken, nothing is saved.
   fn rules(before: State, after: State, edit tx: Tx) {
-    State { roles, types, cores } = after  // A new table won't compile until it's listed here.
+    // A new table won't compile until it's listed here.
+    State { roles, types, cores, samples } = after
 
     by_admin = roles.all_changes(before.roles, (_, _, _) => tx.role >= admin_rank)
     kept_by_admin = tx.keeps_rule("only an admin changes roles", by_admin)
@@ -52,5 +74,22 @@ pub State is saved_state.Stored {
     cores_added = cores.all_changes(before.cores, (_, was, _) => is_technician and was is none)
     kept_cores_added = tx.keeps_rule("a technician adds a core, which never changes", cores_added)
     proved require kept_cores_added
+
+    samples_fixed = samples.all_changes(before.samples, (_, was, now) => match (was, now) {
+      (some(earlier), some(later)) => is_technician and later.is_withdrawn_copy_of(earlier)
+      (none, _) => is_technician
+      (some(_), none) => false
+    })
+
+    kept_samples_fixed =
+      tx.keeps_rule("a technician adds or withdraws a sample, which never moves", samples_fixed)
+    proved require kept_samples_fixed
+
+    samples_fit = samples.all_changes(before.samples, (_, was, now) => {
+      was is not none or (now is some(sample) and after.has_place_for(sample))
+    })
+
+    kept_samples_fit = tx.keeps_rule("a new sample is in a core, and has a type", samples_fit)
+    proved require kept_samples_fit
   }
 }

@@ -1,6 +1,6 @@
 // These tests break each rule in `State.rules` on purpose. The routes never do, so nothing else
 // would notice if a rule were weakened or removed.
-import ./geometry { CoreNumber, DrilledDepth }
+import ./geometry { CoreNumber, DrilledDepth, SectionNumber }
 
 fn signature() -> Signature { Signature { by: "ann", at: Moment.epoch() } }
 
@@ -14,12 +14,23 @@ fn core_at(top: DrilledDepth) -> LoggedCore {
   LoggedCore { core: Core { top, sections: [150, 150] }, logged: signature() }
 }
 
+fn sample_in(section: SectionNumber) -> Sample {
+  spot = Spot { section, offset: 10 }
+  Sample { type: "color", core: core_id(1), spot, value: :text("gray"), recorded: signature() }
+}
+
+fn withdrawn(sample: Sample, reason: Remark = "smeared") -> Sample {
+  Sample { ..sample, withdrawal: Withdrawal { reason, signed: signature() } }
+}
+
 // Each member is named after their one role.
 fn example_state() -> State {
   var state = State {}
   for role in Role.all { state.roles.put(role.name, [role]) }
   state.types.put("color", text_type("wet"))
   state.cores.put(core_id(1), core_at(0))
+  state.samples.put("s", sample_in(1))
+  state.samples.put("w", withdrawn(sample_in(1)))
   state
 }
 
@@ -51,4 +62,25 @@ test "a technician adds a core, which never changes" {
   expect not is_allowed("correlator", state => state.cores.put(core_id(9), core_at(3)))
   expect not is_allowed("technician", state => state.cores.put(core_id(1), core_at(3)))
   expect not is_allowed("technician", state => state.cores.remove(core_id(1)))
+}
+
+fn may_save(user_id: Str, id: Str, sample: Sample) -> Bool {
+  is_allowed(user_id, state => state.samples.put(id, sample))
+}
+
+test "a technician adds or withdraws a sample, which never moves" {
+  expect may_save("technician", "new", sample_in(2)) and not may_save("reader", "new", sample_in(2))
+  expect may_save("technician", "s", withdrawn(sample_in(1)))
+  expect not may_save("lab_lead", "s", withdrawn(sample_in(1)))
+
+  shifted = Sample { ..sample_in(1), spot: Spot { section: 1, offset: 10.01 } }
+  expect not may_save("technician", "s", each(sample_in(2), shifted, withdrawn(shifted)))
+  expect not may_save("technician", "w", each(sample_in(1), withdrawn(sample_in(1), "lost")))
+  expect not is_allowed("technician", state => state.samples.remove(each("s", "w")))
+}
+
+test "a new sample is in a core, and has a type" {
+  expect not may_save("technician", "new", sample_in(3))
+  expect not may_save("technician", "new", Sample { ..sample_in(1), core: core_id(9) })
+  expect not may_save("technician", "new", Sample { ..sample_in(1), type: "smell" })
 }

@@ -1,0 +1,106 @@
+// The routes by which technicians record values, and withdraw those that were mistaken.
+import error
+import json { Json }
+import server/http { Created, Reply, Request, Response, SignedIn }
+import server/verbs { Verbs }
+import ./access { Reader }
+import ./core_log
+import ./geometry { Centimeters, CoreId, CoreNumber, Offset, SectionNumber, Spot }
+import ./measurement_types
+import ./names { Name, Remark }
+import ./state { database, Sample, Signature, State, Withdrawal }
+import ./values { Value }
+
+pub fn add_routes(edit router: http.Router<Text>) {
+  router.read("GET /samples/:id", show)
+  router.with(http.Options { max_body: 4_000_000, cpu: 2s }, group => {
+    group.write("POST /samples", record)
+    group.write("POST /withdrawals", withdraw)
+  })
+}
+
+// Other writers wait while a batch is saved.
+type Batch<T> = List<T> where 1 <= it.size <= 10_000, "must have 1 to 10,000 items"
+
+data Reading { section: SectionNumber, offset_cm: Offset, value: Value }
+data NewSamples is Json { type: Name, hole: Name, core: CoreNumber, samples: Batch<Reading> }
+data Recorded is Json { ids: List<Text> }
+
+// Saves all of an instrument's run, or none of it. Two samples may share a spot, as repeats do.
+fn record(caller: SignedIn<Text>, request: Request, new: NewSamples) -> Response {
+  core_id = CoreId { hole: new.hole, core: new.core }
+  database.write(request, caller, (state, tx) => {
+    recorded = access.sign_as(state, tx, :technician)
+    accepted = measurement_types.named(state, new.type).values
+    core = core_log.named(state, core_id)
+    var ids = List<Text>()
+    for i, reading in new.samples {
+      spot = Spot { section: reading.section, offset: reading.offset_cm }
+      if not core.has(spot) {
+        fail error.with_field(core_log.outside_core(), "samples[{i}]")
+      }
+
+      if not accepted.includes(reading.value) {
+        refusal = error.new(422, "isn't a value that this type accepts", code: "bad_value")
+        fail error.with_field(refusal, "samples[{i}].value")
+      }
+
+      id = tx.new_id()
+      sample = Sample { type: new.type, core: core_id, spot, value: reading.value, recorded }
+      state.samples.insert(id, sample)
+      ids.push(id)
+    }
+
+    Created(Recorded { ids }).respond()
+  })
+}
+
+data NewWithdrawal is Json { samples: Batch<Text>, reason: Remark }
+
+// A sample that's already withdrawn keeps its first reason.
+fn withdraw(caller: SignedIn<Text>, request: Request, new: NewWithdrawal) -> Response {
+  database.write(request, caller, (state, tx) => {
+    withdrawal = Withdrawal { reason: new.reason, signed: access.sign_as(state, tx, :technician) }
+    for i, id in new.samples {
+      exists = state.samples.update(id, sample => {
+        if sample.withdrawal is none { sample.withdrawal = withdrawal }
+      })
+
+      if not exists { fail error.with_field(no_such_sample(), "samples[{i}]") }
+    }
+
+    http.empty(204)
+  })
+}
+
+fn no_such_sample() -> error.Error { error.not_found("there's no such sample") }
+
+data SampleView is Json {
+  id: Text,
+  type: Text,
+  hole: Text,
+  core: Int,
+  section: Int,
+  offset_cm: Centimeters,
+  value: Value,
+  recorded: Signature,
+  withdrawal: Withdrawal?,
+}
+
+fn view(id: Str, sample: Sample) -> SampleView {
+  SampleView {
+    id,
+    type: sample.type,
+    hole: sample.core.hole,
+    core: sample.core.core,
+    section: sample.spot.section,
+    offset_cm: sample.spot.offset,
+    value: sample.value,
+    recorded: sample.recorded,
+    withdrawal: sample.withdrawal,
+  }
+}
+
+fn show(_: Reader, id: Str) -> SampleView {
+  view(id, database.state().samples.get(id) else fail no_such_sample())
+}

@@ -1,0 +1,68 @@
+import server/scenarios { TestClient }
+import ./scenes { define_type, log_core, member_with, record_at, with_server }
+
+// Returns a technician, once there's a type called ms and a core A-1.
+fn ready_technician() -> TestClient {
+  tech = member_with("tom", ["lab_lead", "technician"])
+  define_type(tech, "ms")
+  log_core(tech, "A", 1, 0)
+  tech
+}
+
+// A batch whose first sample is good.
+fn batch_ending_with(last: Str) -> Text {
+  good = `{"section":1,"offset_cm":2,"value":1}`
+  [`{"type":"ms","hole":"A","core":1,"samples":[`, good, ",", last, "]}"].join("")
+}
+
+test "a technician records values by section and offset" with scenarios {
+  with_server(() => {
+    (tech, correlator) = (ready_technician(), member_with("cora", ["correlator"]))
+    body = batch_ending_with(`{"section":2,"offset_cm":150,"value":7.50}`)
+    expect correlator.post("/samples", body).status() == 403
+
+    sample = correlator.get("/samples/{tech.post("/samples", body).text_at("ids.1")}")
+    expect sample.int_at("section") == 2 and sample.json_at("offset_cm") == "150.00"
+    expect sample.json_at("value") == "7.50" and sample.text_at("recorded.by") == "tom"
+    expect correlator.get("/samples/nothing").status() == 404
+  })
+}
+
+test "a batch is refused for one bad sample, and the refusal says which" with scenarios {
+  with_server(() => {
+    tech = ready_technician()
+    for (last, code, field) in [
+      (`{"section":2,"offset_cm":150.01,"value":1}`, "outside_core", "samples[1]"),
+      (`{"section":3,"offset_cm":0,"value":1}`, "outside_core", "samples[1]"),
+      (`{"section":1,"offset_cm":0,"value":-1}`, "bad_value", "samples[1].value"),
+      (`{"section":1,"offset_cm":0,"value":"high"}`, "bad_value", "samples[1].value"),
+    ] {
+      reply = tech.post("/samples", batch_ending_with(last))
+      expect reply.status() == 422 and reply.text_at("error") == code
+      expect reply.text_at("field") == field
+    }
+
+    good = batch_ending_with(`{"section":1,"offset_cm":0,"value":1}`)
+    expect tech.post("/samples", good.replace(`"ms"`, `"gra"`)).status() == 404
+    expect tech.post("/samples", good.replace(`"A"`, `"B"`)).status() == 404
+  })
+}
+
+test "a withdrawn sample keeps its place, its value and its first reason" with scenarios {
+  with_server(() => {
+    tech = ready_technician()
+    id = record_at(tech, "ms", "A", 1, [(2, 40)])[0]
+    half_wrong = json.object().put("samples", [id, "nothing"]).put("reason", "x").finish()
+    expect tech.post("/withdrawals", half_wrong).status() == 404
+
+    for reason in ["wrong section", "again"] {
+      body = json.object().put("samples", [id]).put("reason", reason).finish()
+      expect tech.post("/withdrawals", body).status() == 204
+    }
+
+    sample = tech.get("/samples/{id}")
+    expect sample.text_at("withdrawal.reason") == "wrong section"
+    expect sample.int_at("section") == 2 and sample.json_at("offset_cm") == "40.00"
+    expect sample.int_at("value") == 0
+  })
+}
