@@ -1,0 +1,134 @@
+// How a scale shifts and stretches one core, without ever turning any part of it over.
+import server/store
+import ./geometry { Core, Depth, Meters, Position, Spot }
+
+// Pins a point in a core to a depth on the scale.
+pub data Tie { position: Position, depth: Depth }
+
+fn Tie.is_above(self, other: Tie) -> Bool { @position < other.position and @depth < other.depth }
+
+// The core is stretched or squeezed evenly between each tie and the next. Above the first and below
+// the last it's only shifted, so a single tie shifts the whole core.
+pub type Placement { pub readonly ties: List<Tie> }
+  claim not @ties.is_empty()
+  claim every i in 1..@ties.size { @ties[i - 1].is_above(@ties[i]) }
+
+pub Placement is store.Row, Equal
+
+// The ties may come in any order. Returns none if they'd reverse part of the core, or if two share
+// a position or a depth.
+pub fn Placement.of(ties: [Tie]) -> Placement? {
+  claim (result is not none) == (not ties.is_empty() and agree(ties))
+  claim if result is some(placement) { is_permutation(placement.ties, ties) }
+
+  sorted = ties.sorted_by(tie => tie.position)
+  if sorted.is_empty() { return none }
+  proof permutation_all_pairs(ties, sorted, (a, b) => are_consistent(a, b))
+  for i in 1..sorted.size {
+    invariant every j in 0..i {
+      every k in 0..j { sorted[k].is_above(sorted[j]) }
+    }
+
+    if not sorted[i - 1].is_above(sorted[i]) { return none }
+  }
+
+  Placement { ties: sorted }
+}
+
+// One of the two is higher both in the core and on the scale.
+spec fn are_consistent(a: Tie, b: Tie) -> Bool {
+  (a.position < b.position and a.depth < b.depth) or (a.position > b.position and a.depth > b.depth)
+}
+
+spec fn agree(ties: [Tie]) -> Bool {
+  every i in 0..ties.size {
+    every j in 0..i { are_consistent(ties[j], ties[i]) }
+  }
+}
+
+pub fn Placement.shifted_to(top: Depth) -> Placement {
+  Placement { ties: [Tie { position: 0, depth: top }] }
+}
+
+pub fn Placement.depth_at(self, position: Position) -> Meters {
+  next = @ties.partition_point(tie => tie.position <= position)
+  if next == 0 { return shifted(@ties[0], position) }
+  if next == @ties.size { return shifted(@ties[next - 1], position) }
+  stretched(@ties[next - 1], @ties[next], position)
+}
+
+fn shifted(tie: Tie, position: Position) -> Meters { tie.depth + (position - tie.position) }
+
+// Rounding down keeps every point above a tie shallower than it, so a tie's depth converts back to
+// exactly that tie.
+fn stretched(upper: Tie, lower: Tie, position: Position) -> Meters {
+  require upper.is_above(lower), upper.position <= position < lower.position
+  claim upper.depth <= result < lower.depth
+
+  along = (position - upper.position).units
+  (on_scale, in_core) = ((lower.depth - upper.depth).units, (lower.position - upper.position).units)
+  upper.depth + Meters.units(along * on_scale / in_core)
+}
+
+pub proof fn ties_are_honored(placement: Placement, tie: Tie) {
+  require placement.ties.has(tie)
+  claim placement.depth_at(tie.position) == tie.depth
+}
+
+pub proof fn depths_follow_positions(placement: Placement, upper: Position, lower: Position) {
+  require upper <= lower
+  claim placement.depth_at(upper) <= placement.depth_at(lower)
+}
+
+// A core as one scale has it.
+pub data PlacedCore { core: Core, placement: Placement }
+
+pub fn PlacedCore.top(self) -> Meters { @placement.depth_at(0) }
+
+pub fn PlacedCore.bottom(self) -> Meters { @placement.depth_at(@core.length()) }
+
+pub fn PlacedCore.depth_of(self, spot: Spot) -> Meters {
+  require @core.has(spot)
+
+  @placement.depth_at(@core.position_of(spot))
+}
+
+// Returns the highest point of the core that's at least this deep, or none if it ends above that.
+// It searches with `depth_at`, so that the two directions can't round differently.
+pub fn PlacedCore.first_spot_from(self, depth: Meters) -> Spot? {
+  claim (result is none) == (@bottom() < depth)
+  claim if result is some(spot) { @core.has(spot) and @depth_of(spot) >= depth }
+  claim if result is some(spot) {
+    every position: Position {
+      if position < @core.position_of(spot) { @placement.depth_at(position) < depth }
+    }
+  }
+
+  if @bottom() < depth { return none }
+  units = @core.length().units.partition_point(n => @placement.depth_at(Meters.units(n)) < depth)
+  prove every position: Position {
+    if position.units < units { @placement.depth_at(position) < depth }
+  } by {
+    if position.units < units {
+      depths_follow_positions(@placement, position, Meters.units(units - 1))
+    }
+  }
+
+  @core.spot_at(Meters.units(units))
+}
+
+// The spec's rule, for every placement that can exist: a sample that was recorded further down a
+// core is never served at a shallower depth.
+pub proof fn samples_keep_their_order(placed: PlacedCore, upper: Spot, lower: Spot) {
+  require placed.core.has(upper), placed.core.has(lower)
+  require upper.section < lower.section
+    or (upper.section == lower.section and upper.offset <= lower.offset)
+  claim placed.depth_of(upper) <= placed.depth_of(lower)
+
+  geometry.positions_follow_spots(placed.core, upper, lower)
+  depths_follow_positions(
+    placed.placement,
+    placed.core.position_of(upper),
+    placed.core.position_of(lower),
+  )
+}
