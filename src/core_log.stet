@@ -7,7 +7,8 @@ import ./access { Reader }
 import ./geometry { Core, CoreId, CoreNumber, DrilledDepth, Meters, SectionLengths, Spot }
 import ./names { Name }
 import ./paging { Listing, Paging }
-import ./state { database, LoggedCore, Signature, State }
+import ./scales { KnownScale, OnScale }
+import ./state { database, drilled_scale, LoggedCore, Signature, State }
 
 pub fn add_routes(edit router: http.Router<Text>) {
   router.write("POST /cores", add)
@@ -32,21 +33,25 @@ data NewCore is Json {
   section_lengths_cm: SectionLengths,
 }
 
+// The depths are on the scale that was asked for, and `is_tied` says if that lists the core.
 data CoreView is Json {
   hole: Text,
   core: Int,
   top_m: Meters,
   bottom_m: Meters,
+  is_tied: Bool,
   section_lengths_cm: SectionLengths,
   logged: Signature,
 }
 
-fn view(id: CoreId, stored: LoggedCore) -> CoreView {
+fn view(state: State, scale: KnownScale, id: CoreId, stored: LoggedCore) -> CoreView {
+  placed = scale.place(state, id, stored.core)
   CoreView {
     hole: id.hole,
     core: id.core,
-    top_m: stored.core.top,
-    bottom_m: stored.core.top + stored.core.length(),
+    top_m: placed.top(),
+    bottom_m: placed.bottom(),
+    is_tied: scale.lists(state, id),
     section_lengths_cm: stored.core.sections,
     logged: stored.logged,
   }
@@ -63,17 +68,19 @@ fn add(caller: SignedIn<Text>, request: Request, new: NewCore) -> Response {
     }
 
     state.cores.insert(id, stored)
-    Created(view(id, stored)).respond()
+    Created(view(state, scales.named(state, drilled_scale), id, stored)).respond()
   })
 }
 
-fn list(_: Reader, request: Request, paging: Paging) -> Listing<CoreView> {
+fn list(_: Reader, request: Request, wanted: OnScale, paging: Paging) -> Listing<CoreView> {
   database.read(request, state => {
-    Listing(state.cores.all().page(paging.cursor, paging.limit, (id, stored) => view(id, stored)))
+    scale = scales.named(state, wanted.scale)
+    rows = state.cores.all()
+    Listing(rows.page(paging.cursor, paging.limit, (id, stored) => view(state, scale, id, stored)))
   })
 }
 
-fn show(_: Reader, hole: Name, core: CoreNumber) -> CoreView {
-  id = CoreId { hole, core }
-  view(id, logged(database.state(), id))
+fn show(_: Reader, hole: Name, core: CoreNumber, wanted: OnScale) -> CoreView {
+  (state, id) = (database.state(), CoreId { hole, core })
+  view(state, scales.named(state, wanted.scale), id, logged(state, id))
 }

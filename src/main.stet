@@ -12,6 +12,7 @@ import ./accounts
 import ./core_log
 import ./measurement_types
 import ./samples
+import ./scales
 import ./state { admin_rank, database }
 
 fn add_routes(edit router: http.Router<Text>) {
@@ -19,6 +20,7 @@ fn add_routes(edit router: http.Router<Text>) {
   measurement_types.add_routes(edit router)
   core_log.add_routes(edit router)
   samples.add_routes(edit router)
+  scales.add_routes(edit router)
   router.health("/healthz", () => true)
 }
 

@@ -3,7 +3,14 @@ import json
 import server/access_test { Customer }
 import server/request_search
 import server/scenarios
-import ./scenes { define_type, log_core, logged_in, member_with, record_at, sign_up, with_server }
+import ./scenes {
+  composite_scale, define_type, log_core, logged_in, member_with, record_at, sign_up, with_server,
+}
+
+// Both parties share a server, so each needs its own names for the examples' holes and scale.
+fn renamed(body: Str, name: Str) -> Text {
+  body.replace("ccsf", name).replace(`"A"`, json.quote(name)).replace(`"B"`, json.quote("{name}-B"))
+}
 
 // Sends each route a request that works, for the searches to copy and vary.
 fn set_up_party(name: Str) -> Customer {
@@ -13,6 +20,9 @@ fn set_up_party(name: Str) -> Customer {
   ids = record_at(scientist, name, name, 1, [(1, 10), (2, 150)])
   withdrawal = json.object().put("samples", [ids[0]]).put("reason", name).finish()
   expect scientist.post("/withdrawals", withdrawal).status() == 204
+  log_core(scientist, "{name}-B", 1, 2)
+  log_core(scientist, name, 2, 3)
+  expect scientist.post("/scales", renamed(composite_scale, name)).status() == 201
 
   (reader, stranger) = (member_with("{name}-reader", ["reader"]), sign_up("{name}-stranger"))
   spare = logged_in(name)

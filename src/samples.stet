@@ -4,23 +4,22 @@ import json { Json }
 import server/http { Created, Reply, Request, Response, SignedIn }
 import server/verbs { Verbs }
 import ./access { Reader }
+import ./batches { Batch }
 import ./core_log
-import ./geometry { Centimeters, CoreId, CoreNumber, Offset, SectionNumber, Spot }
+import ./geometry { Centimeters, CoreId, CoreNumber, Meters, Offset, SectionNumber, Spot }
 import ./measurement_types
 import ./names { Name, Remark }
+import ./scales { KnownScale, OnScale }
 import ./state { database, Sample, Signature, State, Withdrawal }
 import ./values { Value }
 
 pub fn add_routes(edit router: http.Router<Text>) {
   router.read("GET /samples/:id", show)
-  router.with(http.Options { max_body: 4_000_000, cpu: 2s }, group => {
+  router.with(batches.options, group => {
     group.write("POST /samples", record)
     group.write("POST /withdrawals", withdraw)
   })
 }
-
-// Other writers wait while a batch is saved.
-type Batch<T> = List<T> where 1 <= it.size <= 10_000, "must have 1 to 10,000 items"
 
 data Reading { section: SectionNumber, offset_cm: Offset, value: Value }
 data NewSamples is Json { type: Name, hole: Name, core: CoreNumber, samples: Batch<Reading> }
@@ -75,19 +74,21 @@ fn withdraw(caller: SignedIn<Text>, request: Request, new: NewWithdrawal) -> Res
 
 fn no_such_sample() -> error.Error { error.not_found("there's no such sample") }
 
-data SampleView is Json {
+pub data SampleView is Json {
   id: Text,
   type: Text,
   hole: Text,
   core: Int,
   section: Int,
   offset_cm: Centimeters,
+  depth_m: Meters,
+  is_tied: Bool,  // whether the scale lists its core
   value: Value,
   recorded: Signature,
   withdrawal: Withdrawal?,
 }
 
-fn view(id: Str, sample: Sample) -> SampleView {
+pub fn view(id: Str, sample: Sample, depth_m: Meters, is_tied: Bool) -> SampleView {
   SampleView {
     id,
     type: sample.type,
@@ -95,12 +96,19 @@ fn view(id: Str, sample: Sample) -> SampleView {
     core: sample.core.core,
     section: sample.spot.section,
     offset_cm: sample.spot.offset,
+    depth_m,
+    is_tied,
     value: sample.value,
     recorded: sample.recorded,
     withdrawal: sample.withdrawal,
   }
 }
 
-fn show(_: Reader, id: Str) -> SampleView {
-  view(id, database.state().samples.get(id) else fail no_such_sample())
+fn show(_: Reader, id: Str, wanted: OnScale) -> SampleView {
+  state = database.state()
+  sample = state.samples.get(id) else fail no_such_sample()
+  core = state.cores.get(sample.core)?.core else panic("a sample's core is never removed")
+  scale = scales.named(state, wanted.scale)
+  depth = scale.place(state, sample.core, core).depth_of(sample.spot)
+  view(id, sample, depth, scale.lists(state, sample.core))
 }

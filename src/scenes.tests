@@ -67,3 +67,25 @@ pub fn record_at(
   expect reply.status() == 201
   List.filled_by(spots.size, i => reply.text_at("ids.{i}"))
 }
+
+// Logs A-1 at 0 m, B-1 at 2 m and A-2 at 3 m, and defines the type ms. Returns Ann, who has every
+// role.
+pub fn drill_two_holes() -> TestClient {
+  ann = member_with("ann", ["lab_lead", "technician", "correlator"])
+  define_type(ann, "ms")
+  log_core(ann, "A", 1, 0)
+  log_core(ann, "B", 1, 2)
+  log_core(ann, "A", 2, 3)
+  ann
+}
+
+// This leaves A-1 at 0 to 3 m, shifts B-1 to 2.5 to 5.5 m, and puts A-2 at 5 to 10 m by doubling
+// its first two meters.
+pub const composite_scale = `
+  {"name":"ccsf","cores":[
+  {"hole":"B","core":1,"ties":[
+    {"section":1,"offset_cm":0,"matches":{"hole":"A","core":1,"section":2,"offset_cm":100}}]},
+  {"hole":"A","core":2,"ties":[
+    {"section":1,"offset_cm":0,"matches":{"hole":"B","core":1,"section":2,"offset_cm":100}},
+    {"section":2,"offset_cm":50,"depth_m":9}]}]}
+  `

@@ -1,8 +1,10 @@
 // The stored data, and the rules that every change to it has to follow.
 import server/saved_state { Tx }
 import server/store
+import ./correlation { CoreTies }
 import ./geometry { Core, CoreId, Spot }
 import ./names { Name, Remark }
+import ./placement { Placement }
 import ./values { Accepted, Value }
 
 // Each role includes reading, so `reader` is for someone who does nothing else.
@@ -30,11 +32,21 @@ pub data Sample {
 
 pub data Withdrawal { reason: Remark, signed: Signature }
 
+// What the correlator sent. Where that puts each core is worked out once, and is in `placements`.
+pub data Scale { description: Remark, cores: List<CoreTies>, defined: Signature }
+
+pub type Placements = store.Table<(Text, CoreId), Placement>  // by scale and core
+
+// The scale that's always there, and that moves no core.
+pub const drilled_scale = "drilled"
+
 pub type State {
   pub roles: store.Table<Text, List<Role>> = store.Table(),       // by member id
   pub types: store.Table<Text, MeasurementType> = store.Table(),  // by name
   pub cores: store.Table<CoreId, LoggedCore> = store.Table(),
   pub samples: store.Table<Text, Sample> = store.Table(),  // by id
+  pub scales: store.Table<Text, Scale> = store.Table(),    // by name
+  pub placements: Placements = store.Table(),
 }
 
 pub State is store.Tables
@@ -44,6 +56,8 @@ pub const database = saved_state.Database<State>.new()
 pub fn State.has_role(self, member_id: Str, role: Role) -> Bool {
   @roles.get(member_id) is some(roles) and roles.has(role)
 }
+
+pub fn State.has_scale(self, name: Str) -> Bool { name == drilled_scale or @scales.has(name) }
 
 fn State.has_place_for(self, sample: Sample) -> Bool {
   @types.has(sample.type) and @cores.get(sample.core) is some(row) and row.core.has(sample.spot)
@@ -59,7 +73,7 @@ pub State is saved_state.Stored {
   // This runs after every change, whichever route made it. If a rule is broken, nothing is saved.
   fn rules(before: State, after: State, edit tx: Tx) {
     // A new table won't compile until it's listed here.
-    State { roles, types, cores, samples } = after
+    State { roles, types, cores, samples, scales, placements } = after
 
     by_admin = roles.all_changes(before.roles, (_, _, _) => tx.role >= admin_rank)
     kept_by_admin = tx.keeps_rule("only an admin changes roles", by_admin)
@@ -91,5 +105,18 @@ pub State is saved_state.Stored {
 
     kept_samples_fit = tx.keeps_rule("a new sample is in a core, and has a type", samples_fit)
     proved require kept_samples_fit
+
+    is_correlator = before.has_role(tx.user_id, :correlator)
+    scales_added = scales.all_changes(before.scales, (name, _, _) => {
+      is_correlator and not before.has_scale(name)
+    })
+
+    placed_once = placements.all_changes(before.placements, ((name, _), _, _) => {
+      not before.has_scale(name) and after.has_scale(name)
+    })
+
+    kept_scales_added =
+      tx.keeps_rule("a correlator adds a scale, which never changes", scales_added and placed_once)
+    proved require kept_scales_added
   }
 }

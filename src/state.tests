@@ -23,6 +23,11 @@ fn withdrawn(sample: Sample, reason: Remark = "smeared") -> Sample {
   Sample { ..sample, withdrawal: Withdrawal { reason, signed: signature() } }
 }
 
+fn add_scale(edit state: State, name: Str, top: DrilledDepth) {
+  state.scales.put(name, Scale { description: "", cores: [], defined: signature() })
+  state.placements.put((name, core_id(2)), Placement.shifted_to(top))
+}
+
 // Each member is named after their one role.
 fn example_state() -> State {
   var state = State {}
@@ -31,6 +36,8 @@ fn example_state() -> State {
   state.cores.put(core_id(1), core_at(0))
   state.samples.put("s", sample_in(1))
   state.samples.put("w", withdrawn(sample_in(1)))
+  state.cores.put(core_id(2), core_at(3))
+  add_scale(edit state, "ccsf", 4)
   state
 }
 
@@ -83,4 +90,15 @@ test "a new sample is in a core, and has a type" {
   expect not may_save("technician", "new", sample_in(3))
   expect not may_save("technician", "new", Sample { ..sample_in(1), core: core_id(9) })
   expect not may_save("technician", "new", Sample { ..sample_in(1), type: "smell" })
+}
+
+test "a correlator adds a scale, which never changes" {
+  expect is_allowed("correlator", state => add_scale(edit state, "mcd", 5))
+  expect not is_allowed("technician", state => add_scale(edit state, "mcd", 5))
+  expect not is_allowed("correlator", state => add_scale(edit state, each("ccsf", "drilled"), 5))
+  expect not is_allowed("correlator", state => state.scales.remove("ccsf"))
+  expect not is_allowed("correlator", state => state.placements.remove(("ccsf", core_id(2))))
+  expect not is_allowed("correlator", state => {
+    state.placements.put((each("ccsf", "drilled", "mcd"), core_id(1)), Placement.shifted_to(5))
+  })
 }

@@ -1,0 +1,87 @@
+// The routes by which correlators define depth scales, and where a core is on one.
+import error
+import json { Json }
+import server/http { Created, Reply, Request, Response, SignedIn }
+import server/verbs { Verbs }
+import ./access { Reader }
+import ./batches { Batch }
+import ./correlation { CoreTies }
+import ./geometry { Core, CoreId }
+import ./names { Name, Remark }
+import ./paging { Listing, Paging }
+import ./placement { PlacedCore, Placement }
+import ./state { database, drilled_scale, Placements, Scale, Signature, State }
+
+pub fn add_routes(edit router: http.Router<Text>) {
+  router.with(batches.options, group => group.write("POST /scales", define))
+  router.read("GET /scales", list)
+  router.read("GET /scales/:name", show)
+}
+
+pub data OnScale is http.Query { scale: Text = drilled_scale }
+
+// A scale that's known to exist. Without this, a misspelled name would give drilled depths.
+pub check KnownScale { pub readonly name: Text }
+
+pub fn named(state: State, name: Str) -> KnownScale {
+  if not state.has_scale(name) { fail no_such_scale() }
+  KnownScale { name }
+}
+
+fn no_such_scale() -> error.Error { error.not_found("there's no such scale") }
+
+// A core that the scale doesn't list stays at its drilled depth.
+pub fn KnownScale.place(self, state: State, id: CoreId, core: Core) -> PlacedCore {
+  placement = state.placements.get((@name, id)) else Placement.shifted_to(core.top)
+  PlacedCore { core, placement }
+}
+
+pub fn KnownScale.lists(self, state: State, id: CoreId) -> Bool {
+  state.placements.has((@name, id))
+}
+
+data NewScale is Json { name: Name, description: Remark = "", cores: Batch<CoreTies> }
+data ScaleSummary is Json { name: Text, description: Text, defined: Signature }
+
+// `cores` is as it was sent, so that it can be edited and sent again under another name.
+data ScaleView is Json { name: Text, description: Text, cores: List<CoreTies>, defined: Signature? }
+
+fn summary(name: Str, scale: Scale) -> ScaleSummary {
+  ScaleSummary { name, description: scale.description, defined: scale.defined }
+}
+
+fn define(caller: SignedIn<Text>, request: Request, new: NewScale) -> Response {
+  database.write(request, caller, (state, tx) => {
+    defined = access.sign_as(state, tx, :correlator)
+    if state.has_scale(new.name) { fail error.conflict("that name is in use", code: "taken") }
+    save_placements(edit state.placements, new.name, correlation.place_all(state, new.cores))
+    scale = Scale { description: new.description, cores: new.cores, defined }
+    state.scales.insert(new.name, scale)
+    Created(summary(new.name, scale)).respond()
+  })
+}
+
+fn save_placements(edit saved: Placements, name: Str, placements: Map<CoreId, Placement>) {
+  claim every key: (Text, CoreId) {
+    key.0 == name or identical(saved.row(key), (old saved).row(key))
+  }
+
+  for id, placement in placements { saved.insert((name, id), placement) }
+}
+
+fn list(_: Reader, request: Request, paging: Paging) -> Listing<ScaleSummary> {
+  database.read(request, state => {
+    Listing(state.scales.all().page(paging.cursor, paging.limit, (name, row) => summary(name, row)))
+  })
+}
+
+fn show(_: Reader, name: Str) -> ScaleView {
+  if name == drilled_scale {
+    description =
+      "The driller's depth of each core's top, plus the length of core above the sample."
+    return ScaleView { name, description, cores: [], defined: none }
+  }
+
+  scale = database.state().scales.get(name) else fail no_such_scale()
+  ScaleView { name, description: scale.description, cores: scale.cores, defined: scale.defined }
+}

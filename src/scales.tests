@@ -1,0 +1,70 @@
+import server/scenarios
+import ./scenes { composite_scale, drill_two_holes, log_core, member_with, record_at, with_server }
+
+test "a correlator defines a scale once, and it reads back as it was sent" with scenarios {
+  with_server(() => {
+    (ann, tech) = (drill_two_holes(), member_with("tom", ["technician"]))
+    expect tech.post("/scales", composite_scale).status() == 403
+    expect ann.post("/scales", composite_scale).status() == 201
+    expect ann.post("/scales", composite_scale).status() == 409
+    expect ann.post("/scales", composite_scale.replace("ccsf", "drilled")).status() == 409
+
+    shown = tech.get("/scales/ccsf")
+    expect shown.json_at("cores.0.ties.0.matches")
+      == `{"hole":"A","core":1,"section":2,"offset_cm":100.00}`
+    expect tech.get("/scales").text_at("items.0.defined.by") == "ann"
+    expect tech.get("/scales/drilled").status() == 200 and tech.get("/scales/mcd").status() == 404
+  })
+}
+
+test "a scale that would reverse one core is refused whole" with scenarios {
+  with_server(() => {
+    ann = drill_two_holes()
+    reply = ann.post("/scales", composite_scale.replace(`"depth_m":9`, `"depth_m":4`))
+    expect reply.status() == 422 and reply.text_at("error") == "reverses_order"
+    expect reply.text_at("field") == "cores[1]"
+    expect ann.get("/scales/ccsf").status() == 404
+    expect ann.post("/scales", composite_scale).status() == 201
+  })
+}
+
+test "a tie has a depth or a match, and not both" with scenarios {
+  with_server(() => {
+    ann = drill_two_holes()
+    neither = composite_scale.replace(`,"depth_m":9`, "")
+    both = composite_scale.replace(`"matches"`, `"depth_m":1,"matches"`)
+    expect ann.post("/scales", neither).status() == 400
+      and ann.post("/scales", both).status() == 400
+  })
+}
+
+test "a sample has a depth on every scale, and the same spot on each" with scenarios {
+  with_server(() => {
+    ann = drill_two_holes()
+    id = record_at(ann, "ms", "A", 2, [(1, 100)])[0]
+    expect ann.post("/scales", composite_scale).status() == 201
+    for (query, depth) in [
+      ("", "4.0000"),
+      ("?scale=drilled", "4.0000"),
+      ("?scale=ccsf", "7.0000"),
+    ] {
+      sample = ann.get("/samples/{id}{query}")
+      expect sample.json_at("depth_m") == depth
+      expect sample.int_at("section") == 1 and sample.json_at("offset_cm") == "100.00"
+    }
+
+    expect ann.get("/samples/{id}?scale=ccfs").status() == 404
+  })
+}
+
+test "a core that a scale doesn't list stays at its drilled depth" with scenarios {
+  with_server(() => {
+    ann = drill_two_holes()
+    expect ann.post("/scales", composite_scale).status() == 201
+    log_core(ann, "A", 3, 6)
+    (moved, later) = (ann.get("/cores/A/2?scale=ccsf"), ann.get("/cores/A/3?scale=ccsf"))
+    expect moved.json_at("bottom_m") == "10.0000" and moved.json_at("is_tied") == "true"
+    expect later.json_at("bottom_m") == "9.0000" and later.json_at("is_tied") == "false"
+    expect ann.get("/cores?scale=ccsf").json_at("items.1.top_m") == "5.0000"
+  })
+}
