@@ -4,7 +4,9 @@ import json { Json }
 import server/http { Created, Reply, Request, Response, SignedIn }
 import server/verbs { Verbs }
 import ./access { Reader }
-import ./geometry { Core, CoreId, CoreNumber, DrilledDepth, Meters, SectionLengths, Spot }
+import ./geometry {
+  Core, CoreId, CoreNumber, DrilledDepth, max_core_number, Meters, SectionLengths, Spot,
+}
 import ./names { Name }
 import ./paging { Listing, Paging }
 import ./scales { KnownScale, OnScale }
@@ -17,6 +19,13 @@ pub fn add_routes(edit router: http.Router<Text>) {
 }
 
 pub fn named(state: State, id: CoreId) -> Core { logged(state, id).core }
+
+pub fn in_hole(state: State, hole: Name) -> List<(CoreId, LoggedCore)> {
+  (first, last) = (CoreId { hole, core: 1 }, CoreId { hole, core: max_core_number })
+  cores = state.cores.all().from(first).through(last).to_list()
+  if cores.is_empty() { fail error.not_found("there's no such hole") }
+  cores
+}
 
 pub fn outside_core() -> error.Error {
   error.new(422, "isn't within one of the core's sections", code: "outside_core")

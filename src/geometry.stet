@@ -11,7 +11,9 @@ pub type DrilledDepth = Meters where 0 <= it <= 100_000
 pub type SectionLength = Centimeters where 0 < it <= 1_000
 pub type Offset = Centimeters where 0 <= it <= 1_000
 pub type SectionNumber = Int where 1 <= it <= 100
-pub type CoreNumber = Int where 1 <= it <= 1_000_000
+pub type CoreNumber = Int where 1 <= it <= max_core_number
+
+pub const max_core_number = 1_000_000
 
 // A distance from the top of a core, through its sections laid end to end.
 pub type Position = Meters where 0 <= it <= 1_000

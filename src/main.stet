@@ -11,6 +11,7 @@ import server/saved_state
 import ./accounts
 import ./core_log
 import ./measurement_types
+import ./measurements
 import ./samples
 import ./scales
 import ./state { admin_rank, database }
@@ -21,6 +22,7 @@ fn add_routes(edit router: http.Router<Text>) {
   core_log.add_routes(edit router)
   samples.add_routes(edit router)
   scales.add_routes(edit router)
+  measurements.add_routes(edit router)
   router.health("/healthz", () => true)
 }
 

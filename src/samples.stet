@@ -107,8 +107,6 @@ pub fn view(id: Str, sample: Sample, depth_m: Meters, is_tied: Bool) -> SampleVi
 fn show(_: Reader, id: Str, wanted: OnScale) -> SampleView {
   state = database.state()
   sample = state.samples.get(id) else fail no_such_sample()
-  core = state.cores.get(sample.core)?.core else panic("a sample's core is never removed")
   scale = scales.named(state, wanted.scale)
-  depth = scale.place(state, sample.core, core).depth_of(sample.spot)
-  view(id, sample, depth, scale.lists(state, sample.core))
+  view(id, sample, scale.depth_of(state, sample), scale.lists(state, sample.core))
 }

@@ -6,11 +6,11 @@ import server/verbs { Verbs }
 import ./access { Reader }
 import ./batches { Batch }
 import ./correlation { CoreTies }
-import ./geometry { Core, CoreId }
+import ./geometry { Core, CoreId, Meters }
 import ./names { Name, Remark }
 import ./paging { Listing, Paging }
 import ./placement { PlacedCore, Placement }
-import ./state { database, drilled_scale, Placements, Scale, Signature, State }
+import ./state { database, drilled_scale, Placements, Sample, Scale, Signature, State }
 
 pub fn add_routes(edit router: http.Router<Text>) {
   router.with(batches.options, group => group.write("POST /scales", define))
@@ -34,6 +34,11 @@ fn no_such_scale() -> error.Error { error.not_found("there's no such scale") }
 pub fn KnownScale.place(self, state: State, id: CoreId, core: Core) -> PlacedCore {
   placement = state.placements.get((@name, id)) else Placement.shifted_to(core.top)
   PlacedCore { core, placement }
+}
+
+pub fn KnownScale.depth_of(self, state: State, sample: Sample) -> Meters {
+  core = state.cores.get(sample.core)?.core else panic("a sample's core is never removed")
+  @place(state, sample.core, core).depth_of(sample.spot)
 }
 
 pub fn KnownScale.lists(self, state: State, id: CoreId) -> Bool {

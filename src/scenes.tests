@@ -89,3 +89,18 @@ pub const composite_scale = `
     {"section":1,"offset_cm":0,"matches":{"hole":"B","core":1,"section":2,"offset_cm":100}},
     {"section":2,"offset_cm":50,"depth_m":9}]}]}
   `
+
+// Reads a list of samples two at a time, and returns each one's core and depth, as in "A1 0.5000".
+pub fn places_at(reader: TestClient, path: Str) -> Text {
+  var places = List<Text>(), cursor = ""
+  loop {
+    page = reader.get("{path}&limit=2&cursor={cursor}")
+    for i in 0..page.int_at("items.size") {
+      core = page.text_at("items.{i}.hole") + page.json_at("items.{i}.core")
+      places.push("{core} {page.json_at("items.{i}.depth_m")}")
+    }
+
+    if page.json_at("next") == "null" { return places.join(", ") }
+    cursor = page.text_at("next")
+  }
+}

@@ -32,6 +32,15 @@ pub data Sample {
 
 pub data Withdrawal { reason: Remark, signed: Signature }
 
+// `standing` has the samples that aren't withdrawn, by core, type and spot.
+pub data SampleIndexes { standing: store.Index<(CoreId, Text, Spot)> }
+
+pub SampleIndexes is store.Indexes<Text, Sample> {
+  fn add_keys(edit self, _id: Text, sample: Sample) {
+    if sample.withdrawal is none { @standing.add((sample.core, sample.type, sample.spot)) }
+  }
+}
+
 // What the correlator sent. Where that puts each core is worked out once, and is in `placements`.
 pub data Scale { description: Remark, cores: List<CoreTies>, defined: Signature }
 
@@ -44,8 +53,8 @@ pub type State {
   pub roles: store.Table<Text, List<Role>> = store.Table(),       // by member id
   pub types: store.Table<Text, MeasurementType> = store.Table(),  // by name
   pub cores: store.Table<CoreId, LoggedCore> = store.Table(),
-  pub samples: store.Table<Text, Sample> = store.Table(),  // by id
-  pub scales: store.Table<Text, Scale> = store.Table(),    // by name
+  pub samples: store.Table<Text, Sample, store.InMemory, SampleIndexes> = store.Table(),  // by id
+  pub scales: store.Table<Text, Scale> = store.Table(),                                   // by name
   pub placements: Placements = store.Table(),
 }
 

@@ -1,0 +1,96 @@
+// Merges the samples of many cores into one list in order of depth, a page at a time.
+import error
+import server/http
+import ./geometry { CoreId, Meters, Spot }
+import ./measurement_types
+import ./names { Name }
+import ./paging { Listing, Paging }
+import ./placement { PlacedCore }
+import ./samples { SampleView }
+import ./scales { KnownScale }
+import ./state { State }
+
+// The samples that a reader wants. Both depths are inclusive.
+pub data Selection is http.Query { type: Name, from_m: Meters? = none, to_m: Meters? = none }
+  where from_m is not some(from) or from <= (to_m else from),
+    "must not have from_m deeper than to_m"
+
+// The part of a core to take samples from. Both depths are inclusive.
+pub data Window { id: CoreId, placed: PlacedCore, top: Meters, bottom: Meters }
+
+// A sample's rank in the list. Within a core, this is the order of the index `standing`, because no
+// scale reverses a core.
+data Rank { depth: Meters, core: CoreId, spot: Spot, id: Text }
+Rank is Ordered
+
+// A page ends early once its values have this much text.
+const max_page_text = 2_000_000
+
+// The cursor is the id of the last sample sent. Its rank is the same whenever it's worked out.
+pub fn page(
+  state: State,
+  scale: KnownScale,
+  take windows: List<Window>,
+  wanted: Selection,
+  paging: Paging,
+) -> Listing<SampleView> {
+  _ = measurement_types.named(state, wanted.type)
+  after = if paging.cursor == "" { none } else { some(rank_of(state, scale, paging.cursor)) }
+  for edit window in windows {
+    if wanted.from_m is some(from) { window.top = max(window.top, from) }
+    if wanted.to_m is some(to) { window.bottom = min(window.bottom, to) }
+    if after is some(last) { window.top = max(window.top, last.depth) }
+  }
+
+  windows.retain(window => window.top <= window.bottom)
+  windows.sort_by(window => window.top)
+
+  // One more than fits shows whether there's another page.
+  ranks = first_ranks(state, windows, wanted.type, after, paging.limit + 1)
+  var items = List<SampleView>(), text_size = 0
+  for rank in ranks {
+    if items.size == paging.limit or text_size >= max_page_text {
+      return Listing { items, next: items.last()?.id }
+    }
+
+    sample = state.samples.get(rank.id) else panic("the index had this sample")
+    if sample.value is :text(text) { text_size += text.size }
+    items.push(samples.view(rank.id, sample, rank.depth, scale.lists(state, rank.core)))
+  }
+
+  Listing { items, next: none }
+}
+
+fn rank_of(state: State, scale: KnownScale, id: Str) -> Rank {
+  sample =
+    state.samples.get(id) else fail error.bad_request("that isn't a cursor", code: "bad_cursor")
+  Rank { depth: scale.depth_of(state, sample), core: sample.core, spot: sample.spot, id }
+}
+
+// Returns the first `count` ranks past `after`, in order. The windows are sorted by their tops, so
+// it only has to open those that begin above the last of them.
+fn first_ranks(
+  state: State,
+  windows: [Window],
+  type_name: Str,
+  after: Rank?,
+  count: Int,
+) -> List<Rank> {
+  var kept = Heap<Rank>()  // with the last rank on top
+  for window in windows {
+    if kept.size == count and kept.peek() is some(last) and last.depth < window.top { break }
+    start = window.placed.first_spot_from(window.top) else continue
+    in_core = state.samples.all_by(it => it.standing).under((window.id, type_name))
+    for row in in_core.from((window.id, type_name, start)) {
+      spot = row.value().spot
+      rank = Rank { depth: window.placed.depth_of(spot), core: window.id, spot, id: row.key() }
+      if rank.depth > window.bottom { break }
+      if kept.size == count and kept.peek() is some(last) and last < rank { break }
+      if after is some(sent) and rank <= sent { continue }
+      kept.push(rank, (a, b) => a > b)
+      if kept.size > count { _ = kept.pop((a, b) => a > b) }
+    }
+  }
+
+  kept.unordered().sorted()
+}
