@@ -9,6 +9,7 @@ import server/http
 import server/members
 import server/saved_state
 import ./accounts
+import ./conversions
 import ./core_log
 import ./measurement_types
 import ./measurements
@@ -23,6 +24,7 @@ fn add_routes(edit router: http.Router<Text>) {
   samples.add_routes(edit router)
   scales.add_routes(edit router)
   measurements.add_routes(edit router)
+  conversions.add_routes(edit router)
   router.health("/healthz", () => true)
 }
 

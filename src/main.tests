@@ -24,6 +24,7 @@ fn set_up_party(name: Str) -> Customer {
   log_core(scientist, name, 2, 3)
   expect scientist.post("/scales", renamed(composite_scale, name)).status() == 201
   expect scientist.get("/measurements?type={name}&scale={name}&hole={name}").status() == 200
+  expect scientist.get("/conversions?hole={name}&depth_m=4&from=drilled&to={name}").status() == 200
 
   (reader, stranger) = (member_with("{name}-reader", ["reader"]), sign_up("{name}-stranger"))
   spare = logged_in(name)

@@ -117,6 +117,29 @@ pub fn PlacedCore.first_spot_from(self, depth: Meters) -> Spot? {
   @core.spot_at(Meters.units(units))
 }
 
+// Returns none if the core doesn't have this depth.
+pub fn PlacedCore.spot_at(self, depth: Meters) -> Spot? {
+  claim result == if @top() <= depth <= @bottom() { @first_spot_from(depth) } else { none }
+
+  if depth < @top() { none } else { @first_spot_from(depth) }
+}
+
+// Converting a sample's depth back finds a point with exactly that depth. It's a higher point than
+// the sample only where the scale squeezes them both into the same tenth of a millimeter.
+pub proof fn depths_convert_back(placed: PlacedCore, spot: Spot) {
+  require placed.core.has(spot)
+  claim placed.spot_at(placed.depth_of(spot)) is some(found)
+    and placed.depth_of(found) == placed.depth_of(spot)
+
+  position = placed.core.position_of(spot)
+  depths_follow_positions(placed.placement, 0, position)
+  depths_follow_positions(placed.placement, position, placed.core.length())
+  if placed.spot_at(placed.depth_of(spot)) is some(found) {
+    prove placed.core.position_of(found) <= position
+    depths_follow_positions(placed.placement, placed.core.position_of(found), position)
+  }
+}
+
 // The spec's rule, for every placement that can exist: a sample that was recorded further down a
 // core is never served at a shallower depth.
 pub proof fn samples_keep_their_order(placed: PlacedCore, upper: Spot, lower: Spot) {

@@ -1,0 +1,33 @@
+// The route by which readers convert a depth from one scale to another.
+import json { Json }
+import server/http { Request }
+import server/verbs { Verbs }
+import ./access { Reader }
+import ./core_log
+import ./geometry { Centimeters, Meters }
+import ./names { Name }
+import ./scales
+import ./state { database }
+
+pub fn add_routes(edit router: http.Router<Text>) { router.read("GET /conversions", convert) }
+
+// A depth only means something in one hole, since a scale moves each hole's cores differently.
+data Question is http.Query { hole: Name, depth_m: Meters, from: Text, to: Text }
+
+data Converted { core: Int, section: Int, offset_cm: Centimeters, depth_m: Meters }
+data Answer is Json { points: List<Converted> }
+
+// There's a point for each core that has the depth, so there are two where cores overlap, and none
+// in a gap between them.
+fn convert(_: Reader, request: Request, asked: Question) -> Answer {
+  database.read(request, state => {
+    (from, to) = (scales.named(state, asked.from), scales.named(state, asked.to))
+    points = core_log.in_hole(state, asked.hole).filter_map(((id, row)) => {
+      spot = try from.place(state, id, row.core).spot_at(asked.depth_m)
+      depth_m = to.place(state, id, row.core).depth_of(spot)
+      Converted { core: id.core, section: spot.section, offset_cm: spot.offset, depth_m }
+    })
+
+    Answer { points }
+  })
+}
