@@ -20,6 +20,11 @@ pub fn add_routes(edit router: http.Router<Text>) {
 
 pub fn named(state: State, id: CoreId) -> Core { logged(state, id).core }
 
+// For an id that's in another stored row.
+pub fn in_use(state: State, id: CoreId) -> Core {
+  state.cores.get(id)?.core else panic("a core that's in use is never removed")
+}
+
 pub fn in_hole(state: State, hole: Name) -> List<(CoreId, LoggedCore)> {
   (first, last) = (CoreId { hole, core: 1 }, CoreId { hole, core: max_core_number })
   cores = state.cores.all().from(first).through(last).to_list()

@@ -1,11 +1,11 @@
 // Merges the samples of many cores into one list in order of depth, a page at a time.
 import error
 import server/http
+import ./core_log
 import ./geometry { CoreId, Meters, Spot }
 import ./measurement_types
 import ./names { Name }
 import ./paging { Listing, Paging }
-import ./placement { PlacedCore }
 import ./samples { SampleView }
 import ./scales { KnownScale }
 import ./state { State }
@@ -16,7 +16,7 @@ pub data Selection is http.Query { type: Name, from_m: Meters? = none, to_m: Met
     "must not have from_m deeper than to_m"
 
 // The part of a core to take samples from. Both depths are inclusive.
-pub data Window { id: CoreId, placed: PlacedCore, top: Meters, bottom: Meters }
+pub data Window { id: CoreId, top: Meters, bottom: Meters }
 
 // A sample's rank in the list. Within a core, this is the order of the index `standing`, because no
 // scale reverses a core.
@@ -46,7 +46,7 @@ pub fn page(
   windows.sort_by(window => window.top)
 
   // One more than fits shows whether there's another page.
-  ranks = first_ranks(state, windows, wanted.type, after, paging.limit + 1)
+  ranks = first_ranks(state, scale, windows, wanted.type, after, paging.limit + 1)
   var items = List<SampleView>(), text_size = 0
   for rank in ranks {
     if items.size == paging.limit or text_size >= max_page_text {
@@ -71,6 +71,7 @@ fn rank_of(state: State, scale: KnownScale, id: Str) -> Rank {
 // it only has to open those that begin above the last of them.
 fn first_ranks(
   state: State,
+  scale: KnownScale,
   windows: [Window],
   type_name: Str,
   after: Rank?,
@@ -79,11 +80,12 @@ fn first_ranks(
   var kept = Heap<Rank>()  // with the last rank on top
   for window in windows {
     if kept.size == count and kept.peek() is some(last) and last.depth < window.top { break }
-    start = window.placed.first_spot_from(window.top) else continue
+    placed = scale.place(state, window.id, core_log.in_use(state, window.id))
+    start = placed.first_spot_from(window.top) else continue
     in_core = state.samples.all_by(it => it.standing).under((window.id, type_name))
     for row in in_core.from((window.id, type_name, start)) {
       spot = row.value().spot
-      rank = Rank { depth: window.placed.depth_of(spot), core: window.id, spot, id: row.key() }
+      rank = Rank { depth: placed.depth_of(spot), core: window.id, spot, id: row.key() }
       if rank.depth > window.bottom { break }
       if kept.size == count and kept.peek() is some(last) and last < rank { break }
       if after is some(sent) and rank <= sent { continue }

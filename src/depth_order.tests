@@ -28,7 +28,7 @@ fn state_with(cores: [DrawnCore], value: Value) -> (State, List<Window>) {
     ]) else panic("the bottom is below the top")
     state.cores.put(id, LoggedCore { core, logged: signed() })
     state.placements.put(("s", id), placement)
-    windows.push(Window { id, placed: PlacedCore { core, placement }, top, bottom })
+    windows.push(Window { id, top, bottom })
     for s, sample in drawn.samples {
       spot = Spot {
         section: if sample.is_lower { 2 } else { 1 },

@@ -15,6 +15,7 @@ import ./measurement_types
 import ./measurements
 import ./samples
 import ./scales
+import ./splices
 import ./state { admin_rank, database }
 
 fn add_routes(edit router: http.Router<Text>) {
@@ -25,6 +26,7 @@ fn add_routes(edit router: http.Router<Text>) {
   scales.add_routes(edit router)
   measurements.add_routes(edit router)
   conversions.add_routes(edit router)
+  splices.add_routes(edit router)
   router.health("/healthz", () => true)
 }
 

@@ -4,7 +4,8 @@ import server/access_test { Customer }
 import server/request_search
 import server/scenarios
 import ./scenes {
-  composite_scale, define_type, log_core, logged_in, member_with, record_at, sign_up, with_server,
+  composite_scale, define_type, example_splice, log_core, logged_in, member_with, record_at,
+  sign_up, with_server,
 }
 
 // Both parties share a server, so each needs its own names for the examples' holes and scale.
@@ -25,6 +26,9 @@ fn set_up_party(name: Str) -> Customer {
   expect scientist.post("/scales", renamed(composite_scale, name)).status() == 201
   expect scientist.get("/measurements?type={name}&scale={name}&hole={name}").status() == 200
   expect scientist.get("/conversions?hole={name}&depth_m=4&from=drilled&to={name}").status() == 200
+  expect scientist.post("/splices", renamed(example_splice, name).replace("main", name)).status()
+    == 201
+  expect scientist.get("/splices/{name}/measurements?type={name}").status() == 200
 
   (reader, stranger) = (member_with("{name}-reader", ["reader"]), sign_up("{name}-stranger"))
   spare = logged_in(name)

@@ -42,7 +42,7 @@ fn page(
 
   windows = cores.map(((id, row)) => {
     placed = scale.place(state, id, row.core)
-    Window { id, top: placed.top(), bottom: placed.bottom(), placed }
+    Window { id, top: placed.top(), bottom: placed.bottom() }
   })
 
   depth_order.page(state, scale, windows, wanted, paging)

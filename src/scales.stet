@@ -5,6 +5,7 @@ import server/http { Created, Reply, Request, Response, SignedIn }
 import server/verbs { Verbs }
 import ./access { Reader }
 import ./batches { Batch }
+import ./core_log
 import ./correlation { CoreTies }
 import ./geometry { Core, CoreId, Meters }
 import ./names { Name, Remark }
@@ -37,8 +38,7 @@ pub fn KnownScale.place(self, state: State, id: CoreId, core: Core) -> PlacedCor
 }
 
 pub fn KnownScale.depth_of(self, state: State, sample: Sample) -> Meters {
-  core = state.cores.get(sample.core)?.core else panic("a sample's core is never removed")
-  @place(state, sample.core, core).depth_of(sample.spot)
+  @place(state, sample.core, core_log.in_use(state, sample.core)).depth_of(sample.spot)
 }
 
 pub fn KnownScale.lists(self, state: State, id: CoreId) -> Bool {

@@ -104,3 +104,11 @@ pub fn places_at(reader: TestClient, path: Str) -> Text {
     cursor = page.text_at("next")
   }
 }
+
+// On the scale above, this goes from A-1 to B-1 at 2.75 m, and has a gap from 5.5 to 6 m.
+pub const example_splice = `
+  {"name":"main","scale":"ccsf","pieces":[
+    {"hole":"A","core":2,"top_m":6,"bottom_m":10},
+    {"hole":"A","core":1,"top_m":0.5,"bottom_m":2.75},
+    {"hole":"B","core":1,"top_m":2.75,"bottom_m":5.5}]}
+  `

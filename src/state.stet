@@ -5,6 +5,7 @@ import ./correlation { CoreTies }
 import ./geometry { Core, CoreId, Spot }
 import ./names { Name, Remark }
 import ./placement { Placement }
+import ./splice { Splice }
 import ./values { Accepted, Value }
 
 // Each role includes reading, so `reader` is for someone who does nothing else.
@@ -49,6 +50,8 @@ pub type Placements = store.Table<(Text, CoreId), Placement>  // by scale and co
 // The scale that's always there, and that moves no core.
 pub const drilled_scale = "drilled"
 
+pub data SavedSplice { description: Remark, scale: Name, splice: Splice, defined: Signature }
+
 pub type State {
   pub roles: store.Table<Text, List<Role>> = store.Table(),       // by member id
   pub types: store.Table<Text, MeasurementType> = store.Table(),  // by name
@@ -56,6 +59,7 @@ pub type State {
   pub samples: store.Table<Text, Sample, store.InMemory, SampleIndexes> = store.Table(),  // by id
   pub scales: store.Table<Text, Scale> = store.Table(),                                   // by name
   pub placements: Placements = store.Table(),
+  pub splices: store.Table<Text, SavedSplice> = store.Table(),  // by name
 }
 
 pub State is store.Tables
@@ -82,7 +86,7 @@ pub State is saved_state.Stored {
   // This runs after every change, whichever route made it. If a rule is broken, nothing is saved.
   fn rules(before: State, after: State, edit tx: Tx) {
     // A new table won't compile until it's listed here.
-    State { roles, types, cores, samples, scales, placements } = after
+    State { roles, types, cores, samples, scales, placements, splices } = after
 
     by_admin = roles.all_changes(before.roles, (_, _, _) => tx.role >= admin_rank)
     kept_by_admin = tx.keeps_rule("only an admin changes roles", by_admin)
@@ -127,5 +131,13 @@ pub State is saved_state.Stored {
     kept_scales_added =
       tx.keeps_rule("a correlator adds a scale, which never changes", scales_added and placed_once)
     proved require kept_scales_added
+
+    splices_added = splices.all_changes(before.splices, (_, was, now) => {
+      is_correlator and was is none and now is some(saved) and after.has_scale(saved.scale)
+    })
+
+    kept_splices_added =
+      tx.keeps_rule("a correlator adds a splice, which never changes", splices_added)
+    proved require kept_splices_added
   }
 }

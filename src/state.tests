@@ -1,6 +1,7 @@
 // These tests break each rule in `State.rules` on purpose. The routes never do, so nothing else
 // would notice if a rule were weakened or removed.
 import ./geometry { CoreNumber, DrilledDepth, SectionNumber }
+import ./splice { Piece }
 
 fn signature() -> Signature { Signature { by: "ann", at: Moment.epoch() } }
 
@@ -28,6 +29,12 @@ fn add_scale(edit state: State, name: Str, top: DrilledDepth) {
   state.placements.put((name, core_id(2)), Placement.shifted_to(top))
 }
 
+fn splice_of(core: CoreNumber, scale: Name) -> SavedSplice {
+  splice =
+    Splice.of([Piece { core: core_id(core), top: 6, bottom: 7 }]) else panic("it's one piece")
+  SavedSplice { description: "", scale, splice, defined: signature() }
+}
+
 // Each member is named after their one role.
 fn example_state() -> State {
   var state = State {}
@@ -38,6 +45,8 @@ fn example_state() -> State {
   state.samples.put("w", withdrawn(sample_in(1)))
   state.cores.put(core_id(2), core_at(3))
   add_scale(edit state, "ccsf", 4)
+  state.cores.put(core_id(3), core_at(6))
+  state.splices.put("main", splice_of(3, "ccsf"))
   state
 }
 
@@ -101,4 +110,12 @@ test "a correlator adds a scale, which never changes" {
   expect not is_allowed("correlator", state => {
     state.placements.put((each("ccsf", "drilled", "mcd"), core_id(1)), Placement.shifted_to(5))
   })
+}
+
+test "a correlator adds a splice, which never changes" {
+  expect is_allowed("correlator", state => state.splices.put("new", splice_of(3, "drilled")))
+  expect not is_allowed("lab_lead", state => state.splices.put("new", splice_of(3, "drilled")))
+  expect not is_allowed("correlator", state => state.splices.put("new", splice_of(3, "mcd")))
+  expect not is_allowed("correlator", state => state.splices.put("main", splice_of(3, "drilled")))
+  expect not is_allowed("correlator", state => state.splices.remove("main"))
 }

@@ -1,0 +1,155 @@
+// The routes by which correlators define continuous records, and readers get their measurements.
+import error
+import format
+import json { Json }
+import server/http { Created, Reply, Request, Response, SignedIn }
+import server/verbs { Verbs }
+import ./access { Reader }
+import ./batches { Batch }
+import ./core_log
+import ./depth_order { Selection, Window }
+import ./geometry { CoreId, CoreNumber, Depth, Meters }
+import ./names { Name, Remark }
+import ./paging { Listing, Paging }
+import ./samples { SampleView }
+import ./scales { KnownScale }
+import ./splice { Piece, Splice }
+import ./state { database, SavedSplice, Signature, State }
+
+pub fn add_routes(edit router: http.Router<Text>) {
+  router.with(batches.options, group => group.write("POST /splices", define))
+  router.read("GET /splices", list)
+  router.read("GET /splices/:name", show)
+  router.read("GET /splices/:name/measurements", measurements)
+}
+
+fn named(state: State, name: Str) -> SavedSplice {
+  state.splices.get(name) else fail error.not_found("there's no such splice")
+}
+
+data GivenPiece { hole: Name, core: CoreNumber, top_m: Depth, bottom_m: Depth }
+  where top_m < bottom_m, "must have its top above its bottom"
+
+data NewSplice is Json {
+  name: Name,
+  description: Remark = "",
+  scale: Name,
+  pieces: Batch<GivenPiece>,
+}
+
+data GapView { top_m: Meters, bottom_m: Meters }
+
+// Wherever a splice is shown, so are its gaps.
+data Coverage { scale: Text, top_m: Meters, bottom_m: Meters, gaps: List<GapView> }
+
+data SpliceSummary is Json {
+  name: Text,
+  description: Text,
+  defined: Signature,
+  coverage: format.Flat<Coverage>,
+}
+
+data SpliceView is Json { summary: format.Flat<SpliceSummary>, pieces: List<GivenPiece> }
+
+data Record { coverage: format.Flat<Coverage>, items: List<SampleView>, next: Text? }
+Record is Json { writes_null = true }
+
+fn coverage(saved: SavedSplice) -> format.Flat<Coverage> {
+  gaps = saved.splice.gaps().map(gap => GapView { top_m: gap.top, bottom_m: gap.bottom })
+  format.Flat(Coverage {
+    scale: saved.scale,
+    top_m: saved.splice.top(),
+    bottom_m: saved.splice.bottom(),
+    gaps,
+  })
+}
+
+fn summary(name: Str, saved: SavedSplice) -> SpliceSummary {
+  SpliceSummary {
+    name,
+    description: saved.description,
+    defined: saved.defined,
+    coverage: coverage(saved),
+  }
+}
+
+fn view(name: Str, saved: SavedSplice) -> SpliceView {
+  pieces = saved.splice.pieces.map(piece => {
+    GivenPiece {
+      hole: piece.core.hole,
+      core: piece.core.core,
+      top_m: piece.top,
+      bottom_m: piece.bottom,
+    }
+  })
+
+  SpliceView { summary: format.Flat(summary(name, saved)), pieces }
+}
+
+fn define(caller: SignedIn<Text>, request: Request, new: NewSplice) -> Response {
+  pieces = new.pieces.map(given => {
+    Piece {
+      core: CoreId { hole: given.hole, core: given.core },
+      top: given.top_m,
+      bottom: given.bottom_m,
+    }
+  })
+
+  database.write(request, caller, (state, tx) => {
+    defined = access.sign_as(state, tx, :correlator)
+    if state.splices.has(new.name) { fail error.conflict("that name is in use", code: "taken") }
+    scale = scales.named(state, new.scale)
+    for i, piece in pieces {
+      check_within_core(state, scale, piece) catch e { fail error.with_field(e, "pieces[{i}]") }
+    }
+
+    splice =
+      Splice.of(pieces) else fail error.new(422, "two of the pieces overlap", code: "overlap")
+    saved = SavedSplice { description: new.description, scale: new.scale, splice, defined }
+    state.splices.insert(new.name, saved)
+    Created(summary(new.name, saved)).respond()
+  })
+}
+
+// A piece that ran past the end of its core would hide a gap.
+fn check_within_core(state: State, scale: KnownScale, piece: Piece) {
+  placed = scale.place(state, piece.core, core_log.named(state, piece.core))
+  (top, bottom) = (placed.top(), placed.bottom())
+  if piece.top < top or bottom < piece.bottom {
+    fail error.new(
+      422,
+      "goes beyond its core, which is at {top} to {bottom} m",
+      code: "outside_core",
+    )
+  }
+}
+
+fn list(_: Reader, request: Request, paging: Paging) -> Listing<SpliceSummary> {
+  database.read(request, state => {
+    Listing(
+      state.splices.all().page(paging.cursor, paging.limit, (name, row) => summary(name, row))
+    )
+  })
+}
+
+fn show(_: Reader, name: Str) -> SpliceView { view(name, named(database.state(), name)) }
+
+fn measurements(
+  _: Reader,
+  request: Request,
+  name: Str,
+  wanted: Selection,
+  paging: Paging,
+) -> Record {
+  database.read(request, state => {
+    saved = named(state, name)
+    scale = scales.named(state, saved.scale)
+    windows = List.filled_by(saved.splice.pieces.size, i => {
+      piece = saved.splice.pieces[i]
+      Window { id: piece.core, top: piece.top, bottom: saved.splice.last_depth_from(i) }
+    })
+
+    page = depth_order.page(state, scale, windows, wanted, paging)
+    Record { coverage: coverage(saved), items: page.items, next: page.next }
+  })
+}

@@ -1,0 +1,81 @@
+import server/scenarios { TestClient }
+import ./scenes {
+  composite_scale, drill_two_holes, example_splice, member_with, places_at, record_at, with_server,
+}
+
+// On ccsf, A-1 is at 0 to 3 m, B-1 at 2.5 to 5.5 m, and A-2 at 5 to 10 m.
+fn correlated_holes() -> TestClient {
+  ann = drill_two_holes()
+  expect ann.post("/scales", composite_scale).status() == 201
+  ann
+}
+
+const example_gaps = `[{"top_m":5.5000,"bottom_m":6.0000}]`
+
+test "a correlator defines a splice once, and its gaps are shown wherever it is" with scenarios {
+  with_server(() => {
+    (ann, tech) = (correlated_holes(), member_with("tom", ["technician"]))
+    expect tech.post("/splices", example_splice).status() == 403
+    expect ann.post("/splices", example_splice).json_at("gaps") == example_gaps
+    expect ann.post("/splices", example_splice).status() == 409
+
+    shown = tech.get("/splices/main")
+    expect shown.json_at("top_m") == "0.5000" and shown.json_at("bottom_m") == "10.0000"
+    expect shown.json_at("gaps") == example_gaps and shown.text_at("pieces.1.hole") == "B"
+    expect tech.get("/splices").json_at("items.0.gaps") == example_gaps
+    expect tech.get("/splices/main/measurements?type=ms&to_m=1").json_at("gaps") == example_gaps
+    expect tech.get("/splices/other").status() == 404
+  })
+}
+
+test "a splice takes each depth from one core, even where pieces touch" with scenarios {
+  with_server(() => {
+    ann = correlated_holes()
+    _ = record_at(ann, "ms", "A", 1, [(1, 49.99), (1, 50), (2, 124.99), (2, 125), (2, 150)])
+    _ = record_at(ann, "ms", "B", 1, [(1, 24.99), (1, 25), (2, 150)])
+    _ = record_at(ann, "ms", "A", 2, [(1, 25), (1, 49.99), (1, 50), (2, 150)])
+    expect ann.post("/splices", example_splice).status() == 201
+
+    path = "/splices/main/measurements?type=ms"
+    expect places_at(ann, path)
+      == "A1 0.5000, A1 2.7499, B1 2.7500, B1 5.5000, A2 6.0000, A2 10.0000"
+    expect places_at(ann, "{path}&from_m=2.75&to_m=5.9") == "B1 2.7500, B1 5.5000"
+  })
+}
+
+test "a splice may go back to a core that it has left" with scenarios {
+  with_server(() => {
+    ann = drill_two_holes()
+    _ = record_at(ann, "ms", "A", 1, [(2, 40), (2, 70), (2, 120)])
+    _ = record_at(ann, "ms", "B", 1, [(1, 25), (1, 75)])
+    body = `
+      {"name":"patched","scale":"drilled","pieces":[
+        {"hole":"A","core":1,"top_m":0,"bottom_m":2},
+        {"hole":"B","core":1,"top_m":2,"bottom_m":2.5},
+        {"hole":"A","core":1,"top_m":2.5,"bottom_m":3}]}
+      `
+    expect ann.post("/splices", body).json_at("gaps") == "[]"
+    expect places_at(ann, "/splices/patched/measurements?type=ms")
+      == "A1 1.9000, B1 2.2500, A1 2.7000"
+  })
+}
+
+fn post_with(client: TestClient, part: Str, replacement: Str) -> scenarios.Reply {
+  client.post("/splices", example_splice.replace(part, replacement))
+}
+
+test "pieces can't overlap, or hide a gap by going beyond their cores" with scenarios {
+  with_server(() => {
+    ann = correlated_holes()
+    expect post_with(ann, `"top_m":2.75`, `"top_m":2.7499`).text_at("error") == "overlap"
+    expect post_with(ann, `"top_m":0.5`, `"top_m":-0.0001`).text_at("error") == "outside_core"
+    too_long = post_with(ann, `"bottom_m":5.5`, `"bottom_m":5.5001`)
+    expect too_long.status() == 422 and too_long.text_at("field") == "pieces[2]"
+    expect too_long.contains("2.5000 to 5.5000 m")
+
+    expect post_with(ann, `"top_m":6`, `"top_m":10`).status() == 400
+    expect post_with(ann, "ccsf", "mcd").status() == 404
+    expect post_with(ann, `"B"`, `"C"`).status() == 404
+    expect ann.get("/splices").int_at("items.size") == 0
+  })
+}
