@@ -14,6 +14,7 @@ import ./state { database, drilled_scale, LoggedCore, Signature, State }
 
 pub fn add_routes(edit router: http.Router<Text>) {
   router.write("POST /cores", add)
+  router.write("DELETE /cores/:hole/:core", remove)
   router.read("GET /cores", list)
   router.read("GET /cores/:hole/:core", show)
 }
@@ -83,6 +84,21 @@ fn add(caller: SignedIn<Text>, request: Request, new: NewCore) -> Response {
 
     state.cores.insert(id, stored)
     Created(view(state, scales.named(state, drilled_scale), id, stored)).respond()
+  })
+}
+
+// This is how a mistyped core is put right. Once it's in use, new lengths would move its samples.
+fn remove(caller: SignedIn<Text>, request: Request, hole: Name, core: CoreNumber) -> Response {
+  id = CoreId { hole, core }
+  database.write(request, caller, (state, tx) => {
+    _ = access.sign_as(state, tx, :technician)
+    _ = logged(state, id)
+    if state.uses_core(id) {
+      fail error.conflict("a sample, a scale or a splice refers to that core", code: "in_use")
+    }
+
+    state.cores.remove(id)
+    http.empty(204)
   })
 }
 

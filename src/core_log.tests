@@ -1,5 +1,7 @@
+import json
+import tasks
 import server/scenarios
-import ./scenes { log_core, member_with, with_server }
+import ./scenes { composite_scale, drill_two_holes, log_core, member_with, record_at, with_server }
 
 test "a technician logs a core once, and it may overlap the next" with scenarios {
   with_server(() => {
@@ -27,5 +29,52 @@ test "a core that couldn't exist, or is given too finely, is refused" with scena
     ] {
       expect tech.post("/cores", body).status() == 400
     }
+  })
+}
+
+test "a mistyped core can be removed and logged again" with scenarios {
+  with_server(() => {
+    ann = drill_two_holes()
+    _ = record_at(ann, "ms", "A", 1, [(1, 0)])
+    expect ann.delete("/cores/A/2").status() == 204 and ann.delete("/cores/A/2").status() == 404
+    log_core(ann, "A", 2, 30)
+    expect ann.get("/cores/A/2").json_at("top_m") == "30.0000"
+  })
+}
+
+type Use = sample | withdrawn_sample | match_on_scale | piece
+
+test "a core can't be removed once anything refers to it" with scenarios {
+  use = each(Use.all)
+  with_server(() => {
+    ann = drill_two_holes()
+    match use {
+      :sample => _ = record_at(ann, "ms", "A", 1, [(1, 0)])
+      :withdrawn_sample => {
+        body =
+          json.object().put("samples", record_at(ann, "ms", "A", 1, [(1, 0)])).put("reason", "")
+        expect ann.post("/withdrawals", body.finish()).status() == 204
+      }
+      :match_on_scale => expect ann.post("/scales", composite_scale).status() == 201
+      :piece => {
+        body =
+          `{"name":"s","scale":"drilled","pieces":[{"hole":"A","core":1,"top_m":0,"bottom_m":1}]}`
+        expect ann.post("/splices", body).status() == 201
+      }
+    }
+
+    expect ann.delete("/cores/A/1").text_at("error") == "in_use"
+  })
+}
+
+test "when a core is removed just as it's sampled, only one of the two succeeds" with scenarios {
+  with_server(() => {
+    ann = drill_two_holes()
+    body = `{"type":"ms","hole":"A","core":1,"samples":[{"section":1,"offset_cm":0,"value":1}]}`
+    statuses = simulate(only: [], () => tasks.map_index(2, i => {
+      if i == 0 { ann.post("/samples", body).status() } else { ann.delete("/cores/A/1").status() }
+    }))
+
+    expect statuses == [201, 409] or statuses == [404, 204]
   })
 }

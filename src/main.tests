@@ -29,6 +29,9 @@ fn set_up_party(name: Str) -> Customer {
   expect scientist.post("/splices", renamed(example_splice, name).replace("main", name)).status()
     == 201
   expect scientist.get("/splices/{name}/measurements?type={name}").status() == 200
+  log_core(scientist, name, 3, 6)
+  expect scientist.delete("/cores/{name}/3").status() == 204
+  log_core(scientist, name, 3, 6.5)
 
   (reader, stranger) = (member_with("{name}-reader", ["reader"]), sign_up("{name}-stranger"))
   spare = logged_in(name)

@@ -33,17 +33,36 @@ pub data Sample {
 
 pub data Withdrawal { reason: Remark, signed: Signature }
 
-// `standing` has the samples that aren't withdrawn, by core, type and spot.
-pub data SampleIndexes { standing: store.Index<(CoreId, Text, Spot)> }
+pub data SampleIndexes {
+  standing: store.Index<(CoreId, Text, Spot)>,  // by core, type and spot
+  withdrawn: store.Index<CoreId>,
+}
 
 pub SampleIndexes is store.Indexes<Text, Sample> {
   fn add_keys(edit self, _id: Text, sample: Sample) {
-    if sample.withdrawal is none { @standing.add((sample.core, sample.type, sample.spot)) }
+    if sample.withdrawal is none {
+      @standing.add((sample.core, sample.type, sample.spot))
+    } else {
+      @withdrawn.add(sample.core)
+    }
   }
 }
 
 // What the correlator sent. Where that puts each core is worked out once, and is in `placements`.
 pub data Scale { description: Remark, cores: List<CoreTies>, defined: Signature }
+
+pub data ScaleIndexes { cores: store.Index<CoreId> }  // those that it lists or matches
+
+pub ScaleIndexes is store.Indexes<Text, Scale> {
+  fn add_keys(edit self, _name: Text, scale: Scale) {
+    for entry in scale.cores {
+      @cores.add(entry.id())
+      for tie in entry.ties {
+        if tie.matches is some(point) { @cores.add(point.id()) }
+      }
+    }
+  }
+}
 
 pub type Placements = store.Table<(Text, CoreId), Placement>  // by scale and core
 
@@ -52,14 +71,23 @@ pub const drilled_scale = "drilled"
 
 pub data SavedSplice { description: Remark, scale: Name, splice: Splice, defined: Signature }
 
+pub data SpliceIndexes { cores: store.Index<CoreId> }
+
+pub SpliceIndexes is store.Indexes<Text, SavedSplice> {
+  fn add_keys(edit self, _name: Text, saved: SavedSplice) {
+    for piece in saved.splice.pieces { @cores.add(piece.core) }
+  }
+}
+
 pub type State {
   pub roles: store.Table<Text, List<Role>> = store.Table(),       // by member id
   pub types: store.Table<Text, MeasurementType> = store.Table(),  // by name
   pub cores: store.Table<CoreId, LoggedCore> = store.Table(),
   pub samples: store.Table<Text, Sample, store.InMemory, SampleIndexes> = store.Table(),  // by id
-  pub scales: store.Table<Text, Scale> = store.Table(),                                   // by name
+  pub scales: store.Table<Text, Scale, store.InMemory, ScaleIndexes> = store.Table(),     // by name
   pub placements: Placements = store.Table(),
-  pub splices: store.Table<Text, SavedSplice> = store.Table(),  // by name
+  // by name
+  pub splices: store.Table<Text, SavedSplice, store.InMemory, SpliceIndexes> = store.Table(),
 }
 
 pub State is store.Tables
@@ -71,6 +99,14 @@ pub fn State.has_role(self, member_id: Str, role: Role) -> Bool {
 }
 
 pub fn State.has_scale(self, name: Str) -> Bool { name == drilled_scale or @scales.has(name) }
+
+// Returns whether any sample, scale or splice refers to the core.
+pub fn State.uses_core(self, id: CoreId) -> Bool {
+  @samples.all_by(it => it.standing).under(id).count() > 0
+    or @samples.count_by(it => it.withdrawn, id) > 0
+    or @scales.count_by(it => it.cores, id) > 0
+    or @splices.count_by(it => it.cores, id) > 0
+}
 
 fn State.has_place_for(self, sample: Sample) -> Bool {
   @types.has(sample.type) and @cores.get(sample.core) is some(row) and row.core.has(sample.spot)
@@ -98,9 +134,13 @@ pub State is saved_state.Stored {
     proved require kept_types_added
 
     is_technician = before.has_role(tx.user_id, :technician)
-    cores_added = cores.all_changes(before.cores, (_, was, _) => is_technician and was is none)
-    kept_cores_added = tx.keeps_rule("a technician adds a core, which never changes", cores_added)
-    proved require kept_cores_added
+    cores_fixed = cores.all_changes(before.cores, (id, was, now) => {
+      is_technician and (was is none or (now is none and not after.uses_core(id)))
+    })
+
+    kept_cores_fixed =
+      tx.keeps_rule("a technician adds a core, or removes an unused one", cores_fixed)
+    proved require kept_cores_fixed
 
     samples_fixed = samples.all_changes(before.samples, (_, was, now) => match (was, now) {
       (some(earlier), some(later)) => is_technician and later.is_withdrawn_copy_of(earlier)

@@ -1,5 +1,6 @@
 // These tests break each rule in `State.rules` on purpose. The routes never do, so nothing else
 // would notice if a rule were weakened or removed.
+import ./correlation { GivenTie }
 import ./geometry { CoreNumber, DrilledDepth, SectionNumber }
 import ./splice { Piece }
 
@@ -25,7 +26,13 @@ fn withdrawn(sample: Sample, reason: Remark = "smeared") -> Sample {
 }
 
 fn add_scale(edit state: State, name: Str, top: DrilledDepth) {
-  state.scales.put(name, Scale { description: "", cores: [], defined: signature() })
+  entry = CoreTies {
+    hole: "A",
+    core: 2,
+    ties: [GivenTie { section: 1, offset_cm: 0, depth_m: top }],
+  }
+
+  state.scales.put(name, Scale { description: "", cores: [entry], defined: signature() })
   state.placements.put((name, core_id(2)), Placement.shifted_to(top))
 }
 
@@ -47,6 +54,7 @@ fn example_state() -> State {
   add_scale(edit state, "ccsf", 4)
   state.cores.put(core_id(3), core_at(6))
   state.splices.put("main", splice_of(3, "ccsf"))
+  state.cores.put(core_id(4), core_at(9))
   state
 }
 
@@ -73,11 +81,13 @@ test "a lab lead adds a type, which never changes" {
   expect not is_allowed("lab_lead", state => state.types.remove("color"))
 }
 
-test "a technician adds a core, which never changes" {
+test "a technician adds a core, or removes an unused one" {
   expect is_allowed("technician", state => state.cores.put(core_id(9), core_at(3)))
   expect not is_allowed("correlator", state => state.cores.put(core_id(9), core_at(3)))
   expect not is_allowed("technician", state => state.cores.put(core_id(1), core_at(3)))
-  expect not is_allowed("technician", state => state.cores.remove(core_id(1)))
+  expect not is_allowed("technician", state => state.cores.remove(core_id(each(1, 2, 3))))
+  expect is_allowed("technician", state => state.cores.remove(core_id(4)))
+  expect not is_allowed("correlator", state => state.cores.remove(core_id(4)))
 }
 
 fn may_save(user_id: Str, id: Str, sample: Sample) -> Bool {
