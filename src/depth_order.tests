@@ -27,7 +27,7 @@ fn state_with(cores: [DrawnCore], value: Value) -> (State, List<Window>) {
       Tie { position: 0.0004, depth: bottom },
     ]) else panic("the bottom is below the top")
     state.cores.put(id, LoggedCore { core, logged: signed() })
-    state.placements.put(("s", id), placement)
+    state.placements.put(("s", id), Frozen.of(placement))
     windows.push(Window { id, top, bottom })
     for s, sample in drawn.samples {
       spot = Spot {

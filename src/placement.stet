@@ -80,8 +80,8 @@ pub proof fn depths_follow_positions(placement: Placement, upper: Position, lowe
   claim placement.depth_at(upper) <= placement.depth_at(lower)
 }
 
-// A core as one scale has it.
-pub data PlacedCore { core: Core, placement: Placement }
+// A core as one scale has it. The placement is shared, since it may have many thousands of ties.
+pub data PlacedCore { core: Core, placement: Frozen<Placement> }
 
 pub fn PlacedCore.top(self) -> Meters { @placement.depth_at(0) }
 

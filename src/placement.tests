@@ -5,7 +5,7 @@ fn tied(pairs: [(Position, Depth)]) -> Placement? {
 // A core of 3 m, whose second half meter is doubled, and whose second meter is halved.
 fn example() -> PlacedCore {
   placement = tied([(2, 11.5), (0.5, 10), (1, 11)]) else panic("these ties are in order")
-  PlacedCore { core: Core { top: 8, sections: [150, 150] }, placement }
+  PlacedCore { core: Core { top: 8, sections: [150, 150] }, placement: Frozen.of(placement) }
 }
 
 test "a core is stretched between its ties, and shifted outside them" {

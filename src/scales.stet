@@ -33,7 +33,7 @@ fn no_such_scale() -> error.Error { error.not_found("there's no such scale") }
 
 // A core that the scale doesn't list stays at its drilled depth.
 pub fn KnownScale.place(self, state: State, id: CoreId, core: Core) -> PlacedCore {
-  placement = state.placements.get((@name, id)) else Placement.shifted_to(core.top)
+  placement = state.placements.get((@name, id)) else Frozen.of(Placement.shifted_to(core.top))
   PlacedCore { core, placement }
 }
 
@@ -71,7 +71,7 @@ fn save_placements(edit saved: Placements, name: Str, placements: Map<CoreId, Pl
     key.0 == name or identical(saved.row(key), (old saved).row(key))
   }
 
-  for id, placement in placements { saved.insert((name, id), placement) }
+  for id, placement in placements { saved.insert((name, id), Frozen.of(placement)) }
 }
 
 fn list(_: Reader, request: Request, paging: Paging) -> Listing<ScaleSummary> {

@@ -64,7 +64,7 @@ pub ScaleIndexes is store.Indexes<Text, Scale> {
   }
 }
 
-pub type Placements = store.Table<(Text, CoreId), Placement>  // by scale and core
+pub type Placements = store.Table<(Text, CoreId), Frozen<Placement>>  // by scale and core
 
 // The scale that's always there, and that moves no core.
 pub const drilled_scale = "drilled"

@@ -33,7 +33,7 @@ fn add_scale(edit state: State, name: Str, top: DrilledDepth) {
   }
 
   state.scales.put(name, Scale { description: "", cores: [entry], defined: signature() })
-  state.placements.put((name, core_id(2)), Placement.shifted_to(top))
+  state.placements.put((name, core_id(2)), Frozen.of(Placement.shifted_to(top)))
 }
 
 fn splice_of(core: CoreNumber, scale: Name) -> SavedSplice {
@@ -118,7 +118,10 @@ test "a correlator adds a scale, which never changes" {
   expect not is_allowed("correlator", state => state.scales.remove("ccsf"))
   expect not is_allowed("correlator", state => state.placements.remove(("ccsf", core_id(2))))
   expect not is_allowed("correlator", state => {
-    state.placements.put((each("ccsf", "drilled", "mcd"), core_id(1)), Placement.shifted_to(5))
+    state.placements.put(
+      (each("ccsf", "drilled", "mcd"), core_id(1)),
+      Frozen.of(Placement.shifted_to(5)),
+    )
   })
 }
 
