@@ -5,10 +5,12 @@ import server/http { Anyone, NoLimit, Request, Response, SignedIn, Staff }
 import server/members
 import server/verbs { Verbs }
 import ./access
+import ./paging { Listing, Paging }
 import ./state { database, Role }
 
 pub fn add_routes(edit router: http.Router<Text>) {
   router.write("POST /logout", log_out)
+  router.read("GET /members", list)
   router.write("PUT /members/:name/roles", set_roles)
 
   // These hash a password, so they get a longer time limit.
@@ -29,6 +31,19 @@ fn log_in(_: Anyone<NoLimit>, request: Request) -> Response {
 
 fn log_out(caller: SignedIn<Text>, request: Request) -> Response {
   members.log_out(request, caller, database)
+}
+
+data MemberView is Json { name: Text, roles: List<Role> }
+
+// In the order that they joined, so those who are waiting for a role are near the end.
+fn list(_: Staff<Text>, paging: Paging) -> Listing<MemberView> {
+  (state, page) = (database.state(), database.members().list(paging.cursor, paging.limit))
+  items = page.items.map(member => MemberView {
+    name: member.name,
+    roles: state.roles.get(member.id) else [],
+  })
+
+  Listing { items, next: page.next }
 }
 
 data Roles is Json { roles: List<Role> }

@@ -23,3 +23,14 @@ test "a member reads only while they have a role" with scenarios {
     expect ann.get("/types").status() == 403
   })
 }
+
+test "only an admin sees who has which roles" with scenarios {
+  with_server(() => {
+    (chief, ann) = (logged_in("chief"), member_with("ann", ["lab_lead"]))
+    expect ann.get("/members").status() == 403
+    first = chief.get("/members?limit=1")
+    expect first.json_at("items") == `[{"name":"chief","roles":[]}]`
+    rest = chief.get("/members?cursor={first.text_at("next")}")
+    expect rest.json_at("items") == `[{"name":"ann","roles":["lab_lead"]}]`
+  })
+}
