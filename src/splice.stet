@@ -38,9 +38,17 @@ spec fn none_overlap(pieces: [Piece]) -> Bool {
   }
 }
 
-pub fn Splice.top(self) -> Depth { @pieces[0].top }
+pub fn Splice.top(self) -> Depth {
+  claim every piece in @pieces { result <= piece.top }
 
-pub fn Splice.bottom(self) -> Depth { @pieces[@pieces.size - 1].bottom }
+  @pieces[0].top
+}
+
+pub fn Splice.bottom(self) -> Depth {
+  claim every piece in @pieces { piece.bottom <= result }
+
+  @pieces[@pieces.size - 1].bottom
+}
 
 // Piece i supplies the record from its top down to this depth, inclusive. Where two pieces touch,
 // that depth is the lower one's.
