@@ -15,3 +15,19 @@
 5. I can have any sample on any scale, and reading page by page gives me each one once, in order of depth.
 6. A depth that I quoted from a scale is still the same tomorrow.
 7. Only lab leads define measurement types, only technicians record, and only correlators define scales and continuous records. Someone with no role sees nothing.
+
+## Other rules
+- Names are compared exactly, so `U1313A` and `u1313a` are two holes. A hole exists while it has a core.
+- Cores may overlap or leave gaps, and nothing compares one core's drilled depth with another's.
+- A core catcher is logged as the core's last section.
+- The bottom of one section and the top of the next are the same point. A conversion names it by the upper section.
+- A depth on a scale may be negative, as when the first core is shifted up.
+- Samples at the same depth are listed by hole, core, section and offset, and then in the order that they were recorded.
+- Several samples of one type may share a section and offset.
+- A sample that's recorded while someone is paging is on a later page only if it comes after their cursor.
+- A page of samples ends early once it has 2 MB of text values.
+- An unknown field in a body is refused, but an unknown query parameter is ignored.
+- Withdrawing is final. Withdrawing a sample again keeps the first reason, and a withdrawn sample still keeps its core from being removed.
+- Any technician may withdraw any sample, or remove any unused core.
+- An admin has no other role, and so can't read, until they give themselves one.
+- Accounts aren't deleted, so that every row's author stays known. Taking away a member's roles ends their access.

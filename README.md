@@ -1,3 +1,85 @@
 # Drill Core Depth Scales
 
-An HTTP service where shipboard scientists define measurement types and alternative depth scales, and any sample can be served on any scale.
+An HTTP service for sediment cores. Lab leads define measurement types, and technicians record values by section and offset. Correlators define depth scales by shifting and stretching cores between matched points, and pick pieces to form a continuous record, called a *splice*. Readers get measurements on any scale, and convert depths between scales.
+
+## Run it
+
+    stet build
+    ADMIN_NAME=chief ADMIN_PASSWORD='a long password' tmp/main
+
+It listens on `HOST` and `PORT` (127.0.0.1:8080), and saves its data in the folder `DATA` (data). The two settings above create the first admin. The data is also held in memory, where a million samples take about 500 MB, and 3 seconds to load.
+
+## An example
+
+    U=127.0.0.1:8080
+    TOKEN=$(curl -s $U/login --json '{"name":"chief","password":"a long password"}' | sed 's/.*"token":"\([^"]*\)".*/\1/')
+    api() { curl -s -w '\n' -H "Authorization: Bearer $TOKEN" "$@"; }
+    api $U/members/chief/roles -X PUT --json '{"roles":["lab_lead","technician","correlator"]}'
+
+    # A type, a core in each of two holes, and some samples.
+    api $U/types --json '{"name":"caco3","values":{"kind":"number","unit":"wt%","min":0,"max":100}}'
+    api $U/cores --json '{"hole":"A","core":1,"top_m":0,"section_lengths_cm":[150,150]}'
+    api $U/cores --json '{"hole":"B","core":1,"top_m":2,"section_lengths_cm":[150,150]}'
+    api $U/samples --json '{"type":"caco3","hole":"B","core":1,"samples":[
+      {"section":1,"offset_cm":20,"value":41.50},{"section":1,"offset_cm":100,"value":63.2}]}'
+
+    # B-1's top matches a point 2.5 m down A-1, and its first 2 m are stretched to 3 m.
+    api $U/scales --json '{"name":"ccsf","cores":[{"hole":"B","core":1,"ties":[
+      {"section":1,"offset_cm":0,"matches":{"hole":"A","core":1,"section":2,"offset_cm":100}},
+      {"section":2,"offset_cm":50,"depth_m":5.5}]}]}'
+    api "$U/measurements?type=caco3&scale=ccsf"                # at 2.8 m and 4 m
+    api "$U/conversions?hole=B&depth_m=4&from=ccsf&to=drilled" # 3 m
+
+    # This splice has only the second sample, and reports a gap from 3 m to 3.5 m.
+    api $U/splices --json '{"name":"main","scale":"ccsf","pieces":[
+      {"hole":"A","core":1,"top_m":0,"bottom_m":3},{"hole":"B","core":1,"top_m":3.5,"bottom_m":6.5}]}'
+    api "$U/splices/main/measurements?type=caco3"
+
+## Routes
+
+| Route | Who | What it does |
+|-|-|-|
+| `POST /join`, `/login` | anyone | Takes `name` and `password`, and returns a `token`, which `POST /logout` ends. A new member has no role |
+| `GET /members`, `PUT /members/:name/roles` | admin | Lists members, or sets one's `roles`: any of `reader`, `lab_lead`, `technician` and `correlator` |
+| `POST /types` | lab lead | Defines a type, whose `values` have the `kind` `number` (with a `unit`, and maybe `min` and `max`), `choice` (with `choices`) or `text` |
+| `POST /cores` | technician | Logs a core, with its drilled top and its sections' lengths |
+| `DELETE /cores/:hole/:core` | technician | Removes a core, unless a sample, a scale or a splice refers to it |
+| `POST /samples` | technician | Records a batch from one core, all or none, and returns their `ids` |
+| `POST /withdrawals` | technician | Takes `samples` (ids) and a `reason`. Those are then only served by id |
+| `POST /scales`, `/splices` | correlator | Defines one, as described below |
+| `GET /types`, `/scales`, `/splices` | any role | Lists them. Add `/:name` for one in full |
+| `GET /cores`, `/cores/:hole/:core`, `/samples/:id` | any role | Shows them on `?scale=` |
+| `GET /measurements?type=` | any role | Lists samples by depth on `scale`, from each `hole` that's given or else all, and from `from_m` through `to_m` |
+| `GET /splices/:name/measurements?type=` | any role | The same along a splice, with all of its `gaps`. It takes `from_m` and `to_m` |
+| `GET /conversions?hole=&depth_m=&from=&to=` | any role | Returns a point for each of the hole's cores that has that depth: two in an overlap, and none in a gap |
+| `GET /healthz` | anyone | Says that the server is up |
+
+- A type, a scale or a splice may have a `description`. None of them can be changed, so a revision takes a new name.
+- A list has `items`, and a `next` to pass as `cursor`. Its `limit` is 1,000, or up to 10,000.
+- A refusal has an `error` code and a `message`, and often the `field` at fault.
+- A write that's repeated with the same `idempotency-key` header is only done once.
+- Lengths are exact to 0.1 mm, and a finer one is refused. A measured number is kept as it was written.
+- A request may have 10,000 samples, cores or pieces, in 4 MB. A core may have 100 sections of up to 10 m, and a depth may be up to 100 km.
+
+**Scales.** The default scale, `drilled`, is a core's drilled top plus the length of core above the sample. Any other lists cores with *ties*. A tie pins a section and offset to a `depth_m`, or to the point that it `matches` in another core, which has to be listed earlier or not at all. A core is stretched evenly between its ties, rounding down to 0.1 mm, and is only shifted outside them, so one tie is a plain shift. Ties have to go strictly deeper as they go down the core, or the scale is refused with `reverses_order`. A core that isn't listed stays at its drilled depth, with `is_tied` false. A conversion takes the highest point in the core that's at least as deep as the depth given.
+
+**Splices.** Each piece is a range of depths on the splice's scale, and has to lie within its core. Pieces may touch but not overlap, and where two touch, that depth is the lower one's. Each space between two pieces is a gap, which doesn't include its own ends.
+
+## What's proved, and what's tested
+
+These are proved for every input, taking the store library's word for what it saves:
+- No route changes a sample's section, offset or value, or removes a sample.
+- On no scale does a sample from further down a core get a shallower depth. A core's ties are refused exactly when there are none, or two of them are out of order or share a point or a depth, and each tie gets its own depth.
+- Within a core, a sample's depth on a scale converts back to a point with that same depth.
+- A splice's pieces are refused exactly when there are none or two overlap, and no depth belongs to two pieces.
+- Each depth from a splice's top to its bottom either belongs to a piece or is in a reported gap, and never both.
+- No route edits a type, a core, a scale or a splice once it's saved, or removes any of those but a core.
+- No write to types, cores, samples, scales, splices or roles is saved without the role that it needs.
+
+These are only tested:
+- The even stretch between ties, against floating-point arithmetic, and working out the depth of a matched point.
+- Finding, ordering and paging the samples for a reply, against a plain model, and putting the proved depths and gaps into it.
+- That a piece lies within its core, and that a value fits its type.
+- Finding what refers to a core before it's removed.
+- Looking up a member's roles, and that someone with none can't read.
+- That accepted writes survive crashes and power failures, and that writes at the same moment don't mix.

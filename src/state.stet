@@ -79,14 +79,14 @@ pub SpliceIndexes is store.Indexes<Text, SavedSplice> {
   }
 }
 
+// The key is a member's id in `roles`, a sample's id in `samples`, and otherwise a name.
 pub type State {
-  pub roles: store.Table<Text, List<Role>> = store.Table(),       // by member id
-  pub types: store.Table<Text, MeasurementType> = store.Table(),  // by name
+  pub roles: store.Table<Text, List<Role>> = store.Table(),
+  pub types: store.Table<Text, MeasurementType> = store.Table(),
   pub cores: store.Table<CoreId, LoggedCore> = store.Table(),
-  pub samples: store.Table<Text, Sample, store.InMemory, SampleIndexes> = store.Table(),  // by id
-  pub scales: store.Table<Text, Scale, store.InMemory, ScaleIndexes> = store.Table(),     // by name
+  pub samples: store.Table<Text, Sample, store.InMemory, SampleIndexes> = store.Table(),
+  pub scales: store.Table<Text, Scale, store.InMemory, ScaleIndexes> = store.Table(),
   pub placements: Placements = store.Table(),
-  // by name
   pub splices: store.Table<Text, SavedSplice, store.InMemory, SpliceIndexes> = store.Table(),
 }
 
