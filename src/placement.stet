@@ -23,7 +23,6 @@ pub fn Placement.of(ties: [Tie]) -> Placement? {
 
   sorted = ties.sorted_by(tie => tie.position)
   if sorted.is_empty() { return none }
-  proof permutation_all_pairs(ties, sorted, (a, b) => are_consistent(a, b))
   for i in 1..sorted.size {
     invariant every j in 0..i {
       every k in 0..j { sorted[k].is_above(sorted[j]) }
@@ -148,6 +147,7 @@ pub proof fn samples_keep_their_order(placed: PlacedCore, upper: Spot, lower: Sp
     or (upper.section == lower.section and upper.offset <= lower.offset)
   claim placed.depth_of(upper) <= placed.depth_of(lower)
 
+  // A spot becomes a position, and that becomes a depth. Each of those steps keeps the order.
   geometry.positions_follow_spots(placed.core, upper, lower)
   depths_follow_positions(
     placed.placement,

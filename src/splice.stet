@@ -18,7 +18,6 @@ pub fn Splice.of(pieces: [Piece]) -> Splice? {
 
   sorted = pieces.sorted_by(piece => piece.top)
   if sorted.is_empty() { return none }
-  proof permutation_all_pairs(pieces, sorted, (a, b) => are_apart(a, b))
   for i in 1..sorted.size {
     invariant every j in 0..i {
       every k in 0..j { sorted[k].bottom <= sorted[j].top }
