@@ -5,8 +5,8 @@ import server/access_test { Customer }
 import server/request_search
 import server/scenarios { Reply, TestClient, power_loss, start }
 import ./scenes {
-  composite_scale, define_type, drill_two_holes, places_at, example_splice, log_core, logged_in,
-  member_with, record_at, sign_up, with_server,
+  composite_scale, define_type, drill_two_holes, places_at, example_splice, give_roles, log_core,
+  logged_in, member_with, record_at, sign_up, with_server,
 }
 
 // Both parties share a server, so each needs its own names for the examples' holes and scale.
@@ -14,11 +14,35 @@ fn renamed(body: Str, name: Str) -> Text {
   body.replace("ccsf", name).replace(`"A"`, json.quote(name)).replace(`"B"`, json.quote("{name}-B"))
 }
 
-// Sends each route a request that works, for the searches to copy and vary.
+// The searches make up section numbers, and this core has whichever they pick.
+fn core_with_every_section() -> Text {
+  core = json.object().put("hole", "A").put("core", 1).put("top_m", 0)
+  core.put("section_lengths_cm", List.filled(100, 150)).finish()
+}
+
+const text_sample = `
+  {"type":"ccsf-notes","hole":"A","core":1,"samples":[{"section":1,"offset_cm":1,"value":"ash"}]}
+  `
+
+const one_tie_scale = `
+  {"name":"ccsf-shifted","description":"ccsf","cores":[
+    {"hole":"A","core":1,"ties":[{"section":1,"offset_cm":0,"depth_m":1}]}]}
+  `
+
+// Sends each route a request that works, for the searches to copy and vary. They start from each
+// route's first request, so those are the simplest: a text value, and a scale with one tie.
 fn set_up_party(name: Str) -> Customer {
   scientist = member_with(name, ["lab_lead", "technician", "correlator"])
+  for (path, body) in [
+    ("/types", `{"name":"ccsf-notes","values":{"kind":"text"}}`),
+    ("/cores", core_with_every_section()),
+    ("/samples", text_sample),
+    ("/scales", one_tie_scale),
+  ] {
+    expect scientist.post(path, renamed(body, name)).status() == 201
+  }
+
   define_type(scientist, name)
-  log_core(scientist, name, 1, 0)
   ids = record_at(scientist, name, name, 1, [(1, 10), (2, 150)])
   withdrawal = json.object().put("samples", [ids[0]]).put("reason", name).finish()
   expect scientist.post("/withdrawals", withdrawal).status() == 204
@@ -27,20 +51,21 @@ fn set_up_party(name: Str) -> Customer {
   expect scientist.post("/scales", renamed(composite_scale, name)).status() == 201
   expect scientist.get("/measurements?type={name}&scale={name}&hole={name}").status() == 200
   expect scientist.get("/conversions?hole={name}&depth_m=4&from=drilled&to={name}").status() == 200
-  expect scientist.post("/splices", renamed(example_splice, name).replace("main", name)).status()
-    == 201
+  splice = example_splice.replace(`"main"`, `"ccsf","description":"ccsf"`)
+  expect scientist.post("/splices", renamed(splice, name)).status() == 201
   expect scientist.get("/splices/{name}/measurements?type={name}").status() == 200
   log_core(scientist, name, 3, 6)
   expect scientist.delete("/cores/{name}/3").status() == 204
   log_core(scientist, name, 3, 6.5)
-  expect scientist.post("/types", renamed(`{"name":"ccsf-notes","values":{"kind":"text"}}`, name))
-      .status()
-    == 201
-  note = `{"type":"ccsf-notes","hole":"A","core":1,"samples":[{"section":1,"offset_cm":1,"value":"ash"}]}`
-  expect scientist.post("/samples", renamed(note, name)).status() == 201
 
   (reader, stranger) = (member_with("{name}-reader", ["reader"]), sign_up("{name}-stranger"))
-  spare = logged_in(name)
+
+  // The search lets its `leavers` go on using what's shared, so these two are listed as refused.
+  (dismissed, logged_out) = (member_with("{name}-dismissed", ["technician"]), logged_in(name))
+  _ = record_at(dismissed, name, name, 1, [(1, 20)])
+  give_roles("{name}-dismissed", [])
+  expect logged_out.post("/logout", "").status() == 204
+
   Customer {
     people: [scientist, reader, stranger],
     staff: [logged_in("chief")],
@@ -48,8 +73,9 @@ fn set_up_party(name: Str) -> Customer {
     refused: [
       (reader, "POST PUT DELETE /* except /join /login /logout"),
       (stranger, "/* except /join /login /logout /healthz"),
+      (dismissed, "/* except /join /login /logout /healthz"),
+      (logged_out, "/* except /join /login /healthz"),
     ],
-    leavers: [(spare, spare.new_request("POST", "/logout", ""))],
   }
 }
 

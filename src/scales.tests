@@ -1,3 +1,4 @@
+import json
 import server/scenarios
 import ./scenes { composite_scale, drill_two_holes, log_core, member_with, record_at, with_server }
 
@@ -14,6 +15,23 @@ test "a correlator defines a scale once, and it reads back as it was sent" with 
       == `{"hole":"A","core":1,"section":2,"offset_cm":100.00}`
     expect tech.get("/scales").text_at("items.0.defined.by") == "ann"
     expect tech.get("/scales/drilled").status() == 200 and tech.get("/scales/mcd").status() == 404
+  })
+}
+
+fn described_as(description: Str) -> Text {
+  composite_scale.replace(`"cores"`, `"description":` + json.quote(description) + `,"cores"`)
+}
+
+test "a scale's description is shown wherever the scale is, and has a limit" with scenarios {
+  with_server(() => {
+    (ann, description) = (drill_two_holes(), "Tied on \"ms\" peaks, to ±1 cm")
+    expect ann.post("/scales", described_as("a".repeat(4_001))).status() == 400
+    expect ann.post("/scales", described_as(description)).text_at("description") == description
+    expect ann.post("/scales", composite_scale.replace("ccsf", "plain")).status() == 201
+
+    expect ann.get("/scales/ccsf").text_at("description") == description
+    expect ann.get("/scales").text_at("items.0.description") == description
+    expect ann.get("/scales/plain").text_at("description") == ""
   })
 }
 

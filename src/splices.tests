@@ -64,6 +64,16 @@ fn post_with(client: TestClient, part: Str, replacement: Str) -> scenarios.Reply
   client.post("/splices", example_splice.replace(part, replacement))
 }
 
+test "a splice's description is shown wherever the splice is" with scenarios {
+  with_server(() => {
+    ann = correlated_holes()
+    reply = post_with(ann, `"scale"`, `"description":"Avoids the ash","scale"`)
+    expect reply.text_at("description") == "Avoids the ash"
+    expect ann.get("/splices/main").text_at("description") == "Avoids the ash"
+    expect ann.get("/splices").text_at("items.0.description") == "Avoids the ash"
+  })
+}
+
 test "pieces can't overlap, or hide a gap by going beyond their cores" with scenarios {
   with_server(() => {
     ann = correlated_holes()
