@@ -17,10 +17,22 @@ test "a member reads only while they have a role" with scenarios {
   with_server(() => {
     ann = sign_up("ann")
     expect anonymous().get("/types").status() == 401 and ann.get("/types").status() == 403
+    expect logged_in("chief").get("/types").status() == 403
     give_roles("ann", [each("reader", "lab_lead", "technician", "correlator")])
     expect ann.get("/types").status() == 200
     give_roles("ann", [])
     expect ann.get("/types").status() == 403
+  })
+}
+
+test "a dismissed member can't repeat a write to be shown its reply" with scenarios {
+  with_server(() => {
+    ann = member_with("ann", ["lab_lead"]).with_header("idempotency-key", "first")
+    body = `{"name":"smell","values":{"kind":"text"}}`
+    expect ann.post("/types", body).status() == 201 and ann.post("/types", body).status() == 201
+    give_roles("ann", [])
+    repeated = ann.post("/types", body)
+    expect repeated.status() == 409 and not repeated.contains("smell")
   })
 }
 

@@ -3,7 +3,8 @@ import json
 import tasks
 import server/access_test { Customer }
 import server/request_search
-import server/scenarios { Reply, TestClient, power_loss, start }
+import server/scenarios { Reply, TestClient, anonymous, power_loss, start }
+import server/two_worlds
 import ./scenes {
   composite_scale, define_type, drill_two_holes, places_at, example_splice, give_roles, log_core,
   logged_in, member_with, record_at, sign_up, with_server,
@@ -27,6 +28,10 @@ const text_sample = `
 const one_tie_scale = `
   {"name":"ccsf-shifted","description":"ccsf","cores":[
     {"hole":"A","core":1,"ties":[{"section":1,"offset_cm":0,"depth_m":1}]}]}
+  `
+
+const one_piece_splice = `
+  {"name":"short","scale":"ccsf-shifted","pieces":[{"hole":"A","core":1,"top_m":1,"bottom_m":2}]}
   `
 
 // Sends each route a request that works, for the searches to copy and vary. They start from each
@@ -88,6 +93,33 @@ test "each route refuses those who lack its role" with scenarios {
 test "no sequence of requests breaks a rule, panics or gets a 500" (seed: request_search.Seed)
     with scenarios {
   request_search.run(with_server, seed, set_up_party)
+}
+
+// Anyone can join, so a 404 or a 409 in place of a 403 would tell the public what has been drilled.
+test "someone with no role can't tell whether there's any data" with scenarios {
+  set_time_limit(5m)
+  two_worlds.run(with_server, worlds => {
+    ann = member_with("ann", ["lab_lead", "technician", "correlator"])
+    (stranger, dismissed) = (sign_up("sam"), member_with("dee", ["technician"]))
+    give_roles("dee", [])
+    outsiders = [stranger, dismissed, anonymous()]
+    writes: List<(Str, Str)> = [
+      ("/types", `{"name":"ccsf-notes","values":{"kind":"text"}}`),
+      ("/cores", `{"hole":"A","core":1,"top_m":0,"section_lengths_cm":[150]}`),
+      ("/samples", text_sample),
+      ("/scales", one_tie_scale),
+      ("/splices", one_piece_splice),
+    ]
+
+    for (path, body) in writes {
+      _ = worlds.secretly(owner: ann, outsiders, () => ann.post(path, body))
+    }
+
+    for outsider in outsiders {
+      for (path, body) in writes { _ = outsider.post(path, body) }
+      _ = outsider.delete("/cores/A/1")
+    }
+  })
 }
 
 test "a splice serves the same samples at the same depths after a power failure" with scenarios {
