@@ -21,6 +21,48 @@ test "a depth converts to another scale and back" with scenarios {
   })
 }
 
+// This halves A-2's first meter and triples the rest, where ccsf doubles its first two meters.
+const rival_scale = `
+  {"name":"mcd","cores":[{"hole":"A","core":2,"ties":[
+    {"section":1,"offset_cm":0,"depth_m":20},
+    {"section":1,"offset_cm":100,"depth_m":20.5},
+    {"section":2,"offset_cm":150,"depth_m":26.5}]}]}
+  `
+
+// Returns the one point's section, offset and depth, as in "1 50.00 6.0000".
+fn only_point(reader: TestClient, depth: Str, from: Str, to: Str) -> Text {
+  reply = reader.get("/conversions?hole=A&depth_m={depth}&from={from}&to={to}")
+  expect reply.int_at("points.size") == 1 and reply.int_at("points.0.core") == 2
+  ["section", "offset_cm", "depth_m"].map(field => reply.json_at("points.0.{field}")).join(" ")
+}
+
+test "a depth converts between two scales that stretch its core differently" with scenarios {
+  with_server(() => {
+    ann = correlated_holes()
+    expect ann.post("/scales", rival_scale).status() == 201
+    for (spot, on_ccsf, on_mcd) in [
+      ("1 0.00", "5.0000", "20.0000"),
+      ("1 50.00", "6.0000", "20.2500"),
+      ("1 100.00", "7.0000", "20.5000"),
+      ("1 150.00", "8.0000", "22.0000"),
+      ("2 50.00", "9.0000", "23.5000"),
+      ("2 100.00", "9.5000", "25.0000"),
+      ("2 150.00", "10.0000", "26.5000"),
+    ] {
+      expect only_point(ann, on_ccsf, "ccsf", "mcd") == "{spot} {on_mcd}"
+      expect only_point(ann, on_mcd, "mcd", "ccsf") == "{spot} {on_ccsf}"
+    }
+
+    // No point has these depths, so each takes the next point down.
+    expect only_point(ann, "7.5001", "ccsf", "mcd") == "1 125.01 21.2503"
+    expect only_point(ann, "21.2501", "mcd", "ccsf") == "1 125.01 7.5002"
+
+    // Two points have this depth on mcd, and it takes the higher.
+    expect only_point(ann, "6.0002", "ccsf", "mcd") == "1 50.01 20.2500"
+    expect only_point(ann, "20.25", "mcd", "ccsf") == "1 50.00 6.0000"
+  })
+}
+
 test "a depth in two cores has two answers, and one in a gap has none" with scenarios {
   with_server(() => {
     ann = correlated_holes()

@@ -46,6 +46,8 @@ spec fn agree(ties: [Tie]) -> Bool {
 }
 
 pub fn Placement.shifted_to(top: Depth) -> Placement {
+  claim every position: Position { result.depth_at(position) == top + position }
+
   Placement { ties: [Tie { position: 0, depth: top }] }
 }
 
@@ -72,6 +74,34 @@ fn stretched(upper: Tie, lower: Tie, position: Position) -> Meters {
 pub proof fn ties_are_honored(placement: Placement, tie: Tie) {
   require placement.ties.has(tie)
   claim placement.depth_at(tie.position) == tie.depth
+}
+
+// Between two neighboring ties, a depth is on the straight line that joins them, rounded down.
+pub proof fn stretch_is_even(placement: Placement, i: Size, position: Position) {
+  require i + 1 < placement.ties.size
+  require placement.ties[i].position <= position <= placement.ties[i + 1].position
+
+  spec upper = placement.ties[i]
+  spec lower = placement.ties[i + 1]
+  spec in_core = lower.position.units - upper.position.units
+  spec on_scale = lower.depth.units - upper.depth.units
+  spec below = placement.depth_at(position).units - upper.depth.units
+  claim below * in_core
+    <= (position.units - upper.position.units) * on_scale
+    < (below + 1) * in_core
+}
+
+// Above the first tie and below the last, the core keeps its length.
+pub proof fn ends_are_only_shifted(placement: Placement, position: Position) {
+  spec first = placement.ties[0]
+  spec last = placement.ties[placement.ties.size - 1]
+  claim if position <= first.position {
+    first.depth - placement.depth_at(position) == first.position - position
+  }
+
+  claim if position >= last.position {
+    placement.depth_at(position) - last.depth == position - last.position
+  }
 }
 
 pub proof fn depths_follow_positions(placement: Placement, upper: Position, lower: Position) {
