@@ -1,0 +1,221 @@
+// Plays random histories on the real server and on a plain model, and compares their answers. The
+// cores are a few tenths of a millimeter long, so that samples often share a depth, and fall on the
+// ends of sections, ties and pieces.
+import format
+import json { Json }
+import random
+import server/scenarios { TestClient, move_clock, power_loss, start }
+import ./geometry { Centimeters, Meters }
+import ./model { Core, CoreKey, Entry, Model, Point, Sample, Tie }
+import ./scenes { define_type, member_with, record_at, with_server }
+
+const holes: List<Text> = ["A", "B"]
+const types: List<Text> = ["ms", "ms2"]
+
+type History { ann: TestClient, rng: random.Rng, model: Model = Model {} }
+
+fn History.between(edit self, low: Int, high: Int) -> Int { low + @rng.below(high - low + 1) }
+
+fn pick<T: Owned + Copy>(edit rng: random.Rng, choices: [T]) -> T {
+  choices[rng.below(choices.size)]
+}
+
+// Core 10 would come before core 9 if their numbers were compared as text.
+fn History.any_key(edit self) -> CoreKey { (pick(edit @rng, holes), @between(9, 11)) }
+
+fn History.any_core(edit self) -> CoreKey { pick(edit @rng, @model.cores.keys()) }
+
+fn History.any_scale(edit self) -> Text { pick(edit @rng, @model.scales.keys()) }
+
+fn History.any_point(edit self, core: CoreKey) -> Point { pick(edit @rng, @model.points_in(core)) }
+
+// Writes
+
+fn History.log_core(edit self) {
+  key = @any_key()
+  core = Core { top: @between(0, 12), lengths: List.filled_by(@between(1, 3), _ => @between(1, 3)) }
+  body = json.object()
+    .put("hole", key.0)
+    .put("core", key.1)
+    .put("top_m", Meters.units(core.top))
+    .put("section_lengths_cm", core.lengths.map(length => Centimeters.units(length)))
+  expect @ann.post("/cores", body.finish()).status()
+    == if @model.cores.has(key) { 409 } else { 201 }
+  if not @model.cores.has(key) { @model.cores[key] = core }
+}
+
+fn History.remove_core(edit self) {
+  key = @any_core()
+  is_in_use = @model.is_in_use(key)
+  expect @ann.delete("/cores/{key.0}/{key.1}").status() == if is_in_use { 409 } else { 204 }
+  if not is_in_use { _ = @model.cores.swap_remove(key) }
+}
+
+fn History.record(edit self) {
+  (key, type_name) = (@any_core(), pick(edit @rng, types))
+  points = List.filled_by(@between(1, 8), _ => @any_point(key))
+  spots = points.map(point => (point.section, Centimeters.units(point.offset)))
+  for i, id in record_at(@ann, type_name, key.0, key.1, spots) {
+    @model.samples.push(Sample { id, type: type_name, at: points[i] })
+  }
+}
+
+fn History.withdraw(edit self) {
+  if @model.samples.is_empty() { return }
+  i = @rng.below(@model.samples.size)
+  body = json.object().put("samples", [@model.samples[i].id]).put("reason", "cracked").finish()
+  expect @ann.post("/withdrawals", body).status() == 204
+  @model.samples[i].is_withdrawn = true
+}
+
+// Most ties go down with the core, since few scales would be accepted otherwise.
+fn History.any_entry(edit self) -> Entry {
+  core = @any_core()
+  points = List.filled_by(@between(1, 3), _ => @any_point(core))
+  var ties = List<Tie>(), depth = @between(-4, 8)
+  for point in Set.of(points).keys().sorted_by(point => (point.section, point.offset)) {
+    depth += @between(0, 7)
+    target: model.Target = if @rng.below(4) == 0 {
+      :matches(@any_point(@any_core()))
+    } else {
+      :depth(depth)
+    }
+
+    ties.push(Tie { section: point.section, offset: point.offset, target })
+  }
+
+  @rng.shuffle(edit ties)
+  Entry { core, ties }
+}
+
+data SentPoint { hole: Text, core: Int, section: Int, offset_cm: Centimeters }
+data SentTie { section: Int, offset_cm: Centimeters, depth_m: Meters?, matches: SentPoint? }
+data SentEntry is Json { hole: Text, core: Int, ties: List<SentTie> }
+
+fn sent_point(point: Point) -> SentPoint {
+  offset_cm = Centimeters.units(point.offset)
+  SentPoint { hole: point.core.0, core: point.core.1, section: point.section, offset_cm }
+}
+
+fn sent_entry(entry: Entry) -> SentEntry {
+  ties = entry.ties.map(tie => SentTie {
+    section: tie.section,
+    offset_cm: Centimeters.units(tie.offset),
+    depth_m: if tie.target is :depth(depth) { some(Meters.units(depth)) } else { none },
+    matches: if tie.target is :matches(point) { some(sent_point(point)) } else { none },
+  })
+
+  SentEntry { hole: entry.core.0, core: entry.core.1, ties }
+}
+
+fn History.define_scale(edit self) {
+  name = "s{@model.scales.size}"
+  entries = List.filled_by(@between(1, 3), _ => @any_entry())
+  sent = entries.map(entry => sent_entry(entry))
+  status =
+    @ann.post("/scales", json.object().put("name", name).put("cores", sent).finish()).status()
+  scale = @model.scale_of(entries)
+  expect status == if scale is none { 422 } else { 201 }
+  if scale is some(accepted) {
+    @model.scales[name] = accepted
+    expect @ann.get("/scales/{name}").json_at("cores") == json.encode(sent)
+  }
+}
+
+// New ids begin with the time, so this sets the clock back too.
+fn restart() {
+  power_loss()
+  move_clock(-1h)
+  start([])
+}
+
+// Reads
+
+data ShownCore { hole: Text, core: Int, top_m: Meters, bottom_m: Meters, is_tied: Bool }
+data ShownCores is Json { items: List<ShownCore> }
+
+fn History.compare_cores(self, scale_name: Str) {
+  scale = @model.scales[scale_name]
+  items = @model.cores.keys().sorted().map(key => {
+    (top, bottom) = @model.extent(scale, key)
+    (top_m, bottom_m) = (Meters.units(top), Meters.units(bottom))
+    ShownCore { hole: key.0, core: key.1, top_m, bottom_m, is_tied: scale.pins.has(key) }
+  })
+
+  expect json.decode<ShownCores>(@ann.get("/cores?scale={scale_name}").body).items == items
+}
+
+data ShownSample is Json {
+  id: Text,
+  type: Text,
+  at: format.Flat<SentPoint>,
+  depth_m: Meters,
+  is_tied: Bool,
+}
+
+fn History.shown(self, scale_name: Str, sample: Sample) -> ShownSample {
+  scale = @model.scales[scale_name]
+  ShownSample {
+    id: sample.id,
+    type: sample.type,
+    at: format.Flat(sent_point(sample.at)),
+    depth_m: Meters.units(@model.depth_of(scale, sample.at)),
+    is_tied: scale.pins.has(sample.at.core),
+  }
+}
+
+fn History.compare_sample(edit self) {
+  if @model.samples.is_empty() { return }
+  (sample, scale) = (pick(edit @rng, @model.samples), @any_scale())
+  reply = @ann.get("/samples/{sample.id}?scale={scale}")
+  expect json.decode<ShownSample>(reply.body) == @shown(scale, sample)
+}
+
+data Converted { core: Int, section: Int, offset_cm: Centimeters, depth_m: Meters }
+data Conversion is Json { points: List<Converted> }
+
+// Asks for a depth in one of the cores, or just outside it.
+fn History.compare_conversion(edit self) {
+  (near, from, to) = (@any_core(), @any_scale(), @any_scale())
+  (top, bottom) = @model.extent(@model.scales[from], near)
+  depth = @between(top - 1, bottom + 1)
+  points = @model.cores.keys().sorted().filter(key => key.0 == near.0).filter_map(key => {
+    point = try @model.point_at(@model.scales[from], key, depth)
+    Converted {
+      core: key.1,
+      section: point.section,
+      offset_cm: Centimeters.units(point.offset),
+      depth_m: Meters.units(@model.depth_of(@model.scales[to], point)),
+    }
+  })
+
+  reply = @ann.get("/conversions?hole={near.0}&depth_m={Meters.units(depth)}&from={from}&to={to}")
+  expect json.decode<Conversion>(reply.body).points == points
+}
+
+fn History.write(edit self) {
+  match @rng.below(20) {
+    0..=2 => @log_core()
+    3..=5 => @remove_core()
+    6..=11 => @record()
+    12..=13 => @withdraw()
+    14..=18 => @define_scale()
+    else => restart()
+  }
+}
+
+test "the server agrees with a plain model, whatever is written" (seed: u64) with scenarios {
+  set_time_limit(120s)
+  with_server(() => {
+    ann = member_with("ann", ["lab_lead", "technician", "correlator"])
+    for name in types { define_type(ann, name) }
+    var history = History { ann, rng: random.new(seed) }
+    for _ in 0..50 {
+      while history.model.cores.size < 3 { history.log_core() }
+      history.write()
+      history.compare_sample()
+      history.compare_conversion()
+      history.compare_cores(history.any_scale())
+    }
+  })
+}

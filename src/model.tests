@@ -1,0 +1,91 @@
+// A slow, plain version of what README.md and NOTES.md say, for histories.tests to compare the
+// server with. It must not call the real code. Every length is a number of tenths of a millimeter.
+
+pub type CoreKey = (Text, Int)  // hole and number
+
+pub data Core { top: Int, lengths: List<Int> }
+pub data Point { core: CoreKey, section: Int, offset: Int }
+pub data Sample { id: Text, type: Text, at: Point, is_withdrawn: Bool = false }
+
+pub type Target = depth(Int) | matches(Point)
+pub data Tie { section: Int, offset: Int, target: Target }
+pub data Entry { core: CoreKey, ties: List<Tie> }
+
+// `pins` has a position and a depth for each tie.
+pub data Scale { pins: Map<CoreKey, List<(Int, Int)>> = Map(), matched: List<CoreKey> = [] }
+
+pub data Model {
+  cores: Map<CoreKey, Core> = Map(),
+  samples: List<Sample> = [],  // in the order that they were recorded
+  scales: Map<Text, Scale> = Map.of_pairs([("drilled", Scale {})]),
+}
+
+pub fn Model.is_in_use(self, core: CoreKey) -> Bool {
+  @samples.any(sample => sample.at.core == core)
+    or @scales.any((_, scale) => scale.pins.has(core) or scale.matched.has(core))
+}
+
+// Every point of the core, from the top. Where two sections meet, it has the point twice.
+pub fn Model.points_in(self, core: CoreKey) -> List<Point> {
+  var points = List<Point>()
+  for i, length in @cores[core].lengths {
+    for offset in 0..=length { points.push(Point { core, section: i + 1, offset }) }
+  }
+
+  points
+}
+
+fn Model.position_of(self, point: Point) -> Int {
+  @cores[point.core].lengths[..point.section - 1].sum() + point.offset
+}
+
+pub fn Model.depth_of(self, scale: Scale, point: Point) -> Int {
+  position = @position_of(point)
+  pins = scale.pins.get(point.core) else return @cores[point.core].top + position
+  above = pins.filter(pin => pin.0 <= position).max()
+  below = pins.filter(pin => pin.0 > position).min()
+  match (above, below) {
+    (some(a), some(b)) => a.1 + (position - a.0) * (b.1 - a.1) / (b.0 - a.0)
+    (some(pin), none) | (none, some(pin)) => pin.1 + position - pin.0
+    (none, none) => panic("a listed core has a tie")
+  }
+}
+
+// The depths of the core's top and bottom.
+pub fn Model.extent(self, scale: Scale, core: CoreKey) -> (Int, Int) {
+  depths = @points_in(core).map(point => @depth_of(scale, point))
+  (depths[0], depths[depths.size - 1])
+}
+
+// The point that a conversion from this depth finds in the core.
+pub fn Model.point_at(self, scale: Scale, core: CoreKey, depth: Int) -> Point? {
+  if depth < @extent(scale, core).0 { return none }
+  @points_in(core).first_where(point => @depth_of(scale, point) >= depth)
+}
+
+// Returns none if the scale has to be refused.
+pub fn Model.scale_of(self, entries: [Entry]) -> Scale? {
+  var scale = Scale {}
+  for i, entry in entries {
+    if scale.pins.has(entry.core) { return none }
+    var pins = List<(Int, Int)>()
+    for tie in entry.ties {
+      position = @position_of(Point { core: entry.core, section: tie.section, offset: tie.offset })
+      depth = match tie.target {
+        :depth(given) => given
+        :matches(point) => {
+          if entries[i..].any(later => later.core == point.core) { return none }
+          scale.matched.push(point.core)
+          @depth_of(scale, point)
+        }
+      }
+
+      if pins.any(pin => (pin.0 - position) * (pin.1 - depth) <= 0) { return none }
+      pins.push((position, depth))
+    }
+
+    scale.pins[entry.core] = pins
+  }
+
+  scale
+}
