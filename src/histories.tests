@@ -6,13 +6,15 @@ import json { Json }
 import random
 import server/scenarios { TestClient, move_clock, power_loss, start }
 import ./geometry { Centimeters, Meters }
-import ./model { Core, CoreKey, Entry, Model, Point, Sample, Tie }
+import ./model { Core, CoreKey, Entry, Model, Piece, Point, Query, Rank, Sample, Splice, Tie }
 import ./scenes { define_type, member_with, record_at, with_server }
 
 const holes: List<Text> = ["A", "B"]
-const types: List<Text> = ["ms", "ms2"]
 
-type History { ann: TestClient, rng: random.Rng, model: Model = Model {} }
+// Someone who is partway through a list. `last` is the rank of the last sample that they were sent.
+data Pager { query: Query, cursor: Text = "", last: Rank? = none }
+
+type History { ann: TestClient, rng: random.Rng, model: Model = Model {}, pagers: List<Pager> = [] }
 
 fn History.between(edit self, low: Int, high: Int) -> Int { low + @rng.below(high - low + 1) }
 
@@ -22,6 +24,10 @@ fn pick<T: Owned + Copy>(edit rng: random.Rng, choices: [T]) -> T {
 
 // Core 10 would come before core 9 if their numbers were compared as text.
 fn History.any_key(edit self) -> CoreKey { (pick(edit @rng, holes), @between(9, 11)) }
+
+fn History.any_type(edit self) -> Text {
+  if @rng.below(5) == 0 { "ms2" } else { "ms" }
+}
 
 fn History.any_core(edit self) -> CoreKey { pick(edit @rng, @model.cores.keys()) }
 
@@ -52,7 +58,7 @@ fn History.remove_core(edit self) {
 }
 
 fn History.record(edit self) {
-  (key, type_name) = (@any_core(), pick(edit @rng, types))
+  (key, type_name) = (@any_core(), @any_type())
   points = List.filled_by(@between(1, 8), _ => @any_point(key))
   spots = points.map(point => (point.section, Centimeters.units(point.offset)))
   for i, id in record_at(@ann, type_name, key.0, key.1, spots) {
@@ -60,9 +66,11 @@ fn History.record(edit self) {
   }
 }
 
+// It's often the sample that someone's cursor names.
 fn History.withdraw(edit self) {
   if @model.samples.is_empty() { return }
-  i = @rng.below(@model.samples.size)
+  cursors = @pagers.filter_map(pager => pager.last.map(rank => rank.4))
+  i = pick(edit @rng, cursors + [@rng.below(@model.samples.size)])
   body = json.object().put("samples", [@model.samples[i].id]).put("reason", "cracked").finish()
   expect @ann.post("/withdrawals", body).status() == 204
   @model.samples[i].is_withdrawn = true
@@ -119,6 +127,46 @@ fn History.define_scale(edit self) {
   if scale is some(accepted) {
     @model.scales[name] = accepted
     expect @ann.get("/scales/{name}").json_at("cores") == json.encode(sent)
+  }
+}
+
+// Most pieces begin at or just below the last one's bottom and fit their core, and a few are out
+// by one.
+fn History.any_splice(edit self) -> Splice {
+  scale = @any_scale()
+  var pieces = List<Piece>()
+  for _ in 0..@between(1, 8) {
+    core = @any_core()
+    (first, last) = @model.extent(@model.scales[scale], core)
+    top = max(first, pieces.last()?.bottom else first) + pick(edit @rng, [0, 0, 0, 0, 0, 1, 2, -1])
+    bottom = min(top + @between(1, 5), last + pick(edit @rng, [0, 0, 0, 0, 0, 1]))
+    if top < bottom { pieces.push(Piece { core, top, bottom }) }
+  }
+
+  @rng.shuffle(edit pieces)
+  Splice { scale, pieces }
+}
+
+data SentPiece is Json { hole: Text, core: Int, top_m: Meters, bottom_m: Meters }
+
+fn History.define_splice(edit self) {
+  (name, splice) = ("p{@model.splices.size}", @any_splice())
+  if splice.pieces.is_empty() { return }
+  pieces = splice.pieces.map(piece => SentPiece {
+    hole: piece.core.0,
+    core: piece.core.1,
+    top_m: Meters.units(piece.top),
+    bottom_m: Meters.units(piece.bottom),
+  })
+
+  body = json.object().put("name", name).put("scale", splice.scale).put("pieces", pieces)
+  reply = @ann.post("/splices", body.finish())
+  expect reply.status() == if @model.accepts(splice) { 201 } else { 422 }
+  if @model.accepts(splice) {
+    @model.splices[name] = splice
+    compare_coverage(reply, splice)
+    expect @ann.get("/splices/{name}").json_at("pieces")
+      == json.encode(pieces.sorted_by(piece => piece.top_m))
   }
 }
 
@@ -193,13 +241,87 @@ fn History.compare_conversion(edit self) {
   expect json.decode<Conversion>(reply.body).points == points
 }
 
+data ShownGap { top_m: Meters, bottom_m: Meters }
+data Coverage is Json { scale: Text, top_m: Meters, bottom_m: Meters, gaps: List<ShownGap> }
+
+fn compare_coverage(reply: scenarios.Reply, splice: Splice) {
+  ends = splice.pieces.flat_map(piece => [piece.top, piece.bottom]).sorted()
+  expect json.decode<Coverage>(reply.body) == Coverage {
+    scale: splice.scale,
+    top_m: Meters.units(ends[0]),
+    bottom_m: Meters.units(ends[ends.size - 1]),
+    gaps: splice.gaps()
+      .map(gap => ShownGap { top_m: Meters.units(gap.0), bottom_m: Meters.units(gap.1) }),
+  }
+}
+
+fn History.any_query(edit self) -> Query {
+  var query = Query {
+    type: @any_type(),
+    scale: @any_scale(),
+    source: :holes(List.filled_by(@between(0, 2), _ => @any_core().0)),
+    from: if @rng.below(3) == 0 { some(@between(-2, 10)) } else { none },
+    to: if @rng.below(3) == 0 { some(@between(10, 20)) } else { none },
+  }
+
+  if not @model.splices.is_empty() and @rng.below(3) > 0 {
+    name = pick(edit @rng, @model.splices.keys())
+    query.source = :splice(name)
+    query.scale = @model.splices[name].scale
+  }
+
+  query
+}
+
+fn path_of(query: Query) -> Text {
+  var path = match query.source {
+    :holes(names) => "/measurements?scale={query.scale}&" + names.map(it => "hole={it}&").join("")
+    :splice(name) => "/splices/{name}/measurements?"
+  }
+
+  if query.from is some(from) { path.add("from_m={Meters.units(from)}&") }
+  if query.to is some(to) { path.add("to_m={Meters.units(to)}&") }
+  path + "type={query.type}"
+}
+
+data Page is Json { items: List<ShownSample>, next: Text? }
+
+// A page has to have the next samples after the last one sent, of those that are there now. Returns
+// the pager for the following page, if there is one.
+fn History.compare_page(self, pager: Pager, limit: Int) -> Pager? {
+  query = pager.query
+  reply = @ann.get("{path_of(query)}&limit={limit}&cursor={pager.cursor}")
+  match query.source {
+    :splice(name) => compare_coverage(reply, @model.splices[name])
+    :holes(names) => if names.any(name => not @model.cores.any((key, _) => key.0 == name)) {
+      expect reply.status() == 404  // The hole's last core has been removed.
+      return none
+    }
+  }
+
+  left = @model.answer(query).filter(rank => pager.last is not some(last) or rank > last)
+  page = json.decode<Page>(reply.body)
+  expect page.items
+    == left.first_items(limit).map(rank => @shown(query.scale, @model.samples[rank.4]))
+  expect (page.next is not none) == (left.size > limit)
+  Pager { query, cursor: try page.next, last: left[limit - 1] }
+}
+
+// Each pager reads one page, so there's a write between any two of its pages.
+fn History.turn_pages(edit self) {
+  while @pagers.size < 3 { @pagers.push(Pager { query: @any_query() }) }
+  limit = pick(edit @rng, [1, 2, 3, 5, 100])
+  @pagers = @pagers.filter_map(pager => @compare_page(pager, limit))
+}
+
 fn History.write(edit self) {
-  match @rng.below(20) {
+  match @rng.below(25) {
     0..=2 => @log_core()
     3..=5 => @remove_core()
     6..=11 => @record()
     12..=13 => @withdraw()
     14..=18 => @define_scale()
+    19..=23 => @define_splice()
     else => restart()
   }
 }
@@ -208,11 +330,12 @@ test "the server agrees with a plain model, whatever is written" (seed: u64) wit
   set_time_limit(120s)
   with_server(() => {
     ann = member_with("ann", ["lab_lead", "technician", "correlator"])
-    for name in types { define_type(ann, name) }
+    for name in ["ms", "ms2"] { define_type(ann, name) }
     var history = History { ann, rng: random.new(seed) }
     for _ in 0..50 {
       while history.model.cores.size < 3 { history.log_core() }
       history.write()
+      history.turn_pages()
       history.compare_sample()
       history.compare_conversion()
       history.compare_cores(history.any_scale())

@@ -14,15 +14,20 @@ pub data Entry { core: CoreKey, ties: List<Tie> }
 // `pins` has a position and a depth for each tie.
 pub data Scale { pins: Map<CoreKey, List<(Int, Int)>> = Map(), matched: List<CoreKey> = [] }
 
+pub data Piece { core: CoreKey, top: Int, bottom: Int }
+pub data Splice { scale: Text, pieces: List<Piece> }
+
 pub data Model {
   cores: Map<CoreKey, Core> = Map(),
   samples: List<Sample> = [],  // in the order that they were recorded
   scales: Map<Text, Scale> = Map.of_pairs([("drilled", Scale {})]),
+  splices: Map<Text, Splice> = Map(),
 }
 
 pub fn Model.is_in_use(self, core: CoreKey) -> Bool {
   @samples.any(sample => sample.at.core == core)
     or @scales.any((_, scale) => scale.pins.has(core) or scale.matched.has(core))
+    or @splices.any((_, splice) => splice.pieces.any(piece => piece.core == core))
 }
 
 // Every point of the core, from the top. Where two sections meet, it has the point twice.
@@ -88,4 +93,53 @@ pub fn Model.scale_of(self, entries: [Entry]) -> Scale? {
   }
 
   scale
+}
+
+pub fn Model.accepts(self, splice: Splice) -> Bool {
+  splice.pieces.all(piece => {
+    (top, bottom) = @extent(@scales[splice.scale], piece.core)
+    overlapping =
+      splice.pieces.count(other => other.top < piece.bottom and piece.top < other.bottom)
+    top <= piece.top and piece.bottom <= bottom and overlapping == 1
+  })
+}
+
+// Where two pieces touch, the depth is the lower one's.
+fn Splice.core_at(self, depth: Int) -> CoreKey? {
+  @pieces.filter(piece => piece.top <= depth <= piece.bottom).max_by(piece => piece.top)?.core
+}
+
+// Each gap's top and bottom, in order.
+pub fn Splice.gaps(self) -> List<(Int, Int)> {
+  @pieces.map(piece => piece.bottom).sorted().filter_map(bottom => {
+    next = try @pieces.map(piece => piece.top).filter(top => top >= bottom).min()
+    if next == bottom { none } else { some((bottom, next)) }
+  })
+}
+
+// No holes means all of them.
+pub type Source = holes(List<Text>) | splice(Text)
+
+pub data Query { type: Text, scale: Text, source: Source, from: Int?, to: Int? }
+
+// A sample's depth, core, section, offset, and index in `samples`.
+pub type Rank = (Int, CoreKey, Int, Int, Int)
+
+// All of the samples that the query should list, in order.
+pub fn Model.answer(self, query: Query) -> List<Rank> {
+  var ranks = List<Rank>()
+  for i, sample in @samples {
+    (at, depth) = (sample.at, @depth_of(@scales[query.scale], sample.at))
+    is_in_source = match query.source {
+      :holes(holes) => holes.is_empty() or holes.has(at.core.0)
+      :splice(name) => @splices[name].core_at(depth) == at.core
+    }
+
+    is_in_range = (query.from else depth) <= depth <= (query.to else depth)
+    if is_in_source and is_in_range and sample.type == query.type and not sample.is_withdrawn {
+      ranks.push((depth, at.core, at.section, at.offset, i))
+    }
+  }
+
+  ranks.sorted()
 }
