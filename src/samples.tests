@@ -1,4 +1,4 @@
-import server/scenarios { TestClient }
+import server/scenarios { TestClient, move_clock, power_loss, start }
 import ./scenes { define_type, log_core, member_with, record_at, with_server }
 
 // Returns a technician, once there's a type called ms and a core A-1.
@@ -64,5 +64,28 @@ test "a withdrawn sample keeps its place, its value and its first reason" with s
     expect sample.text_at("withdrawal.reason") == "wrong section"
     expect sample.int_at("section") == 2 and sample.json_at("offset_cm") == "40.00"
     expect sample.int_at("value") == 0
+  })
+}
+
+data Listed { id: Text }
+data Page is Json { items: List<Listed>, next: Text? }
+
+// This order comes from the ids, which begin with the time.
+test "samples at one spot are listed in the order recorded, even if the clock goes back"
+    with scenarios {
+  with_server(() => {
+    tech = ready_technician()
+    var recorded = record_at(tech, "ms", "A", 1, List.filled(1_500, (1, 10)))
+    recorded.append(record_at(tech, "ms", "A", 1, [(1, 10), (1, 10)]))
+    move_clock(-1h)
+    recorded.append(record_at(tech, "ms", "A", 1, [(1, 10), (1, 10)]))
+    power_loss()
+    move_clock(-1h)
+    start([])
+    recorded.append(record_at(tech, "ms", "A", 1, [(1, 10), (1, 10)]))
+
+    first = json.decode<Page>(tech.get("/measurements?type=ms").body)
+    rest = json.decode<Page>(tech.get("/measurements?type=ms&cursor={first.next else ""}").body)
+    expect (first.items + rest.items).map(item => item.id) == recorded
   })
 }
