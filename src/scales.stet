@@ -31,10 +31,8 @@ pub fn named(state: State, name: Str) -> KnownScale {
 
 fn no_such_scale() -> error.Error { error.not_found("there's no such scale") }
 
-// A core that the scale doesn't list stays at its drilled depth.
 pub fn KnownScale.place(self, state: State, id: CoreId, core: Core) -> PlacedCore {
-  placement = state.placements.get((@name, id)) else Frozen.of(Placement.shifted_to(core.top))
-  PlacedCore { core, placement }
+  state.place(@name, id, core)
 }
 
 pub fn KnownScale.depth_of(self, state: State, sample: Sample) -> Meters {

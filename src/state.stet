@@ -4,8 +4,8 @@ import server/store
 import ./correlation { CoreTies }
 import ./geometry { Core, CoreId, Spot }
 import ./names { Name, Remark }
-import ./placement { Placement }
-import ./splice { Splice }
+import ./placement { PlacedCore, Placement }
+import ./splice { Piece, Splice }
 import ./values { Accepted, Value }
 
 // Each role includes reading, so `reader` is for someone who does nothing else.
@@ -100,6 +100,13 @@ pub fn State.has_role(self, member_id: Str, role: Role) -> Bool {
 
 pub fn State.has_scale(self, name: Str) -> Bool { name == drilled_scale or @scales.has(name) }
 
+// Every depth that's served comes from here. A core that the scale doesn't list stays at its
+// drilled depth.
+pub fn State.place(self, scale: Str, id: CoreId, core: Core) -> PlacedCore {
+  placement = @placements.get((scale, id)) else Frozen.of(Placement.shifted_to(core.top))
+  PlacedCore { core, placement }
+}
+
 // Returns whether any sample, scale or splice refers to the core.
 pub fn State.uses_core(self, id: CoreId) -> Bool {
   @samples.all_by(it => it.standing).under(id).count() > 0
@@ -110,6 +117,12 @@ pub fn State.uses_core(self, id: CoreId) -> Bool {
 
 fn State.has_place_for(self, sample: Sample) -> Bool {
   @types.has(sample.type) and @cores.get(sample.core) is some(row) and row.core.has(sample.spot)
+}
+
+fn State.has_all_of(self, piece: Piece, scale: Str) -> Bool {
+  row = @cores.get(piece.core) else return false
+  placed = @place(scale, piece.core, row.core)
+  placed.top() <= piece.top and piece.bottom <= placed.bottom()
 }
 
 fn Sample.is_withdrawn_copy_of(self, earlier: Sample) -> Bool {
@@ -179,5 +192,14 @@ pub State is saved_state.Stored {
     kept_splices_added =
       tx.keeps_rule("a correlator adds a splice, which never changes", splices_added)
     proved require kept_splices_added
+
+    // A piece that ran past the end of its core would hide a gap.
+    pieces_fit = splices.all_changes(before.splices, (_, _, now) => {
+      now is not some(saved)
+        or saved.splice.pieces.all(piece => after.has_all_of(piece, saved.scale))
+    })
+
+    kept_pieces_fit = tx.keeps_rule("each piece of a splice lies within its core", pieces_fit)
+    proved require kept_pieces_fit
   }
 }

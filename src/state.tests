@@ -1,8 +1,7 @@
 // These tests break each rule in `State.rules` on purpose. The routes never do, so nothing else
 // would notice if a rule were weakened or removed.
 import ./correlation { GivenTie }
-import ./geometry { CoreNumber, DrilledDepth, SectionNumber }
-import ./splice { Piece }
+import ./geometry { CoreNumber, Depth, DrilledDepth, SectionNumber }
 
 fn signature() -> Signature { Signature { by: "ann", at: Moment.epoch() } }
 
@@ -131,4 +130,23 @@ test "a correlator adds a splice, which never changes" {
   expect not is_allowed("correlator", state => state.splices.put("new", splice_of(3, "mcd")))
   expect not is_allowed("correlator", state => state.splices.put("main", splice_of(3, "drilled")))
   expect not is_allowed("correlator", state => state.splices.remove("main"))
+}
+
+// The first piece is always good.
+fn may_splice(scale: Name, core: CoreNumber, top: Depth, bottom: Depth) -> Bool {
+  pieces = [
+    Piece { core: core_id(1), top: 0, bottom: 1 },
+    Piece { core: core_id(core), top, bottom },
+  ]
+  splice = Splice.of(pieces) else panic("these don't overlap")
+  saved = SavedSplice { description: "", scale, splice, defined: signature() }
+  is_allowed("correlator", state => state.splices.put("new", saved))
+}
+
+// Core 2 was drilled at 3 to 6 m, and is at 4 to 7 m on ccsf.
+test "each piece of a splice lies within its core" {
+  expect may_splice("ccsf", 2, 4, 7) and may_splice("drilled", 2, 3, 6)
+  expect not may_splice("ccsf", 2, 3.9999, 7) and not may_splice("ccsf", 2, 4, 7.0001)
+  expect not may_splice("ccsf", 2, 3, 6) and not may_splice("drilled", 2, 4, 7)
+  expect not may_splice("ccsf", 9, 4, 7)
 }
