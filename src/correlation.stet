@@ -30,8 +30,31 @@ type Progress { listed: Set<CoreId>, placed: Map<CoreId, Placement> = Map() }
 
 // Places the cores in the order that they're listed. A failure names the entry that's at fault.
 pub fn place_all(state: State, entries: [CoreTies]) -> Map<CoreId, Placement> {
+  claim if succeeds {
+    every entry in entries {
+      result.get(entry.id()) is some(placement) and is_made_from(state, result, entry, placement)
+    }
+  }
+
+  claim if succeeds {
+    every id, _ in result {
+      any entry in entries { entry.id() == id }
+    }
+  }
+
   var progress = Progress { listed: Set.of(entries.map(entry => entry.id())) }
   for i, entry in entries {
+    invariant every each in entries { progress.listed.has(each.id()) }
+    invariant every id, _ in progress.placed {
+      any each in entries { each.id() == id }
+    }
+
+    invariant every done in entries[..i] { progress.has_settled(done) }
+    invariant every done in entries[..i] {
+      progress.placed.get(done.id()) is some(its)
+        and is_made_from(state, progress.placed, done, its)
+    }
+
     placement = progress.place(state, entry) catch e { fail error.with_field(e, "cores[{i}]") }
     progress.placed[entry.id()] = placement
   }
@@ -40,16 +63,13 @@ pub fn place_all(state: State, entries: [CoreTies]) -> Map<CoreId, Placement> {
 }
 
 fn Progress.place(self, state: State, entry: CoreTies) -> Placement {
+  claim if succeeds { not @placed.has(entry.id()) and @has_settled(entry) }
+  claim if succeeds { is_made_from(state, @placed, entry, result) }
+
   if @placed.has(entry.id()) { fail error.new(422, "is listed twice", code: "listed_twice") }
   core = core_log.named(state, entry.id())
-  ties = entry.ties.map(tie => Tie {
-    position: position_in(core, tie.section, tie.offset_cm),
-    depth: match tie.matches {
-      some(point) => @depth_of(state, point)
-      none => tie.depth_m else panic("a tie has either a depth or a match")
-    },
-  })
-
+  ties = entry.ties.map(given => @tie_for(state, core, given))
+  prove every i in 0..ties.size { means(state, @placed, core, entry.ties[i], ties[i]) }
   Placement.of(ties) else fail error.new(
     422,
     "has ties that would reverse part of the core, or that share a position or a depth",
@@ -57,8 +77,23 @@ fn Progress.place(self, state: State, entry: CoreTies) -> Placement {
   )
 }
 
+fn Progress.tie_for(self, state: State, core: Core, given: GivenTie) -> Tie {
+  claim if succeeds { means(state, @placed, core, given, result) }
+
+  Tie {
+    position: position_in(core, given.section, given.offset_cm),
+    depth: match given.matches {
+      some(point) => @depth_of(state, point)
+      none => given.depth_m else panic("a tie has either a depth or a match")
+    },
+  }
+}
+
 // A match to a core that's still to be moved wouldn't line up once it had been, so it's refused.
 fn Progress.depth_of(self, state: State, point: Point) -> Depth {
+  claim if succeeds { is_at(state, @placed, point, result) }
+  claim if succeeds { @placed.has(point.id()) or not @listed.has(point.id()) }
+
   core = core_log.named(state, point.id())
   position = position_in(core, point.section, point.offset_cm)
   depth = if @placed.get(point.id()) is some(placement) {
@@ -76,4 +111,52 @@ fn position_in(core: Core, section: SectionNumber, offset: Offset) -> Position {
   spot = Spot { section, offset }
   if not core.has(spot) { fail core_log.outside_core() }
   core.position_of(spot)
+}
+
+// The point is at this depth, once the cores in `placed` have been moved.
+spec fn is_at(state: State, placed: Map<CoreId, Placement>, point: Point, depth: Depth) -> Bool {
+  spot = Spot { section: point.section, offset: point.offset_cm }
+  row = state.cores.row(point.id()) else return false
+  row.core.has(spot) and match placed.get(point.id()) {
+    some(placement) => depth == placement.depth_at(row.core.position_of(spot))
+    none => depth == row.core.top + row.core.position_of(spot)
+  }
+}
+
+// The tie is what the correlator's words mean.
+spec fn means(
+  state: State,
+  placed: Map<CoreId, Placement>,
+  core: Core,
+  given: GivenTie,
+  tie: Tie,
+) -> Bool {
+  spot = Spot { section: given.section, offset: given.offset_cm }
+  core.has(spot) and tie.position == core.position_of(spot) and match given.matches {
+    some(point) => is_at(state, placed, point, tie.depth)
+    none => given.depth_m == tie.depth
+  }
+}
+
+// The placement has each of the entry's ties, and no others.
+pub spec fn is_made_from(
+  state: State,
+  placed: Map<CoreId, Placement>,
+  entry: CoreTies,
+  placement: Placement,
+) -> Bool {
+  row = state.cores.row(entry.id()) else return false
+  (every given in entry.ties {
+    any tie in placement.ties { means(state, placed, row.core, given, tie) }
+  })
+    and every tie in placement.ties {
+      any given in entry.ties { means(state, placed, row.core, given, tie) }
+    }
+}
+
+// No core that the entry matches is still to be moved.
+spec fn Progress.has_settled(self, entry: CoreTies) -> Bool {
+  every given in entry.ties {
+    if given.matches is some(point) { @placed.has(point.id()) or not @listed.has(point.id()) }
+  }
 }

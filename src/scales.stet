@@ -12,6 +12,7 @@ import ./names { Name, Remark }
 import ./paging { Listing, Paging }
 import ./placement { PlacedCore, Placement }
 import ./state { database, drilled_scale, Placements, Sample, Scale, Signature, State }
+import ./tie_check
 
 pub fn add_routes(edit router: http.Router<Text>) {
   router.with(batches.options, group => group.write("POST /scales", define))
@@ -57,16 +58,35 @@ fn define(caller: SignedIn<Text>, request: Request, new: NewScale) -> Response {
   database.write(request, caller, (state, tx) => {
     defined = access.sign_as(state, tx, :correlator)
     if state.has_scale(new.name) { fail error.conflict("that name is in use", code: "taken") }
-    save_placements(edit state.placements, new.name, correlation.place_all(state, new.cores))
     scale = Scale { description: new.description, cores: new.cores, defined }
-    state.scales.insert(new.name, scale)
+    save(edit state, new.name, scale)
     Created(summary(new.name, scale)).respond()
   })
+}
+
+fn save(edit state: State, name: Str, scale: Scale) {
+  claim if succeeds and (old state).is_valid() { tie_check.is_placed_as(state, name, scale.cores) }
+
+  spec before = state
+  placed = correlation.place_all(state, scale.cores)
+  save_placements(edit state.placements, name, placed)
+  state.scales.insert(name, scale)
+  proof if before.is_valid() {
+    tie_check.saving_keeps_ties(before, state, name, scale.cores, placed)
+  }
 }
 
 fn save_placements(edit saved: Placements, name: Str, placements: Map<CoreId, Placement>) {
   claim every key: (Text, CoreId) {
     key.0 == name or identical(saved.row(key), (old saved).row(key))
+  }
+
+  claim every id: CoreId {
+    if placements.get(id) is some(placement) {
+      saved.row((name, id)) is some(row) and row.ties == placement.ties
+    } else {
+      identical(saved.row((name, id)), (old saved).row((name, id)))
+    }
   }
 
   for id, placement in placements { saved.insert((name, id), Frozen.of(placement)) }

@@ -6,6 +6,7 @@ import ./geometry { Core, CoreId, Spot }
 import ./names { Name, Remark }
 import ./placement { PlacedCore, Placement }
 import ./splice { Piece, Splice }
+import ./tie_check
 import ./values { Accepted, Value }
 
 // Each role includes reading, so `reader` is for someone who does nothing else.
@@ -125,6 +126,15 @@ fn State.has_all_of(self, piece: Piece, scale: Str) -> Bool {
   placed.top() <= piece.top and piece.bottom <= placed.bottom()
 }
 
+// Every change keeps this true, and the proofs of some rules rely on it.
+pub spec fn State.is_valid(self) -> Bool {
+  every key: (Text, CoreId) {
+    @placements.row(key) is none or @scales.row(key.0) is not none
+  }
+}
+
+pub proof fn new_state_is_valid() { claim State {}.is_valid() }
+
 fn Sample.is_withdrawn_copy_of(self, earlier: Sample) -> Bool {
   earlier == Sample { ..self, withdrawal: none }
 }
@@ -185,6 +195,12 @@ pub State is saved_state.Stored {
       tx.keeps_rule("a correlator adds a scale, which never changes", scales_added and placed_once)
     proved require kept_scales_added
 
+    placed_by_ties = scales.all_changes(before.scales, (name, _, now) => {
+      now is not some(scale) or tie_check.passes(after, name, scale.cores)
+    })
+
+    tx.guard_rule("a scale's placements are those of its ties", placed_by_ties)
+
     splices_added = splices.all_changes(before.splices, (_, was, now) => {
       is_correlator and was is none and now is some(saved) and after.has_scale(saved.scale)
     })
@@ -201,5 +217,11 @@ pub State is saved_state.Stored {
 
     kept_pieces_fit = tx.keeps_rule("each piece of a splice lies within its core", pieces_fit)
     proved require kept_pieces_fit
+
+    // Only the tests that break a rule on purpose skip proofs. package.stet lets nothing else.
+    if not tx.skips_proof {
+      proved require if before.is_valid() { after.is_valid() }
+      proved require if before.is_valid() { placed_by_ties }
+    }
   }
 }

@@ -1,7 +1,8 @@
 // These tests break each rule in `State.rules` on purpose. The routes never do, so nothing else
 // would notice if a rule were weakened or removed.
-import ./correlation { GivenTie }
-import ./geometry { CoreNumber, Depth, DrilledDepth, SectionNumber }
+import ./correlation { GivenTie, Point }
+import ./geometry { CoreNumber, Depth, DrilledDepth, Position, SectionNumber }
+import ./placement { Tie }
 
 fn signature() -> Signature { Signature { by: "ann", at: Moment.epoch() } }
 
@@ -122,6 +123,51 @@ test "a correlator adds a scale, which never changes" {
       Frozen.of(Placement.shifted_to(5)),
     )
   })
+}
+
+type Pins = List<(Position, Depth)>
+
+// The scale shifts core 2 to 4 m. It pins core 3's top to 5 m, and matches the top of its second
+// section to the point 2.5 m down core `matched`.
+fn may_place(matched: CoreNumber, placed: [(CoreNumber, Pins)]) -> Bool {
+  point = Point { hole: "A", core: matched, section: 2, offset_cm: 100 }
+  pinned = GivenTie { section: 1, offset_cm: 0, depth_m: 5 }
+  cores: List<CoreTies> = [
+    CoreTies { hole: "A", core: 2, ties: [GivenTie { ..pinned, depth_m: 4 }] },
+    CoreTies {
+      hole: "A",
+      core: 3,
+      ties: [GivenTie { section: 2, offset_cm: 0, matches: point }, pinned],
+    },
+  ]
+
+  is_allowed("correlator", state => {
+    state.scales.put("mcd", Scale { description: "", cores, defined: signature() })
+    for (core, pins) in placed {
+      ties = pins.map(((position, depth)) => Tie { position, depth })
+      placement = Placement.of(ties) else panic("these ties are in order")
+      state.placements.put(("mcd", core_id(core)), Frozen.of(placement))
+    }
+  })
+}
+
+test "a scale's placements are those of its ties" {
+  shifted: (CoreNumber, Pins) = (2, [(0, 4)])
+  lined_up: (CoreNumber, Pins) = (3, [(0, 5), (1.5, 6.5)])
+  expect may_place(2, [shifted, lined_up])
+  expect may_place(4, [shifted, (3, [(0, 5), (1.5, 11.5)])])  // Core 4 stays at its drilled depth.
+
+  wrong: List<Pins> = [
+    [(0, 5), (1.5, 5.5)],  // where core 2 was before this scale moved it
+    [(0, 5.0001), (1.5, 6.5)],
+    [(0, 5), (1.5001, 6.5)],
+    [(0, 5)],
+    [(0, 5), (1.5, 6.5), (3, 9)],
+  ]
+
+  expect not wrong.any(pins => may_place(2, [shifted, (3, pins)]))
+  expect not may_place(2, [shifted]) and not may_place(2, [shifted, lined_up, (1, [(0, 0)])])
+  expect not may_place(9, [shifted, lined_up])
 }
 
 test "a correlator adds a splice, which never changes" {
