@@ -4,6 +4,7 @@
 - **Who may read?** The spec names readers, but not who they are. Shipboard data is usually held back from the public, so an admin has to give someone a role first. Everyone who has a role sees everything.
 - **Where is a core that a scale doesn't mention?** Any sample has to be served on any scale, so such a core stays at its drilled depth, and replies say that the scale didn't place it. For the same reason a scale isn't tied to one site.
 - **May a scale or a continuous record be edited?** The spec doesn't say. Here they can't be, so a depth that someone has quoted stays true. A revision gets a new name.
+- **Should reading a core's depth keep it in place?** Here it doesn't, since a mistyped core has to be put right. So a depth from `/cores` or `/conversions` is provisional while nothing refers to that core (rule 6), and replies don't say which cores those are.
 - **How is a mistaken sample put right,** when its section and offset never change? It's withdrawn with a reason, and recorded again.
 - **What's a gap?** Here it's a stretch between two pieces of a continuous record. What lies above the first piece or below the last is outside the record, which reports its own top and bottom. Voids inside a section aren't recorded.
 
@@ -13,7 +14,7 @@
 3. A continuous record takes each depth from exactly one core.
 4. A continuous record reports every gap that it leaves, and none that it doesn't.
 5. I can have any sample on any scale, and reading page by page gives me each one once, in order of depth.
-6. A depth that I quoted from a scale is still the same tomorrow.
+6. Once a sample, a scale or a splice refers to a core, the core stays for good, and each point in it keeps its depth on every scale. So a depth that I quoted for a sample, for a tied or matched core, or from a splice is still the same tomorrow. A core that nothing refers to keeps its depths until it's removed, and may then be logged again at others.
 7. Only lab leads define measurement types, only technicians record, and only correlators define scales and continuous records. Someone with no role sees nothing.
 
 ## Other rules
@@ -21,6 +22,7 @@
 - Cores may overlap or leave gaps, and nothing compares one core's drilled depth with another's.
 - A core catcher is logged as the core's last section.
 - The bottom of one section and the top of the next are the same point. A conversion names it by the upper section.
+- A conversion may gain a point when a core is logged, and lose one when an unused core is removed.
 - A depth on a scale may be negative, as when the first core is shifted up.
 - Samples at the same depth are listed by hole, core, section and offset, and then in the order that they were recorded.
 - Several samples of one type may share a section and offset.

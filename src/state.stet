@@ -52,10 +52,20 @@ pub SampleIndexes is store.Indexes<Text, Sample> {
 // What the correlator sent. Where that puts each core is worked out once, and is in `placements`.
 pub data Scale { description: Remark, cores: List<CoreTies>, defined: Signature }
 
+spec fn Scale.refers_to(self, id: CoreId) -> Bool {
+  any entry in @cores {
+    entry.id() == id or any tie in entry.ties { tie.matches is some(point) and point.id() == id }
+  }
+}
+
 pub data ScaleIndexes { cores: store.Index<CoreId> }  // those that it lists or matches
 
 pub ScaleIndexes is store.Indexes<Text, Scale> {
   fn add_keys(edit self, _name: Text, scale: Scale) {
+    claim every id: CoreId {
+      @cores.has(id) == ((old @cores).has(id) or scale.refers_to(id))
+    }
+
     for entry in scale.cores {
       @cores.add(entry.id())
       for tie in entry.ties {
@@ -72,10 +82,18 @@ pub const drilled_scale = "drilled"
 
 pub data SavedSplice { description: Remark, scale: Name, splice: Splice, defined: Signature }
 
+spec fn SavedSplice.refers_to(self, id: CoreId) -> Bool {
+  any piece in @splice.pieces { piece.core == id }
+}
+
 pub data SpliceIndexes { cores: store.Index<CoreId> }
 
 pub SpliceIndexes is store.Indexes<Text, SavedSplice> {
   fn add_keys(edit self, _name: Text, saved: SavedSplice) {
+    claim every id: CoreId {
+      @cores.has(id) == ((old @cores).has(id) or saved.refers_to(id))
+    }
+
     for piece in saved.splice.pieces { @cores.add(piece.core) }
   }
 }
@@ -108,9 +126,18 @@ pub fn State.place(self, scale: Str, id: CoreId, core: Core) -> PlacedCore {
   PlacedCore { core, placement }
 }
 
-// Returns whether any sample, scale or splice refers to the core.
+// A sample, withdrawn or not, is in the core, or a scale lists or matches it, or a splice has a
+// piece of it.
+spec fn State.refers_to(self, id: CoreId) -> Bool {
+  (any key: Text { @samples.row(key) is some(sample) and sample.core == id })
+    or (any name: Text { @scales.row(name) is some(scale) and scale.refers_to(id) })
+    or (any name: Text { @splices.row(name) is some(saved) and saved.refers_to(id) })
+}
+
 pub fn State.uses_core(self, id: CoreId) -> Bool {
-  @samples.all_by(it => it.standing).under(id).count() > 0
+  claim if @refers_to(id) { result }
+
+  not @samples.all_by(it => it.standing).under(id).limit(1).keys().is_empty()
     or @samples.count_by(it => it.withdrawn, id) > 0
     or @scales.count_by(it => it.cores, id) > 0
     or @splices.count_by(it => it.cores, id) > 0
@@ -124,6 +151,22 @@ fn State.has_all_of(self, piece: Piece, scale: Str) -> Bool {
   row = @cores.get(piece.core) else return false
   placed = @place(scale, piece.core, row.core)
   placed.top() <= piece.top and piece.bottom <= placed.bottom()
+}
+
+// Rule 6 in NOTES.md. No change moves a core on any scale. It may only remove one that nothing
+// refers to, and nothing ever stops referring to a core.
+spec fn State.keeps_depths_of(self, before: State) -> Bool {
+  (every id: CoreId {
+    if before.refers_to(id) { @refers_to(id) }
+  })
+    and every scale: Text, id: CoreId {
+      if before.has_scale(scale) and before.cores.row(id) is some(was) {
+        @has_scale(scale) and match @cores.row(id) {
+          some(now) => identical(@place(scale, id, now.core), before.place(scale, id, was.core))
+          none => not before.refers_to(id)
+        }
+      }
+    }
 }
 
 // Every change keeps this true, and the proofs of some rules rely on it.
@@ -222,6 +265,7 @@ pub State is saved_state.Stored {
     if not tx.skips_proof {
       proved require if before.is_valid() { after.is_valid() }
       proved require if before.is_valid() { placed_by_ties }
+      proved require after.keeps_depths_of(before)
     }
   }
 }
