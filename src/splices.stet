@@ -144,12 +144,42 @@ fn measurements(
   database.read(request, state => {
     saved = named(state, name)
     scale = scales.named(state, saved.scale)
-    windows = List.filled_by(saved.splice.pieces.size, i => {
-      piece = saved.splice.pieces[i]
-      Window { id: piece.core, top: piece.top, bottom: saved.splice.last_depth_from(i) }
-    })
-
-    page = depth_order.page(state, scale, windows, wanted, paging)
+    page = depth_order.page(state, scale, windows_of(saved.splice), wanted, paging)
     Record { coverage: coverage(saved), items: page.items, next: page.next }
   })
+}
+
+// Where to look for the splice's samples: a window for each piece, in that piece's core.
+fn windows_of(splice: Splice) -> List<Window> {
+  claim result.size == splice.pieces.size
+  claim every i, window in result {
+    window.id == splice.pieces[i].core
+      and window.top == splice.pieces[i].top
+      and window.bottom == splice.last_depth_from(i)
+  }
+
+  List.filled_by(splice.pieces.size, i => {
+    piece = splice.pieces[i]
+    Window { id: piece.core, top: piece.top, bottom: splice.last_depth_from(i) }
+  })
+}
+
+// Rules 3 and 4, for what a reader is sent. Each depth from the top to the bottom that a reply
+// gives is either searched for samples in one window, or is in one of the reply's gaps.
+pub proof fn each_depth_is_searched_once_or_reported(saved: SavedSplice, depth: Meters) {
+  spec windows = windows_of(saved.splice)
+  spec shown = coverage(saved).value
+  spec is_searched = any window in windows { window.top <= depth <= window.bottom }
+  spec is_reported = any gap in shown.gaps { gap.top_m < depth < gap.bottom_m }
+  claim (is_searched or is_reported) == (shown.top_m <= depth <= shown.bottom_m)
+  claim not (is_searched and is_reported)
+  claim every i, upper in windows {
+    every j, lower in windows {
+      if i < j { upper.bottom < lower.top }
+    }
+  }
+
+  if saved.splice.top() <= depth <= saved.splice.bottom() {
+    splice.every_gap_is_reported(saved.splice, depth)
+  }
 }
