@@ -4,6 +4,7 @@
 import exec
 import json { Json }
 import settings
+import tasks
 import web
 
 const largest_batch = 10_000
@@ -14,11 +15,13 @@ type Meters = Decimal(4)
 data Session is Json { token: Text }
 data Recorded is Json { ids: List<Text> }
 data Reading is Json { section: Int, offset_cm: Int, value: Int }
-data Tie is Json { section: Int, offset_cm: Int, depth_m: Int }
+data Point { hole: Text, core: Int, section: Int, offset_cm: Int }
+data Tie is Json { section: Int, offset_cm: Int, depth_m: Int? = none, matches: Point? = none }
 data CoreTies is Json { hole: Text, core: Int, ties: List<Tie> }
 data Piece is Json { hole: Text, core: Int, top_m: Int, bottom_m: Int }
 data Served { id: Text, depth_m: Meters }
 data Gap { top_m: Meters, bottom_m: Meters }
+data Extent is Json { top_m: Meters, bottom_m: Meters }
 data Record is Json { items: List<Served>, gaps: List<Gap>, next: Text? }
 
 // Starts the server, and waits until it says that it's ready.
@@ -87,12 +90,39 @@ fn correlate(api: web.Client) {
   _ = api.post("/splices", :json(splice.finish()))
 }
 
+// Logs cores of 1 m in hole B, hangs each from the bottom of the one before, and splices them all.
+// The rules on saved data read every one of them, within the time that a change is allowed.
+fn chain_cores(api: web.Client) {
+  _ = tasks.map_index(largest_batch, max_tasks: 20, i => {
+    core = json.object().put("hole", "B").put("core", i + 1).put("top_m", 2 * i)
+    _ = api.post("/cores", :json(core.put("section_lengths_cm", [100]).finish()))
+  })
+
+  cores = List.filled_by(largest_batch, i => {
+    above = Point { hole: "B", core: i, section: 1, offset_cm: 100 }
+    tie = if i == 0 {
+      Tie { section: 1, offset_cm: 0, depth_m: 0 }
+    } else {
+      Tie { section: 1, offset_cm: 0, matches: above }
+    }
+
+    CoreTies { hole: "B", core: i + 1, ties: [tie] }
+  })
+
+  _ = api.post("/scales", :json(json.object().put("name", "chain").put("cores", cores).finish()))
+  pieces =
+    List.filled_by(largest_batch, i => Piece { hole: "B", core: i + 1, top_m: i, bottom_m: i + 1 })
+  splice = json.object().put("name", "whole").put("scale", "chain").put("pieces", pieces)
+  _ = api.post("/splices", :json(splice.finish()))
+}
+
 fn main() {
   url = settings.url("URL") else panic("URL isn't set")
   var api = web.Client { site: web.site(url) }, server = start()
   log_in_with_every_role(edit api, url)
   ids = record_core(api)
   correlate(api)
+  chain_cores(api)
 
   _ = exec.stop(server, :kill, 0s)
   server = start()
@@ -105,6 +135,14 @@ fn main() {
   })
 
   if record.gaps != gaps { panic("the gaps are wrong") }
+
+  last = api.get_json<Extent>("/cores/B/{largest_batch}?scale=chain")
+  if last != Extent { top_m: 9_999, bottom_m: 10_000 } {
+    panic("the chain's last core is misplaced")
+  }
+
+  whole = api.get_json<Record>("/splices/whole/measurements?type=ms")
+  if not whole.gaps.is_empty() { panic("the chain has gaps") }
 
   if exec.stop(server, :term, 10s) is not :exited(0) { panic("the server didn't stop cleanly") }
 }
