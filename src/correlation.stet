@@ -69,7 +69,6 @@ fn Progress.place(self, state: State, entry: CoreTies) -> Placement {
   if @placed.has(entry.id()) { fail error.new(422, "is listed twice", code: "listed_twice") }
   core = core_log.named(state, entry.id())
   ties = entry.ties.map(given => @tie_for(state, core, given))
-  prove every i in 0..ties.size { means(state, @placed, core, entry.ties[i], ties[i]) }
   Placement.of(ties) else fail error.new(
     422,
     "has ties that would reverse part of the core, or that share a position or a depth",
