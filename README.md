@@ -67,19 +67,31 @@ It listens on `HOST` and `PORT` (127.0.0.1:8080), and saves its data in the fold
 
 ## What's proved, and what's tested
 
-These are proved for every input, taking the store library's word for what it saves:
-- No route changes a sample's section, offset or value, or removes a sample.
-- On no scale does a sample from further down a core get a shallower depth. A core's ties are refused exactly when there are none, or two of them are out of order or share a point or a depth, and each tie gets its own depth.
-- Within a core, a sample's depth on a scale converts back to a point with that same depth.
-- A splice's pieces are refused exactly when there are none or two overlap, and no depth belongs to two pieces.
-- Each depth from a splice's top to its bottom either belongs to a piece or is in a reported gap, and never both.
+These are proved for every input, taking the store library's word for what it saves and what its indexes find.
+
+**Saved data,** whichever route changes it. All but the last are also checked at run time, before each write is saved.
+- No route changes a sample's section, offset or value, or removes a sample. A new sample is within a logged core.
 - No route edits a type, a core, a scale or a splice once it's saved, or removes any of those but a core.
 - No write to types, cores, samples, scales, splices or roles is saved without the role that it needs.
+- A scale is saved with placements for just the cores that it lists, each by just the ties that it shows. A matched point has the same depth as its match on the finished scale.
+- A splice is saved only if each piece names a core that exists, and lies within it on the splice's scale.
+- No write moves a core on any scale. Once a sample, a scale or a splice refers to a core, it's never removed, so each point in it keeps its depths. An unused core can be removed and logged again at other depths.
+
+**Depths.**
+- On no scale does a sample from further down a core get a shallower depth. Once their positions and depths are known, a core's ties are refused exactly when there are none, or two of them are out of order or share a point or a depth.
+- Each tie gets its own depth. A core is stretched evenly between its ties, rounding down, and is only shifted outside them.
+- Within a core, a sample's depth on a scale converts back to a point with that same depth.
+
+**Splices.**
+- Pieces that lie within their cores are refused exactly when there are none or two overlap, and no depth belongs to two pieces.
+- Each depth from a splice's top to its bottom is either searched for samples in exactly one piece's core, or is in one of the gaps made for the reply, and never both.
+
+The proofs stop at the functions that work out depths, gaps and where to search. They don't cover a route's calling those with what was asked for, or its reply, and a server that refused every write would keep the rules on saved data.
 
 These are only tested:
-- The even stretch between ties, against floating-point arithmetic, and working out the depth of a matched point.
-- Finding, ordering and paging the samples for a reply, against a plain model, and putting the proved depths and gaps into it.
-- That a piece lies within its core, and that a value fits its type.
-- Finding what refers to a core before it's removed.
-- Looking up a member's roles, and that someone with none can't read.
+- Finding, ordering and paging the samples of holes and splices, and the depths and gaps in replies, including conversions between any two scales. src/histories.tests compares the real server with a plain model over random histories, with withdrawals, power failures and writes between pages.
+- That a valid sample, scale or splice is accepted and saved as it was sent, and that an unused core can be removed. The same histories check those.
+- That samples at one spot come in the order recorded. That rests on the store's ids, and is tested across a restart and a clock that goes back.
+- That a value fits its type.
+- Looking up a member's roles, and that someone with none can't read, or tell from a refusal what has been saved.
 - That accepted writes survive crashes and power failures, and that writes at the same moment don't mix.
