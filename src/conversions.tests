@@ -1,5 +1,5 @@
 import server/scenarios { TestClient }
-import ./scenes { composite_scale, drill_two_holes, with_server }
+import ./scenes { composite_scale, drill_two_holes, log_core, with_server }
 
 fn correlated_holes() -> TestClient {
   ann = drill_two_holes()
@@ -72,6 +72,22 @@ test "a depth in two cores has two answers, and one in a gap has none" with scen
     for depth in ["-0.0001", "3.0001", "4.9999", "10.0001", "900000000000000"] {
       expect points(ann, "hole=A&depth_m={depth}&from=ccsf&to=drilled") == "[]"
     }
+  })
+}
+
+// A-3 comes aboard after ccsf was defined, so ccsf leaves it at its drilled depth, on top of A-2.
+test "a conversion says when a scale didn't place the core" with scenarios {
+  with_server(() => {
+    ann = correlated_holes()
+    log_core(ann, "A", 3, 6)
+
+    onto = ann.get("/conversions?hole=A&depth_m=7&from=drilled&to=ccsf")
+    expect onto.int_at("points.0.core") == 3 and onto.json_at("points.0.depth_m") == "7.0000"
+    expect onto.json_at("points.0.is_tied_on_to") == "false"
+
+    back = ann.get("/conversions?hole=A&depth_m=7&from=ccsf&to=drilled")
+    expect back.int_at("points.0.core") == 2 and back.json_at("points.0.is_tied_on_from") == "true"
+    expect back.int_at("points.1.core") == 3 and back.json_at("points.1.is_tied_on_from") == "false"
   })
 }
 
