@@ -219,7 +219,15 @@ fn History.compare_sample(edit self) {
   expect json.decode<ShownSample>(reply.body) == @shown(scale, sample)
 }
 
-data Converted { core: Int, section: Int, offset_cm: Centimeters, depth_m: Meters }
+data Converted {
+  core: Int,
+  section: Int,
+  offset_cm: Centimeters,
+  depth_m: Meters,
+  is_tied_on_from: Bool,
+  is_tied_on_to: Bool,
+}
+
 data Conversion is Json { points: List<Converted> }
 
 // Asks for a depth in one of the cores, or just outside it.
@@ -234,6 +242,8 @@ fn History.compare_conversion(edit self) {
       section: point.section,
       offset_cm: Centimeters.units(point.offset),
       depth_m: Meters.units(@model.depth_of(@model.scales[to], point)),
+      is_tied_on_from: @model.scales[from].pins.has(key),
+      is_tied_on_to: @model.scales[to].pins.has(key),
     }
   })
 
