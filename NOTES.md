@@ -2,7 +2,7 @@
 
 ## Open questions about the spec
 - **Who may read?** The spec names readers, but not who they are. Shipboard data is usually held back from the public, so an admin has to give someone a role first. Everyone who has a role sees everything.
-- **Where is a core that a scale doesn't mention?** Any sample has to be served on any scale, so such a core stays at its drilled depth, and replies say that the scale didn't place it. For the same reason a scale isn't tied to one site.
+- **Where is a core that a scale doesn't mention?** Any sample has to be served on any scale, so such a core stays at its drilled depth, and each depth that's worked out in it says that the scale didn't place it. A splice's pieces are shown as they were sent, with no such mark. For the same reason a scale isn't tied to one site.
 - **May a scale or a continuous record be edited?** The spec doesn't say. Here they can't be, so a depth that someone has quoted stays true. A revision gets a new name.
 - **Should reading a core's depth keep it in place?** Here it doesn't, since a mistyped core has to be put right. So a depth from `/cores` or `/conversions` is provisional while nothing refers to that core (rule 6), and replies don't say which cores those are.
 - **How is a mistaken sample put right,** when its section and offset never change? It's withdrawn with a reason, and recorded again.

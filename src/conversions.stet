@@ -14,7 +14,17 @@ pub fn add_routes(edit router: http.Router<Text>) { router.read("GET /conversion
 // A depth only means something in one hole, since a scale moves each hole's cores differently.
 data Question is http.Query { hole: Name, depth_m: Meters, from: Text, to: Text }
 
-data Converted { core: Int, section: Int, offset_cm: Centimeters, depth_m: Meters }
+data Converted {
+  core: Int,
+  section: Int,
+  offset_cm: Centimeters,
+  depth_m: Meters,
+
+  // Whether each scale lists the core. One that doesn't leaves it at its drilled depth.
+  is_tied_on_from: Bool,
+  is_tied_on_to: Bool,
+}
+
 data Answer is Json { points: List<Converted> }
 
 // There's a point for each core that has the depth, so there are two where cores overlap, and none
@@ -24,8 +34,14 @@ fn convert(_: Reader, request: Request, asked: Question) -> Answer {
     (from, to) = (scales.named(state, asked.from), scales.named(state, asked.to))
     points = core_log.in_hole(state, asked.hole).filter_map(((id, row)) => {
       spot = try from.place(state, id, row.core).spot_at(asked.depth_m)
-      depth_m = to.place(state, id, row.core).depth_of(spot)
-      Converted { core: id.core, section: spot.section, offset_cm: spot.offset, depth_m }
+      Converted {
+        core: id.core,
+        section: spot.section,
+        offset_cm: spot.offset,
+        depth_m: to.place(state, id, row.core).depth_of(spot),
+        is_tied_on_from: from.lists(state, id),
+        is_tied_on_to: to.lists(state, id),
+      }
     })
 
     Answer { points }

@@ -15,9 +15,11 @@ test "a depth converts to another scale and back" with scenarios {
   with_server(() => {
     ann = correlated_holes()
     expect points(ann, "hole=A&depth_m=4.25&from=drilled&to=ccsf")
-      == `[{"core":2,"section":1,"offset_cm":125.00,"depth_m":7.5000}]`
+      == `[{"core":2,"section":1,"offset_cm":125.00,"depth_m":7.5000,`
+        + `"is_tied_on_from":false,"is_tied_on_to":true}]`
     expect points(ann, "hole=A&depth_m=7.5&from=ccsf&to=drilled")
-      == `[{"core":2,"section":1,"offset_cm":125.00,"depth_m":4.2500}]`
+      == `[{"core":2,"section":1,"offset_cm":125.00,"depth_m":4.2500,`
+        + `"is_tied_on_from":true,"is_tied_on_to":false}]`
   })
 }
 
