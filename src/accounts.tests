@@ -1,4 +1,5 @@
-import server/scenarios { anonymous }
+import json
+import server/scenarios { anonymous, as_user }
 import ./scenes { give_roles, logged_in, member_with, sign_up, with_server }
 
 test "only an admin gives out roles" with scenarios {
@@ -22,6 +23,21 @@ test "a member reads only while they have a role" with scenarios {
     expect ann.get("/types").status() == 200
     give_roles("ann", [])
     expect ann.get("/types").status() == 403
+  })
+}
+
+test "an admin can give and take away roles, whatever name a member joined under" with scenarios {
+  with_server(() => {
+    chief = logged_in("chief")
+    for name in ["Ann Lee", "Zoë", "O'Neil", "50%?#", "ann@ship", "Ann.Lee+402@ship.example"] {
+      login = json.object().put("name", name).put("password", "a long password").finish()
+      member = as_user(name).with_login(anonymous().post("/join", login))
+      path = "/members/{name.percent_encode()}/roles"
+      expect chief.put(path, `{"roles":["reader"]}`).status() == 200
+      expect member.get("/types").status() == 200
+      expect chief.put(path, `{"roles":[]}`).status() == 200
+      expect member.get("/types").status() == 403
+    }
   })
 }
 
