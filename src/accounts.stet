@@ -53,7 +53,10 @@ fn set_roles(caller: Staff<Text>, request: Request, name: Str, wanted: Roles) ->
   roles = Role.all.filter(role => wanted.roles.has(role))
   database.write(request, caller, (state, tx) => {
     access.require_admin(tx)
-    member = tx.members.by_name(name) else fail error.not_found("there's no such member")
+
+    // `by_name` would leave out anyone whose name is an email address, since none is confirmed
+    // here. Nor is any other name, so it's for the admin to know whose account this is.
+    member = tx.members.any_by_name(name) else fail error.not_found("there's no such member")
     state.roles.put(member.id, roles)
 
     // Otherwise they could still replay a write, and be shown what it answered.
