@@ -80,6 +80,7 @@ These are proved for every input, taking the store library's word for what it sa
 **Depths.**
 - On no scale does a sample from further down a core get a shallower depth. Once their positions and depths are known, a core's ties are refused exactly when there are none, or two of them are out of order or share a point or a depth.
 - Each tie gets its own depth. A core is stretched evenly between its ties, rounding down, and is only shifted outside them.
+- A core's top and bottom on a scale are the depths of its first and last points.
 - Within a core, a sample's depth on a scale converts back to a point with that same depth.
 
 **Splices.**

@@ -122,6 +122,16 @@ pub fn PlacedCore.depth_of(self, spot: Spot) -> Meters {
   @placement.depth_at(@core.position_of(spot))
 }
 
+// Pieces and conversions are held to a core's top and bottom, so if either lay beyond the sediment
+// it would hide a gap. Each is the depth of a point that a technician could record.
+pub proof fn ends_are_in_the_core(placed: PlacedCore) {
+  spec sections = placed.core.sections
+  spec first = Spot { section: 1, offset: 0 }
+  spec last = Spot { section: sections.size, offset: sections[sections.size - 1] }
+  claim placed.core.has(first) and placed.top() == placed.depth_of(first)
+  claim placed.core.has(last) and placed.bottom() == placed.depth_of(last)
+}
+
 // Returns the highest point of the core that's at least this deep, or none if it ends above that.
 // It searches with `depth_at`, so that the two directions can't round differently.
 pub fn PlacedCore.first_spot_from(self, depth: Meters) -> Spot? {
