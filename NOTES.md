@@ -2,9 +2,14 @@
 
 ## Open questions about the spec
 - **Who may read?** The spec names readers, but not who they are. Shipboard data is usually held back from the public, so an admin has to give someone a role first. Everyone who has a role sees everything.
+- **Should joining need an invitation?** Here anyone who can reach the server may join, under any free name or email address, and nothing confirms it. A name can look just like another's, as with a Cyrillic letter. So an admin has to find out whose account it is before giving it a role.
+- **What if an admin's password leaks?** Here no password can be changed and no admin removed, and an admin whose roles are taken away can give them back. Ending that access would need a new route.
 - **Where is a core that a scale doesn't mention?** Any sample has to be served on any scale, so such a core stays at its drilled depth, and each depth that's worked out in it says that the scale didn't place it. A splice's pieces are shown as they were sent, with no such mark. For the same reason a scale isn't tied to one site.
 - **May a scale or a continuous record be edited?** The spec doesn't say. Here they can't be, so a depth that someone has quoted stays true. A revision gets a new name.
 - **Should reading a core's depth keep it in place?** Here it doesn't, since a mistyped core has to be put right. So a depth from `/cores` or `/conversions` is provisional while nothing refers to that core (rule 6), and replies don't say which cores those are.
+- **How is a mistyped core put right once it's in use?** Here it can't be, even if all of its samples are withdrawn. A scale can move it, but its drilled depth and section lengths stay wrong, and its number stays taken. Allowing a correction would change depths that rule 6 keeps.
+- **May two ties name the same point, if they agree?** Here they may not. So tying the top and bottom of every section is refused with `reverses_order`, since each section's bottom is the next one's top. Such repeats could be merged instead.
+- **Should an unknown query parameter be refused?** Here it's ignored. So `/measurements?Scale=ccsf` gives drilled depths, and the reply doesn't name its scale. A splice ignores `scale`, and is always served on its own.
 - **How is a mistaken sample put right,** when its section and offset never change? It's withdrawn with a reason, and recorded again.
 - **What's a gap?** Here it's a stretch between two pieces of a continuous record. What lies above the first piece or below the last is outside the record, which reports its own top and bottom. Voids inside a section aren't recorded.
 
@@ -18,7 +23,7 @@
 7. Only lab leads define measurement types, only technicians record, and only correlators define scales and continuous records. Someone with no role sees nothing.
 
 ## Other rules
-- Names are compared exactly, so `U1313A` and `u1313a` are two holes. A hole exists while it has a core.
+- Names are compared exactly, so `U1313A` and `u1313a` are two holes, except that a member's name ignores case. A hole exists while it has a core.
 - Cores may overlap or leave gaps, and nothing compares one core's drilled depth with another's.
 - A core catcher is logged as the core's last section.
 - The bottom of one section and the top of the next are the same point. A conversion names it by the upper section.
@@ -27,9 +32,11 @@
 - Samples at the same depth are listed by hole, core, section and offset, and then in the order that they were recorded.
 - Several samples of one type may share a section and offset.
 - A sample that's recorded while someone is paging is on a later page only if it comes after their cursor.
-- A page of samples ends early once it has 2 MB of text values.
-- An unknown field in a body is refused, but an unknown query parameter is ignored.
+- A page of samples ends early once it has 2 MB of text values, and a page of any other list may if its items are large. Only a null `next` means the end.
+- A list of samples refuses a cursor that isn't a sample's id. Any other list starts again from its first page if it doesn't know the cursor.
+- An unknown field in a body is refused, except by `/join` and `/login`.
 - Withdrawing is final. Withdrawing a sample again keeps the first reason, and a withdrawn sample still keeps its core from being removed.
+- A withdrawal's reason may be empty. A withdrawal is refused with 413 if its samples' values and a copy of the reason for each come to about 64 MB, and then has to be sent in parts.
 - Any technician may withdraw any sample, or remove any unused core.
 - An admin has no other role, and so can't read, until they give themselves one.
-- Accounts aren't deleted, so that every row's author stays known. Taking away a member's roles ends their access.
+- Accounts aren't deleted, so that every row's author stays known. Taking away a member's roles ends their access, unless they're an admin.
