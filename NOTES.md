@@ -1,17 +1,9 @@
 # Notes
 
 ## Open questions about the spec
-- **Who may read?** The spec names readers, but not who they are. Shipboard data is usually held back from the public, so an admin has to give someone a role first. Everyone who has a role sees everything.
-- **Should joining need an invitation?** Here anyone who can reach the server may join, under any free name or email address, and nothing confirms it. A name can look just like another's, as with a Cyrillic letter. So an admin has to find out whose account it is before giving it a role.
 - **What if an admin's password leaks?** Here no password can be changed and no admin removed, and an admin whose roles are taken away can give them back. Ending that access would need a new route.
-- **Where is a core that a scale doesn't mention?** Any sample has to be served on any scale, so such a core stays at its drilled depth, and each depth that's worked out in it says that the scale didn't place it. A splice's pieces are shown as they were sent, with no such mark. For the same reason a scale isn't tied to one site.
-- **May a scale or a continuous record be edited?** The spec doesn't say. Here they can't be, so a depth that someone has quoted stays true. A revision gets a new name.
-- **Should reading a core's depth keep it in place?** Here it doesn't, since a mistyped core has to be put right. So a depth from `/cores` or `/conversions` is provisional while nothing refers to that core (rule 6), and replies don't say which cores those are.
-- **How is a mistyped core put right once it's in use?** Here it can't be, even if all of its samples are withdrawn. A scale can move it, but its drilled depth and section lengths stay wrong, and its number stays taken. Allowing a correction would change depths that rule 6 keeps.
 - **May two ties name the same point, if they agree?** Here they may not. So tying the top and bottom of every section is refused with `reverses_order`, since each section's bottom is the next one's top. Such repeats could be merged instead.
 - **Should an unknown query parameter be refused?** Here it's ignored. So `/measurements?Scale=ccsf` gives drilled depths, and the reply doesn't name its scale. A splice ignores `scale`, and is always served on its own.
-- **How is a mistaken sample put right,** when its section and offset never change? It's withdrawn with a reason, and recorded again.
-- **What's a gap?** Here it's a stretch between two pieces of a continuous record. What lies above the first piece or below the last is outside the record, which reports its own top and bottom. Voids inside a section aren't recorded.
 
 ## What must always hold
 1. My sample's recorded section and offset never change, and a sample that was accepted is never lost.
@@ -23,6 +15,15 @@
 7. Only lab leads define measurement types, only technicians record, and only correlators define scales and continuous records. Someone with no role sees nothing.
 
 ## Other rules
+- Reading needs a role, since shipboard data is usually held back from the public. Everyone who has a role sees everything.
+- Anyone who can reach the server may join, under any free name or email address, and nothing confirms it. A name can look just like another's, so an admin has to find out whose account it is before giving it a role.
+- No admin is removed, and one whose roles are taken away can give them back.
+- A core that a scale doesn't list stays at its drilled depth, and each depth that's worked out in it is marked as not tied. A splice's pieces are shown as they were sent, with no such mark. A scale isn't limited to one site.
+- Scales and splices never change, so that a depth that someone has quoted stays true.
+- Reading an unused core doesn't keep it in place. Its depths from `/cores` or `/conversions` are provisional (rule 6), and replies don't say which cores those are.
+- A core that's in use isn't corrected, even if all of its samples are withdrawn. A scale can move it, but its drilled depth, its section lengths and its number stay.
+- A mistaken sample is withdrawn with a reason, and recorded again.
+- Gaps lie only between a splice's pieces. What's above the first or below the last is outside the splice, which reports its own top and bottom. Voids inside a section aren't recorded.
 - Names are compared exactly, so `U1313A` and `u1313a` are two holes, except that a member's name ignores case. A hole exists while it has a core.
 - Cores may overlap or leave gaps, and nothing compares one core's drilled depth with another's.
 - A core catcher is logged as the core's last section.
