@@ -112,3 +112,26 @@ pub const example_splice = `
     {"hole":"A","core":1,"top_m":0.5,"bottom_m":2.75},
     {"hole":"B","core":1,"top_m":2.75,"bottom_m":5.5}]}
   `
+
+// Loads the example in README.md, and returns the chief, who has every role. B-1 has two samples,
+// which were drilled at 2.2 m and 3 m, and are at 2.8 m and 4 m on ccsf.
+pub fn readme_example() -> TestClient {
+  give_roles("chief", ["lab_lead", "technician", "correlator"])
+  chief = logged_in("chief")
+  define_type(chief, "caco3")
+  log_core(chief, "A", 1, 0)
+  log_core(chief, "B", 1, 2)
+  _ = record_at(chief, "caco3", "B", 1, [(1, 20), (1, 100)])
+  scale = `
+    {"name":"ccsf","cores":[{"hole":"B","core":1,"ties":[
+      {"section":1,"offset_cm":0,"matches":{"hole":"A","core":1,"section":2,"offset_cm":100}},
+      {"section":2,"offset_cm":50,"depth_m":5.5}]}]}
+    `
+  splice = `
+    {"name":"main","scale":"ccsf","pieces":[
+      {"hole":"A","core":1,"top_m":0,"bottom_m":3},{"hole":"B","core":1,"top_m":3.5,"bottom_m":6.5}]}
+    `
+  expect chief.post("/scales", scale).status() == 201
+  expect chief.post("/splices", splice).status() == 201
+  chief
+}
