@@ -1,5 +1,6 @@
-import server/scenarios { Reply, anonymous }
-import ./scenes { places_at, readme_example, sign_up, with_server }
+import random
+import server/scenarios { Reply, TestClient, anonymous, served_routes }
+import ./scenes { define_type, places_at, readme_example, record_at, sign_up, with_server }
 
 fn refused_field(reply: Reply) -> Text {
   expect reply.status() == 400 and reply.text_at("error") == "bad_request"
@@ -46,6 +47,137 @@ test "someone who may not read is told so, whatever their query" with scenarios 
     ann = sign_up("ann")
     for path in ["/measurements?type=caco3&Scale=ccsf", "/splices/main?scale=drilled"] {
       expect anonymous().get(path).status() == 401 and ann.get(path).status() == 403
+    }
+  })
+}
+
+// A request that works, with the parameters that it needs. `takes` has the names that README.md
+// gives its route.
+data Read { path: Text, needs: List<Text> = [], takes: List<Text> = [] }
+
+fn read_of(pattern: Str, sample_id: Str) -> Read {
+  paging: List<Text> = ["cursor", "limit"]
+  search = paging + ["type", "scale", "from_m", "to_m"]
+  match pattern {
+    "/members" | "/types" | "/scales" | "/splices" => Read { path: pattern, takes: paging }
+    "/types/:name" => Read { path: "/types/caco3" }
+    "/scales/:name" => Read { path: "/scales/ccsf" }
+    "/splices/:name" => Read { path: "/splices/main", takes: ["scale"] }
+    "/cores" => Read { path: pattern, takes: paging + ["scale"] }
+    "/cores/:hole/:core" => Read { path: "/cores/B/1", takes: ["scale"] }
+    "/samples/:id" => Read { path: "/samples/{sample_id}", takes: ["scale"] }
+    "/measurements" => Read { path: pattern, needs: ["type=caco3"], takes: search + ["hole"] }
+    "/splices/:name/measurements" => Read {
+      path: "/splices/main/measurements",
+      needs: ["type=caco3"],
+      takes: search,
+    }
+    "/conversions" => Read {
+      path: pattern,
+      needs: ["hole=B", "depth_m=4", "from=ccsf", "to=drilled"],
+      takes: ["hole", "depth_m", "from", "to"],
+    }
+    else => panic("add a request for GET {pattern} here")
+  }
+}
+
+// Adds to README.md's example until each list has two items, and returns a read for every GET route
+// that the server has.
+fn every_read(chief: TestClient) -> List<Read> {
+  _ = sign_up("bo")
+  define_type(chief, "ms")
+  ids = record_at(chief, "caco3", "A", 1, [(1, 10)]) + record_at(chief, "caco3", "B", 1, [(2, 0)])
+  scale = `{"name":"deep","cores":[{"hole":"B","core":1,"ties":[{"section":1,"offset_cm":0,"depth_m":9}]}]}`
+  splice = `{"name":"short","scale":"deep","pieces":[{"hole":"A","core":1,"top_m":0,"bottom_m":1}]}`
+  expect chief.post("/scales", scale).status() == 201
+  expect chief.post("/splices", splice).status() == 201
+
+  patterns = served_routes().filter(route => route.0 == "GET").map(route => route.1)
+  expect patterns.has("/measurements")
+  patterns.filter(pattern => pattern != "/healthz").map(pattern => read_of(pattern, ids[1]))
+}
+
+// Each parameter that any route takes, with a value that has to make a difference to the reply.
+fn parameters(cursor: Str) -> List<(Text, Text)> {
+  [
+    ("scale", "deep"),
+    ("hole", "A"),
+    ("type", "ms"),
+    ("from_m", "3"),
+    ("to_m", "3"),
+    ("depth_m", "3"),
+    ("from", "deep"),
+    ("to", "deep"),
+    ("limit", "1"),
+    ("cursor", cursor),
+  ]
+}
+
+fn Read.with(self, pairs: [Text]) -> Text { "{@path}?{(@needs + pairs).join("&")}" }
+
+// This doesn't look at which parameters a route is meant to take.
+test "a parameter either changes a read's reply or gets it refused" with scenarios {
+  with_server(() => {
+    chief = readme_example()
+    for read in every_read(chief) {
+      (plain, first) = (chief.get(read.with([])), chief.get(read.with(["limit=1"])))
+      expect plain.status() == 200
+      cursor = if first.contains(`"next":"`) { first.text_at("next") } else { "1" }
+      for (name, value) in parameters(cursor) {
+        reply = chief.get(read.with(["{name}={value}"]))
+        expect (reply.status() == 200 and reply.body != plain.body) or refused_field(reply) == name
+      }
+    }
+  })
+}
+
+fn pick(edit rng: random.Rng, choices: [Text]) -> Text { choices[rng.below(choices.size)] }
+
+// A name that another route takes, or a near miss of one.
+fn any_name(edit rng: random.Rng) -> Text {
+  name = pick(edit rng, parameters("").map(parameter => parameter.0))
+  misses: List<Text> = [name.upper_ascii(), name[1..], "{name}s", "{name}[]", "{name} ", "?{name}"]
+  pick(edit rng, misses + [name, name, "é", "?", "a=b&c", "{name};limit"])
+}
+
+// Escapes the bytes of a name that need it, and some that don't.
+fn any_spelling(edit rng: random.Rng, name: Str) -> Text {
+  var spelling = ""
+  for byte in name.bytes {
+    is_plain = byte.is_letter() and rng.below(4) > 0
+    spelling.add(if is_plain { "{Char(byte)}" } else { "%{Int(byte).hex(2)}" })
+  }
+
+  spelling
+}
+
+test "every read names the first parameter that it doesn't take, to those who may read" (seed: u64)
+    with scenarios {
+  with_server(() => {
+    (chief, stranger) = (readme_example(), sign_up("sam"))
+    var rng = random.new(seed)
+    for read in every_read(chief) {
+      // Each of these is a part of the query, and the name that's wrong in it, if any.
+      var parts: List<(Text, Text?)> = [("", none), ("?", none)]
+      for pair in read.needs {
+        (name, value) = pair.cut('=')
+        parts.push(("{any_spelling(edit rng, name)}={value else ""}", none))
+      }
+
+      for _ in 0..rng.below(4) {
+        name = any_name(edit rng)
+        if read.takes.has(name) { continue }
+        parts.push((any_spelling(edit rng, name) + pick(edit rng, ["", "=", "=1", "=ccsf"]), name))
+      }
+
+      rng.shuffle(edit parts)
+      path = "{read.path}?{parts.map(part => part.0).join("&")}"
+      match parts.filter_map(part => part.1).first() {
+        some(wrong) => expect refused_field(chief.get(path)) == wrong
+        none => expect chief.get(path).body == chief.get(read.with([])).body
+      }
+
+      expect anonymous().get(path).status() == 401 and stranger.get(path).status() == 403
     }
   })
 }
