@@ -3,7 +3,7 @@
 ## Open questions about the spec
 - **What if an admin's password leaks?** Here no password can be changed and no admin removed, and an admin whose roles are taken away can give them back. Ending that access would need a new route.
 - **May two ties name the same point, if they agree?** Here they may not. So tying the top and bottom of every section is refused with `reverses_order`, since each section's bottom is the next one's top. Such repeats could be merged instead.
-- **Should an unknown query parameter be refused?** Here it's ignored. So `/measurements?Scale=ccsf` gives drilled depths, and the reply doesn't name its scale. A splice ignores `scale`, and is always served on its own.
+- **Should every list refuse a cursor that it doesn't know?** A list of samples does. Any other starts again from its first page, which repeats items but skips none. Rule 8 could be read as forbidding that, but the owner also asked that each parameter that a route takes work as before, so it's kept.
 
 ## What must always hold
 1. My sample's recorded section and offset never change, and a sample that was accepted is never lost.
@@ -13,6 +13,7 @@
 5. I can have any sample on any scale, and reading page by page gives me each one once, in order of depth.
 6. Once a sample, a scale or a splice refers to a core, the core stays for good, and each point in it keeps its depth on every scale. So a depth that I quoted for a sample, for a tied or matched core, or from a splice is still the same tomorrow. A core that nothing refers to keeps its depths until it's removed, and may then be logged again at others.
 7. Only lab leads define measurement types, only technicians record, and only correlators define scales and continuous records. Someone with no role sees nothing.
+8. If a read succeeds, no parameter of my query was ignored. (See the open question about cursors.)
 
 ## Other rules
 - Reading needs a role, since shipboard data is usually held back from the public. Everyone who has a role sees everything.
@@ -35,6 +36,9 @@
 - A sample that's recorded while someone is paging is on a later page only if it comes after their cursor.
 - A page of samples ends early once it has 2 MB of text values, and a page of any other list may if its items are large. Only a null `next` means the end.
 - A list of samples refuses a cursor that isn't a sample's id. Any other list starts again from its first page if it doesn't know the cursor.
+- A query is refused with 401 or 403 first, then for a parameter that the route doesn't take, and only then for one that's missing or has a bad value, such as another scale on a splice.
+- A part of a query that's empty or only `?` is no parameter. Any other `?` after the first is part of a name or a value, so `??scale=ccsf` is refused for `?scale`. A parameter with no name is refused with no `field`.
+- An empty `from_m`, `to_m` or `cursor` is the same as none. A write ignores its query.
 - An unknown field in a body is refused, except by `/join` and `/login`.
 - Withdrawing is final. Withdrawing a sample again keeps the first reason, and a withdrawn sample still keeps its core from being removed.
 - A withdrawal's reason may be empty. A withdrawal is refused with 413 if its samples' values and a copy of the reason for each come to about 64 MB, and then has to be sent in parts.

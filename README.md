@@ -56,6 +56,7 @@ It listens on `HOST` and `PORT` (127.0.0.1:8080), and saves its data in the fold
 
 - A type, a scale or a splice may have a `description`. None of them can be changed, so a revision takes a new name.
 - A list has `items`, and a `next` to pass as `cursor`. Its `limit` is 1,000, or up to 10,000.
+- Every GET but `/healthz` refuses a query parameter that it doesn't take, with 400 and the first such name in `field`. Names are compared exactly, after percent-decoding.
 - A refusal has an `error` code and a `message`, and often the `field` at fault.
 - A write that's repeated with the same `idempotency-key` header is only done once.
 - Lengths are exact to 0.1 mm, and a finer one is refused. A measured number is kept as it was written.
@@ -63,7 +64,7 @@ It listens on `HOST` and `PORT` (127.0.0.1:8080), and saves its data in the fold
 
 **Scales.** The default scale, `drilled`, is a core's drilled top plus the length of core above the sample. Any other lists cores with *ties*. A tie pins a section and offset to a `depth_m`, or to the point that it `matches` in another core, which has to be listed earlier or not at all. A core is stretched evenly between its ties, rounding down to 0.1 mm, and is only shifted outside them, so one tie is a plain shift. Ties have to go strictly deeper as they go down the core, or the scale is refused with `reverses_order`. A core that isn't listed stays at its drilled depth, with `is_tied` false. A conversion takes the highest point in the core that's at least as deep as the depth given, and says whether each scale lists that core, in `is_tied_on_from` and `is_tied_on_to`.
 
-**Splices.** Each piece is a range of depths on the splice's scale, and has to lie within its core. Pieces may touch but not overlap, and where two touch, that depth is the lower one's. Each space between two pieces is a gap, which doesn't include its own ends.
+**Splices.** Each piece is a range of depths on the splice's scale, and has to lie within its core. Pieces may touch but not overlap, and where two touch, that depth is the lower one's. Each space between two pieces is a gap, which doesn't include its own ends. `/splices/:name` and its measurements take `scale`, and refuse any but the splice's own with 400.
 
 ## What's proved, and what's tested
 
@@ -94,5 +95,6 @@ These are only tested:
 - That a valid sample, scale or splice is accepted and saved as it was sent, and that an unused core can be removed. The same histories check those.
 - That samples at one spot come in the order recorded. That rests on the store's ids, and is tested across a restart and a clock that goes back.
 - That a value fits its type.
+- That no read ignores a parameter. src/queries.tests tries every GET route that the server has.
 - Looking up a member's roles, and that someone with none can't read, or tell from a refusal what has been saved.
 - That accepted writes survive crashes and power failures, and that writes at the same moment don't mix.

@@ -6,6 +6,7 @@ import server/members
 import server/verbs { Verbs }
 import ./access
 import ./paging { Listing, Paging }
+import ./queries { Takes }
 import ./state { database, Role }
 
 pub fn add_routes(edit router: http.Router<Text>) {
@@ -36,7 +37,7 @@ fn log_out(caller: SignedIn<Text>, request: Request) -> Response {
 data MemberView is Json { name: Text, roles: List<Role> }
 
 // In the order that they joined, so those who are waiting for a role are near the end.
-fn list(_: Staff<Text>, paging: Paging) -> Listing<MemberView> {
+fn list(_: Staff<Text>, _: Takes<Paging>, paging: Paging) -> Listing<MemberView> {
   (state, page) = (database.state(), database.members().list(paging.cursor, paging.limit))
   items = page.items.map(member => MemberView {
     name: member.name,

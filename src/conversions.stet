@@ -6,6 +6,7 @@ import ./access { Reader }
 import ./core_log
 import ./geometry { Centimeters, Meters }
 import ./names { Name }
+import ./queries { Takes }
 import ./scales
 import ./state { database }
 
@@ -29,7 +30,7 @@ data Answer is Json { points: List<Converted> }
 
 // There's a point for each core that has the depth, so there are two where cores overlap, and none
 // in a gap between them.
-fn convert(_: Reader, request: Request, asked: Question) -> Answer {
+fn convert(_: Reader, _: Takes<Question>, request: Request, asked: Question) -> Answer {
   database.read(request, state => {
     (from, to) = (scales.named(state, asked.from), scales.named(state, asked.to))
     points = core_log.in_hole(state, asked.hole).filter_map(((id, row)) => {

@@ -9,6 +9,7 @@ import ./geometry {
 }
 import ./names { Name }
 import ./paging { Listing, Paging }
+import ./queries { Takes }
 import ./scales { KnownScale, OnScale }
 import ./state { database, drilled_scale, LoggedCore, Signature, State }
 
@@ -102,7 +103,13 @@ fn remove(caller: SignedIn<Text>, request: Request, hole: Name, core: CoreNumber
   })
 }
 
-fn list(_: Reader, request: Request, wanted: OnScale, paging: Paging) -> Listing<CoreView> {
+fn list(
+  _: Reader,
+  _: Takes<(OnScale, Paging)>,
+  request: Request,
+  wanted: OnScale,
+  paging: Paging,
+) -> Listing<CoreView> {
   database.read(request, state => {
     scale = scales.named(state, wanted.scale)
     rows = state.cores.all()
@@ -110,7 +117,7 @@ fn list(_: Reader, request: Request, wanted: OnScale, paging: Paging) -> Listing
   })
 }
 
-fn show(_: Reader, hole: Name, core: CoreNumber, wanted: OnScale) -> CoreView {
+fn show(_: Reader, _: Takes<OnScale>, hole: Name, core: CoreNumber, wanted: OnScale) -> CoreView {
   (state, id) = (database.state(), CoreId { hole, core })
   view(state, scales.named(state, wanted.scale), id, logged(state, id))
 }

@@ -6,6 +6,7 @@ import server/verbs { Verbs }
 import ./access { Reader }
 import ./names { Name, Remark }
 import ./paging { Listing, Paging }
+import ./queries { Takes }
 import ./state { database, MeasurementType, Signature, State }
 import ./values { Accepted }
 
@@ -36,7 +37,7 @@ fn define(caller: SignedIn<Text>, request: Request, new: NewType) -> Response {
   })
 }
 
-fn list(_: Reader, request: Request, paging: Paging) -> Listing<TypeView> {
+fn list(_: Reader, _: Takes<Paging>, request: Request, paging: Paging) -> Listing<TypeView> {
   database.read(request, state => {
     Listing(
       state.types.all().page(paging.cursor, paging.limit, (name, stored) => view(name, stored))
@@ -44,4 +45,6 @@ fn list(_: Reader, request: Request, paging: Paging) -> Listing<TypeView> {
   })
 }
 
-fn show(_: Reader, name: Str) -> TypeView { view(name, named(database.state(), name)) }
+fn show(_: Reader, _: Takes<()>, name: Str) -> TypeView {
+  view(name, named(database.state(), name))
+}

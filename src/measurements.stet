@@ -6,6 +6,7 @@ import ./core_log
 import ./depth_order { Selection, Window }
 import ./names { Name }
 import ./paging { Listing, Paging }
+import ./queries { Takes }
 import ./samples { SampleView }
 import ./scales { OnScale }
 import ./state { database, State }
@@ -17,6 +18,7 @@ data Holes is http.Query { hole: List<Name> = [] }
 
 fn list(
   _: Reader,
+  _: Takes<(OnScale, Holes, Selection, Paging)>,
   request: Request,
   on: OnScale,
   holes: Holes,

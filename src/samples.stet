@@ -9,6 +9,7 @@ import ./core_log
 import ./geometry { Centimeters, CoreId, CoreNumber, Meters, Offset, SectionNumber, Spot }
 import ./measurement_types
 import ./names { Name, Remark }
+import ./queries { Takes }
 import ./scales { KnownScale, OnScale }
 import ./state { database, Sample, Signature, State, Withdrawal }
 import ./values { Value }
@@ -104,7 +105,7 @@ pub fn view(id: Str, sample: Sample, depth_m: Meters, is_tied: Bool) -> SampleVi
   }
 }
 
-fn show(_: Reader, id: Str, wanted: OnScale) -> SampleView {
+fn show(_: Reader, _: Takes<OnScale>, id: Str, wanted: OnScale) -> SampleView {
   state = database.state()
   sample = state.samples.get(id) else fail no_such_sample()
   scale = scales.named(state, wanted.scale)

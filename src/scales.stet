@@ -11,6 +11,7 @@ import ./geometry { Core, CoreId, Meters }
 import ./names { Name, Remark }
 import ./paging { Listing, Paging }
 import ./placement { PlacedCore, Placement }
+import ./queries { Takes }
 import ./state { database, drilled_scale, Placements, Sample, Scale, Signature, State }
 import ./tie_check
 
@@ -92,13 +93,13 @@ fn save_placements(edit saved: Placements, name: Str, placements: Map<CoreId, Pl
   for id, placement in placements { saved.insert((name, id), Frozen.of(placement)) }
 }
 
-fn list(_: Reader, request: Request, paging: Paging) -> Listing<ScaleSummary> {
+fn list(_: Reader, _: Takes<Paging>, request: Request, paging: Paging) -> Listing<ScaleSummary> {
   database.read(request, state => {
     Listing(state.scales.all().page(paging.cursor, paging.limit, (name, row) => summary(name, row)))
   })
 }
 
-fn show(_: Reader, name: Str) -> ScaleView {
+fn show(_: Reader, _: Takes<()>, name: Str) -> ScaleView {
   if name == drilled_scale {
     description =
       "The driller's depth of each core's top, plus the length of core above the sample."

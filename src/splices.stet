@@ -11,6 +11,7 @@ import ./depth_order { Selection, Window }
 import ./geometry { CoreId, CoreNumber, Depth, Meters }
 import ./names { Name, Remark }
 import ./paging { Listing, Paging }
+import ./queries { Takes }
 import ./samples { SampleView }
 import ./scales { KnownScale }
 import ./splice { Piece, Splice }
@@ -23,8 +24,18 @@ pub fn add_routes(edit router: http.Router<Text>) {
   router.read("GET /splices/:name/measurements", measurements)
 }
 
-fn named(state: State, name: Str) -> SavedSplice {
-  state.splices.get(name) else fail error.not_found("there's no such splice")
+// The scale that a reader expects. An empty one is another scale's name, and isn't left out.
+data Expected { scale: Text? = none }
+Expected is http.Query { null_is_none = false }
+
+// A splice's pieces are depths on its own scale, so it's served on no other.
+fn named(state: State, name: Str, expected: Expected) -> SavedSplice {
+  saved = state.splices.get(name) else fail error.not_found("there's no such splice")
+  if expected.scale is some(scale) and scale != saved.scale {
+    fail error.with_field(error.bad_request("isn't this splice's scale"), "scale")
+  }
+
+  saved
 }
 
 data GivenPiece { hole: Name, core: CoreNumber, top_m: Depth, bottom_m: Depth }
@@ -124,7 +135,7 @@ fn check_within_core(state: State, scale: KnownScale, piece: Piece) {
   }
 }
 
-fn list(_: Reader, request: Request, paging: Paging) -> Listing<SpliceSummary> {
+fn list(_: Reader, _: Takes<Paging>, request: Request, paging: Paging) -> Listing<SpliceSummary> {
   database.read(request, state => {
     Listing(
       state.splices.all().page(paging.cursor, paging.limit, (name, row) => summary(name, row))
@@ -132,17 +143,21 @@ fn list(_: Reader, request: Request, paging: Paging) -> Listing<SpliceSummary> {
   })
 }
 
-fn show(_: Reader, name: Str) -> SpliceView { view(name, named(database.state(), name)) }
+fn show(_: Reader, _: Takes<Expected>, name: Str, expected: Expected) -> SpliceView {
+  view(name, named(database.state(), name, expected))
+}
 
 fn measurements(
   _: Reader,
+  _: Takes<(Expected, Selection, Paging)>,
   request: Request,
   name: Str,
+  expected: Expected,
   wanted: Selection,
   paging: Paging,
 ) -> Record {
   database.read(request, state => {
-    saved = named(state, name)
+    saved = named(state, name, expected)
     scale = scales.named(state, saved.scale)
     page = depth_order.page(state, scale, windows_of(saved.splice), wanted, paging)
     Record { coverage: coverage(saved), items: page.items, next: page.next }
