@@ -1,6 +1,9 @@
 import json
 import server/scenarios
-import ./scenes { composite_scale, drill_two_holes, log_core, member_with, record_at, with_server }
+import ./scenes {
+  composite_scale, drill_two_holes, log_core, member_with, places_at, readme_example, record_at,
+  with_server,
+}
 
 test "a correlator defines a scale once, and it reads back as it was sent" with scenarios {
   with_server(() => {
@@ -84,5 +87,48 @@ test "a core that a scale doesn't list stays at its drilled depth" with scenario
     expect moved.json_at("bottom_m") == "10.0000" and moved.json_at("is_tied") == "true"
     expect later.json_at("bottom_m") == "9.0000" and later.json_at("is_tied") == "false"
     expect ann.get("/cores?scale=ccsf").json_at("items.1.top_m") == "5.0000"
+  })
+}
+
+// Ties the top and the bottom of each of B-1's sections. The second and third are the same point.
+const by_section = `
+  {"name":"by_section","cores":[{"hole":"B","core":1,"ties":[
+    {"section":1,"offset_cm":0,"depth_m":2},{"section":1,"offset_cm":150,"depth_m":3.8},
+    {"section":2,"offset_cm":0,"depth_m":3.8},{"section":2,"offset_cm":150,"depth_m":5}]}]}
+  `
+
+test "ties that repeat each other count as one, and all read back" with scenarios {
+  with_server(() => {
+    chief = readme_example()
+    expect chief.post("/scales", by_section).status() == 201
+    shown = chief.get("/scales/by_section")
+    expect shown.int_at("cores.0.ties.size") == 4
+    expect shown.json_at("cores.0.ties.2") == `{"section":2,"offset_cm":0.00,"depth_m":3.8000}`
+    expect places_at(chief, "/measurements?type=caco3&scale=by_section") == "B1 2.2400, B1 3.2000"
+  })
+}
+
+test "one point with two depths is refused, and so are two points with one depth" with scenarios {
+  with_server(() => {
+    chief = readme_example()
+    for third in [`"offset_cm":0,"depth_m":3.8001`, `"offset_cm":1,"depth_m":3.8`] {
+      reply = chief.post("/scales", by_section.replace(`"offset_cm":0,"depth_m":3.8`, third))
+      expect reply.status() == 422 and reply.text_at("error") == "reverses_order"
+    }
+  })
+}
+
+test "a match that only repeats a depth still keeps its core from being removed" with scenarios {
+  with_server(() => {
+    chief = readme_example()
+    log_core(chief, "C", 1, 0)
+    twice = `
+      {"name":"twice","cores":[{"hole":"B","core":1,"ties":[
+        {"section":1,"offset_cm":0,"depth_m":2.5},
+        {"section":1,"offset_cm":0,"matches":{"hole":"C","core":1,"section":2,"offset_cm":100}}]}]}
+      `
+    expect chief.post("/scales", twice).status() == 201
+    expect places_at(chief, "/measurements?type=caco3&scale=twice") == "B1 2.7000, B1 3.5000"
+    expect chief.delete("/cores/C/1").text_at("error") == "in_use"
   })
 }
