@@ -76,6 +76,27 @@ fn History.withdraw(edit self) {
   @model.samples[i].is_withdrawn = true
 }
 
+// Says a tie again, as it was or in other words: from the other side of a break between sections,
+// or by matching a point that was drilled at its depth. A few are then put out by one.
+fn History.any_repeat(edit self, core: CoreKey, tie: Tie) -> Tie {
+  drilled = @model.scales["drilled"]
+  depth_of_tie = @model.depth_of(drilled, Point { core, section: tie.section, offset: tie.offset })
+  at = pick(
+    edit @rng,
+    @model.points_in(core).filter(point => @model.depth_of(drilled, point) == depth_of_tie),
+  )
+
+  var targets: List<model.Target> = [tie.target]
+  if tie.target is :depth(depth) {
+    if @rng.below(5) == 0 { targets.push(:depth(depth + 1)) }
+    for other in @model.cores.keys().filter(key => key != core) {
+      if @model.point_at(drilled, other, depth) is some(point) { targets.push(:matches(point)) }
+    }
+  }
+
+  Tie { section: at.section, offset: at.offset, target: pick(edit @rng, targets) }
+}
+
 // Most ties go down with the core, since few scales would be accepted otherwise.
 fn History.any_entry(edit self) -> Entry {
   core = @any_core()
@@ -89,7 +110,9 @@ fn History.any_entry(edit self) -> Entry {
       :depth(depth)
     }
 
-    ties.push(Tie { section: point.section, offset: point.offset, target })
+    tie = Tie { section: point.section, offset: point.offset, target }
+    ties.push(tie)
+    while @rng.below(4) == 0 { ties.push(@any_repeat(core, tie)) }
   }
 
   @rng.shuffle(edit ties)

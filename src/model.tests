@@ -85,6 +85,7 @@ pub fn Model.scale_of(self, entries: [Entry]) -> Scale? {
         }
       }
 
+      if pins.has((position, depth)) { continue }
       if pins.any(pin => (pin.0 - position) * (pin.1 - depth) <= 0) { return none }
       pins.push((position, depth))
     }

@@ -15,11 +15,13 @@ pub type Placement { pub readonly ties: List<Tie> }
 
 pub Placement is store.Row, Equal
 
-// The ties may come in any order. Returns none if they'd reverse part of the core, or if two share
-// a position or a depth.
+// The ties may come in any order, and those that are equal count as one. Returns none if they'd
+// reverse part of the core, or give one position two depths or two positions one depth.
 pub fn Placement.of(ties: [Tie]) -> Placement? {
   claim (result is not none) == (not ties.is_empty() and agree(ties))
-  claim if result is some(placement) { is_permutation(placement.ties, ties) }
+  claim if result is some(placement) {
+    every tie: Tie { placement.ties.has(tie) == ties.has(tie) }
+  }
 
   sorted = ties.sorted_by(tie => tie.position)
   if sorted.is_empty() { return none }
@@ -34,15 +36,23 @@ pub fn Placement.of(ties: [Tie]) -> Placement? {
   Placement { ties: sorted }
 }
 
-// One of the two is higher both in the core and on the scale.
+// Either they're the same tie, or one of the two is higher both in the core and on the scale.
 spec fn are_consistent(a: Tie, b: Tie) -> Bool {
-  (a.position < b.position and a.depth < b.depth) or (a.position > b.position and a.depth > b.depth)
+  (a.position == b.position and a.depth == b.depth)
+    or (a.position < b.position and a.depth < b.depth)
+    or (a.position > b.position and a.depth > b.depth)
 }
 
 spec fn agree(ties: [Tie]) -> Bool {
   every i in 0..ties.size {
     every j in 0..i { are_consistent(ties[j], ties[i]) }
   }
+}
+
+// Saying a tie again, however often and in whatever order, never gets a core's ties refused.
+pub proof fn repeats_are_accepted(ties: [Tie], repeated: [Tie]) {
+  require not repeated.is_empty(), every tie in repeated { ties.has(tie) }
+  claim if Placement.of(ties) is not none { Placement.of(repeated) is not none }
 }
 
 pub fn Placement.shifted_to(top: Depth) -> Placement {
