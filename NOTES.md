@@ -2,12 +2,11 @@
 
 ## Open questions about the spec
 - **What if an admin's password leaks?** Here no password can be changed and no admin removed, and an admin whose roles are taken away can give them back. Ending that access would need a new route.
-- **May two ties name the same point, if they agree?** Here they may not. So tying the top and bottom of every section is refused with `reverses_order`, since each section's bottom is the next one's top. Such repeats could be merged instead.
 - **Should every list refuse a cursor that it doesn't know?** A list of samples does. Any other starts again from its first page, which repeats items but skips none. Rule 8 could be read as forbidding that, but the owner also asked that each parameter that a route takes work as before, so it's kept.
 
 ## What must always hold
 1. My sample's recorded section and offset never change, and a sample that was accepted is never lost.
-2. No scale reverses the order of samples within a core. One that would is refused.
+2. No scale reverses the order of samples within a core. One that would is refused, and ties that only repeat each other never get one refused.
 3. A continuous record takes each depth from exactly one core.
 4. A continuous record reports every gap that it leaves, and none that it doesn't.
 5. I can have any sample on any scale, and reading page by page gives me each one once, in order of depth.

@@ -71,7 +71,7 @@ fn Progress.place(self, state: State, entry: CoreTies) -> Placement {
   ties = entry.ties.map(given => @tie_for(state, core, given))
   Placement.of(ties) else fail error.new(
     422,
-    "has ties that would reverse part of the core, or that share a position or a depth",
+    "has ties that would reverse part of the core, or give a point two depths or two points one depth",
     code: "reverses_order",
   )
 }

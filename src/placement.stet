@@ -23,7 +23,8 @@ pub fn Placement.of(ties: [Tie]) -> Placement? {
     every tie: Tie { placement.ties.has(tie) == ties.has(tie) }
   }
 
-  sorted = ties.sorted_by(tie => tie.position)
+  var sorted = ties.sorted_by(tie => tie.position)
+  sorted.dedup()
   if sorted.is_empty() { return none }
   for i in 1..sorted.size {
     invariant every j in 0..i {

@@ -45,7 +45,7 @@ test "between two ties, a depth is within a rounding of the straight line" (
 ) {
   placement = Placement.of([a, b]) else return
   if at < min(a.position, b.position) or at > max(a.position, b.position) { return }
-  share = F64(at - a.position) / F64(b.position - a.position)
+  share = if a == b { 0.0 } else { F64(at - a.position) / F64(b.position - a.position) }
   exact = F64(a.depth) + share * F64(b.depth - a.depth)
   expect -1e-9 <= exact - F64(placement.depth_at(at)) < 0.0001 + 1e-9
 }
