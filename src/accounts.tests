@@ -1,5 +1,6 @@
 import json
-import server/scenarios { Reply, TestClient, anonymous, as_user, power_loss, start }
+import tasks
+import server/scenarios { Reply, TestClient, anonymous, as_user, power_loss, served_routes, start }
 import ./scenes { give_roles, logged_in, member_with, readme_example, sign_up, with_server }
 
 test "only an admin gives out roles" with scenarios {
@@ -125,5 +126,62 @@ test "nobody changes another member's password, even if they know it" with scena
     expect ann.get("/types").status() == 200
     expect try_login("ann", "ann password").status() == 200
     expect try_login("ann", "a new long password").status() == 401
+  })
+}
+
+fn is_shut_out(client: TestClient) -> Bool {
+  open: List<Text> = ["/join", "/login", "/healthz"]
+  served_routes().filter(route => not open.has(route.1)).all(((method, pattern)) => {
+    path = scenarios.fill_in_path(pattern, ["1"])[0]
+    client.call(method, path, "").status() == 401
+  })
+}
+
+// This runs many times, with the requests in other orders, and with crashes and a failing disk.
+test "whoever has the old password is shut out, whatever they do while it's changed"
+    with scenarios {
+  with_server(() => {
+    (ann, stolen) = (member_with("ann", ["reader"]), logged_in("ann"))
+    replies = simulate(() => tasks.map_index(3, i => match i {
+      0 => change_password(ann, "ann password", "the owner's choice")
+      1 => change_password(stolen, "ann password", "the thief's choice")
+      else => try_login("ann", "ann password")
+    }))
+
+    // A change whose reply was lost may have been saved, but only one password ever works.
+    passwords: List<Text> = ["the owner's choice", "the thief's choice", "ann password"]
+    [working] = passwords.filter(it => try_login("ann", it).status() == 200) else {
+      panic("exactly one password should work")
+    }
+
+    for i in 0..2 {
+      if replies[i].end is :status(200) {
+        expect working == passwords[i]
+        expect as_user("ann").with_login(replies[i]).get("/types").status() == 200
+      }
+    }
+
+    if working == "ann password" {
+      expect change_password(ann, "ann password", "the owner's choice").status() == 200
+    }
+
+    expect is_shut_out(ann) and is_shut_out(stolen)
+    if replies[2].end is :status(200) { expect is_shut_out(as_user("ann").with_login(replies[2])) }
+  })
+}
+
+test "repeating an earlier request with its idempotency key lets nobody back in" with scenarios {
+  with_server(() => {
+    guest = anonymous().with_header("idempotency-key", "first")
+    login = `{"name":"ann","password":"ann password"}`
+    ann = as_user("ann")
+      .with_login(guest.post("/join", login))
+      .with_header("idempotency-key", "next")
+    expect guest.post("/login", login).status() == 200
+    expect change_password(ann, "ann password", "a new long password").status() == 200
+
+    expect guest.post("/join", login).status() == 409
+      and guest.post("/login", login).status() == 401
+    expect change_password(ann, "ann password", "a new long password").status() == 401
   })
 }
