@@ -1,7 +1,7 @@
 # Notes
 
 ## Open questions about the spec
-- **What if an admin's password leaks?** Here no password can be changed and no admin removed, and an admin whose roles are taken away can give them back. Ending that access would need a new route.
+- **May a new password be the same as the old one?** Here it gets 400 `bad_password`, since accepting it would leave the old one working, against rule 9.
 - **Should every list refuse a cursor that it doesn't know?** A list of samples does. Any other starts again from its first page, which repeats items but skips none. Rule 8 could be read as forbidding that, but the owner also asked that each parameter that a route takes work as before, so it's kept.
 
 ## What must always hold
@@ -13,6 +13,7 @@
 6. Once a sample, a scale or a splice refers to a core, the core stays for good, and each point in it keeps its depth on every scale. So a depth that I quoted for a sample, for a tied or matched core, or from a splice is still the same tomorrow. A core that nothing refers to keeps its depths until it's removed, and may then be logged again at others.
 7. Only lab leads define measurement types, only technicians record, and only correlators define scales and continuous records. Someone with no role sees nothing.
 8. If a read succeeds, no parameter of my query was ignored. (See the open question about cursors.)
+9. Once I've changed my password, neither the old one nor any earlier token gets anyone in. Nobody else can change it for me.
 
 ## Other rules
 - Reading needs a role, since shipboard data is usually held back from the public. Everyone who has a role sees everything.
@@ -42,5 +43,7 @@
 - Withdrawing is final. Withdrawing a sample again keeps the first reason, and a withdrawn sample still keeps its core from being removed.
 - A withdrawal's reason may be empty. A withdrawal is refused with 413 if its samples' values and a copy of the reason for each come to about 64 MB, and then has to be sent in parts.
 - Any technician may withdraw any sample, or remove any unused core.
+- Whoever has a member's password can change it, and so shut that member out. Nobody can reset a lost one. A member may later go back to an earlier password, but its tokens stay ended.
+- After five wrong old passwords, further tries at changing one have to wait, as at `/login`.
 - An admin has no other role, and so can't read, until they give themselves one.
 - Accounts aren't deleted, so that every row's author stays known. Taking away a member's roles ends their access, unless they're an admin.

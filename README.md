@@ -7,7 +7,7 @@ An HTTP service for sediment cores. Lab leads define measurement types, and tech
     stet build
     ADMIN_NAME=chief ADMIN_PASSWORD='a long password' tmp/main
 
-It listens on `HOST` and `PORT` (127.0.0.1:8080), and saves its data in the folder `DATA` (data). The two settings above create the first admin. The data is also held in memory, where a million samples take about 500 MB, and 3 seconds to load.
+It listens on `HOST` and `PORT` (127.0.0.1:8080), and saves its data in the folder `DATA` (data). The two settings above create the first admin, and never reset their password. The data is also held in memory, where a million samples take about 500 MB, and 3 seconds to load.
 
 ## An example
 
@@ -40,6 +40,7 @@ It listens on `HOST` and `PORT` (127.0.0.1:8080), and saves its data in the fold
 | Route | Who | What it does |
 |-|-|-|
 | `POST /join`, `/login` | anyone | Takes `name` and `password`, and returns a `token`, which `POST /logout` ends. A new member has no role |
+| `POST /password` | any member | Takes `old_password` and `new_password`, and returns a new `token`. The old password and all of their earlier tokens stop working. A wrong old one gets 403, and a new one that `/join` would refuse, or that's the old one, gets 400 |
 | `GET /members`, `PUT /members/:name/roles` | admin | Lists members, or sets one's `roles`: any of `reader`, `lab_lead`, `technician` and `correlator` |
 | `POST /types` | lab lead | Defines a type, whose `values` have the `kind` `number` (with a `unit`, and maybe `min` and `max`), `choice` (with `choices`) or `text` |
 | `POST /cores` | technician | Logs a core, with its drilled top and its sections' lengths |
@@ -97,4 +98,5 @@ These are only tested:
 - That a value fits its type.
 - That no read ignores a parameter. src/queries.tests tries every GET route that the server has.
 - Looking up a member's roles, and that someone with none can't read, or tell from a refusal what has been saved.
+- That a change of password shuts out the old one and every earlier token, including across a restart, under crashes, and when a thief logs in or changes it at the same moment.
 - That accepted writes survive crashes and power failures, and that writes at the same moment don't mix.

@@ -1,6 +1,8 @@
-// Signing up, logging in, and the roles that an admin gives out.
+// Signing up, logging in, changing a password, and the roles that an admin gives out.
 import error
 import json { Json }
+import unicode
+import server/account { Password }
 import server/http { Anyone, NoLimit, Request, Response, SignedIn, Staff }
 import server/members
 import server/verbs { Verbs }
@@ -18,6 +20,7 @@ pub fn add_routes(edit router: http.Router<Text>) {
   router.with(members.slow, group => {
     group.write("POST /join", join)
     group.write("POST /login", log_in)
+    group.write("POST /password", replace_password)
   })
 }
 
@@ -32,6 +35,33 @@ fn log_in(_: Anyone<NoLimit>, request: Request) -> Response {
 
 fn log_out(caller: SignedIn<Text>, request: Request) -> Response {
   members.log_out(request, caller, database)
+}
+
+// These are Text, since a Password can't be compared.
+data PasswordChange is Json { old_password: Text, new_password: Text }
+
+// The library ends all of the caller's sessions, and adds a new one's `token` to the reply.
+fn replace_password(caller: SignedIn<Text>, request: Request, change: PasswordChange) -> Response {
+  (current, wanted) = (Password(change.old_password), Password(change.new_password))
+  members.new_password(request, caller, current, wanted, database, (_, member) => {
+    change.check(member.name)
+    http.json(200, `{}`)
+  })
+}
+
+// Refuses what the library would let through. It only compares a password with the member's name
+// when they join, and would accept the old password as the new one, which would then still work.
+fn PasswordChange.check(self, name: Str) {
+  if unicode.name_key(@new_password) == unicode.name_key(name) {
+    fail error.bad_request(
+      "the password can't be the name that you sign in with",
+      code: "bad_password",
+    )
+  }
+
+  if unicode.nfc(@new_password) == unicode.nfc(@old_password) {
+    fail error.bad_request("the new password can't be the old one", code: "bad_password")
+  }
 }
 
 data MemberView is Json { name: Text, roles: List<Role> }

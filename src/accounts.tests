@@ -1,7 +1,9 @@
 import json
 import tasks
 import server/scenarios { Reply, TestClient, anonymous, as_user, power_loss, served_routes, start }
-import ./scenes { give_roles, logged_in, member_with, readme_example, sign_up, with_server }
+import ./scenes {
+  change_password, give_roles, logged_in, member_with, readme_example, sign_up, with_server,
+}
 
 test "only an admin gives out roles" with scenarios {
   with_server(() => {
@@ -68,10 +70,6 @@ fn try_login(name: Str, password: Str) -> Reply {
   anonymous().post("/login", json.object().put("name", name).put("password", password).finish())
 }
 
-fn change_password(client: TestClient, from: Str, to: Str) -> Reply {
-  client.post("/password", json.object().put("old_password", from).put("new_password", to).finish())
-}
-
 test "a new password shuts out the old one and every earlier token, for good" with scenarios {
   with_server(() => {
     tokens = [readme_example(), logged_in("chief")]
@@ -111,6 +109,37 @@ test "a new password is held to the same rules as when joining" with scenarios {
 
     expect ann.get("/types").status() == 403
     expect try_login("ann the chemist", "ann the chemist password").status() == 200
+  })
+}
+
+test "a new password isn't the member's name in any spelling that joining refuses" with scenarios {
+  with_server(() => {
+    for (name, password) in [
+      ("Ann Lee 1", " ann lee 1\t"),
+      ("Zoë Éclair", "zoe\u{308} éclair"),
+      ("Jo Straße", "JO STRASSE"),
+      ("ann@ship.example", "ANN@ship.example"),
+    ] {
+      login = json.object().put("name", name).put("password", password).finish()
+      expect anonymous().post("/join", login).text_at("error") == "bad_password"
+      joining = json.object().put("name", name).put("password", "a long password").finish()
+      member = as_user(name).with_login(anonymous().post("/join", joining))
+      expect change_password(member, "a long password", password).text_at("error") == "bad_password"
+      expect change_password(member, "a long password", "{password}!").status() == 200
+    }
+  })
+}
+
+test "the old password can't be the new one, since it would still work" with scenarios {
+  with_server(() => {
+    ann = as_user("ann").with_login(change_password(sign_up("ann"), "ann password", "café au lait"))
+    for same in ["café au lait", "cafe\u{301} au lait"] {
+      expect try_login("ann", same).status() == 200
+      expect change_password(ann, "café au lait", same).status() == 400
+    }
+
+    expect change_password(ann, "café au lait", "Café au lait").status() == 200
+    expect try_login("ann", "café au lait").status() == 401
   })
 }
 

@@ -3,11 +3,11 @@ import json
 import tasks
 import server/access_test { Customer }
 import server/request_search
-import server/scenarios { Reply, TestClient, anonymous, power_loss, start }
+import server/scenarios { Reply, TestClient, anonymous, as_user, power_loss, start }
 import server/two_worlds
 import ./scenes {
-  composite_scale, define_type, drill_two_holes, places_at, example_splice, give_roles, log_core,
-  logged_in, member_with, record_at, sign_up, with_server,
+  change_password, composite_scale, define_type, drill_two_holes, places_at, example_splice,
+  give_roles, log_core, logged_in, member_with, record_at, sign_up, with_server,
 }
 
 // Both parties share a server, so each needs its own names for the examples' holes and scale.
@@ -65,20 +65,28 @@ fn set_up_party(name: Str) -> Customer {
 
   (reader, stranger) = (member_with("{name}-reader", ["reader"]), sign_up("{name}-stranger"))
 
-  // The search lets its `leavers` go on using what's shared, so these two are listed as refused.
+  // The search lets its `leavers` go on using what's shared, so these three are listed as refused.
   (dismissed, logged_out) = (member_with("{name}-dismissed", ["technician"]), logged_in(name))
   _ = record_at(dismissed, name, name, 1, [(1, 20)])
   give_roles("{name}-dismissed", [])
   expect logged_out.post("/logout", "").status() == 204
 
+  // The password is changed back, so that the first of these requests works when it's copied.
+  (leaked, password) = (member_with("{name}-leaked", ["reader"]), "{name}-leaked password")
+  interim =
+    as_user("{name}-interim").with_login(change_password(leaked, password, "a new long password"))
+  renewed =
+    as_user("{name}-renewed").with_login(change_password(interim, "a new long password", password))
+
   Customer {
-    people: [scientist, reader, stranger],
+    people: [scientist, reader, renewed, stranger],
     staff: [logged_in("chief")],
     staff_only: ["/members/*"],
     refused: [
-      (reader, "POST PUT DELETE /* except /join /login /logout"),
-      (stranger, "/* except /join /login /logout /healthz"),
-      (dismissed, "/* except /join /login /logout /healthz"),
+      (reader, "POST PUT DELETE /* except /join /login /logout /password"),
+      (stranger, "/* except /join /login /logout /password /healthz"),
+      (dismissed, "/* except /join /login /logout /password /healthz"),
+      (leaked, "/* except /join /login /healthz"),
       (logged_out, "/* except /join /login /healthz"),
     ],
   }
@@ -92,6 +100,7 @@ test "each route refuses those who lack its role" with scenarios {
 
 test "no sequence of requests breaks a rule, panics or gets a 500" (seed: request_search.Seed)
     with scenarios {
+  set_time_limit(120s)  // The server makes a run wait if it sends many wrong passwords.
   request_search.run(with_server, seed, set_up_party)
 }
 
