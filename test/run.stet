@@ -9,6 +9,7 @@ import web
 
 const largest_batch = 10_000
 const password = "a long password"
+const new_password = "a new long password"
 
 type Meters = Decimal(4)
 
@@ -67,7 +68,9 @@ fn record_core(api: web.Client) -> List<Text> {
   api.post_json<Recorded>("/samples", batch.finish()).ids
 }
 
-// Ties sample i to a depth of 2i m, and gives it a piece of its own, with a gap below.
+// Ties sample i to a depth of 2i m, and gives it a piece of its own, with a gap below. Each
+// section's bottom is tied too, and each tie is sent eight times, which nearly fills the largest
+// body.
 fn correlate(api: web.Client) {
   var ties = List.filled_by(largest_batch, i => Tie {
     section: i / 100 + 1,
@@ -75,7 +78,11 @@ fn correlate(api: web.Client) {
     depth_m: 2 * i,
   })
 
-  ties.push(Tie { section: 100, offset_cm: 100, depth_m: 2 * largest_batch })
+  for section in 1..=100 {
+    ties.push(Tie { section, offset_cm: 100, depth_m: 200 * section })
+  }
+
+  ties = List.filled(8, ties).flat_map(each => each)
   scale = json.object().put("name", "long").put("cores", [CoreTies { hole: "A", core: 1, ties }])
   _ = api.post("/scales", :json(scale.finish()))
 
@@ -116,6 +123,28 @@ fn chain_cores(api: web.Client) {
   _ = api.post("/splices", :json(splice.finish()))
 }
 
+fn change_password(edit api: web.Client, url: Url) {
+  change = json.object().put("old_password", password).put("new_password", new_password)
+  api.auth = web.bearer_from_secret(api.post_json<Session>("/password", change.finish()).token, url)
+}
+
+fn status_of(api: web.Client, path: Url, request: web.Request) -> Int {
+  :response(response) = api.send(path, request) else panic("the server didn't answer")
+  response.status
+}
+
+// The scenes fake the hashing of passwords, so this is the only test of the real thing.
+fn check_shut_out(leaked: web.Client, url: Url) {
+  if status_of(leaked, "/types", web.Request {}) != 401 { panic("an earlier token still works") }
+  guest = web.Client { site: web.site(url) }
+  for (tried, status) in [(password, 401), (new_password, 200)] {
+    login = json.object().put("name", "chief").put("password", tried).finish()
+    if status_of(guest, "/login", web.Request { method: "POST", body: :json(login) }) != status {
+      panic("the password wasn't changed")
+    }
+  }
+}
+
 fn main() {
   url = settings.url("URL") else panic("URL isn't set")
   var api = web.Client { site: web.site(url) }, server = start()
@@ -123,9 +152,12 @@ fn main() {
   ids = record_core(api)
   correlate(api)
   chain_cores(api)
+  leaked = copy api
+  change_password(edit api, url)
 
   _ = exec.stop(server, :kill, 0s)
   server = start()
+  check_shut_out(leaked, url)
   record = api.get_json<Record>("/splices/dashed/measurements?type=ms&limit={largest_batch}")
   expected = List.filled_by(largest_batch, i => Served { id: ids[i], depth_m: Meters(2 * i) })
   if record.items != expected or record.next is not none { panic("the samples are wrong") }
