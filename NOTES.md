@@ -44,6 +44,6 @@
 - A withdrawal's reason may be empty. A withdrawal is refused with 413 if its samples' values and a copy of the reason for each come to about 64 MB, and then has to be sent in parts.
 - Any technician may withdraw any sample, or remove any unused core.
 - Whoever has a member's password can change it, and so shut that member out. Nobody can reset a lost one. A member may later go back to an earlier password, but its tokens stay ended.
-- After five wrong old passwords, further tries at changing one have to wait, as at `/login`.
+- After five wrong old passwords, further tries at changing one wait or get 429, as at `/login`.
 - An admin has no other role, and so can't read, until they give themselves one.
 - Accounts aren't deleted, so that every row's author stays known. Taking away a member's roles ends their access, unless they're an admin.
