@@ -1,8 +1,7 @@
 # Notes
 
 ## Open questions about the spec
-- **May a new password be the same as the old one?** Here it gets 400 `bad_password`, since accepting it would leave the old one working, against rule 9.
-- **Should every list refuse a cursor that it doesn't know?** A list of samples does. Any other starts again from its first page, which repeats items but skips none. Rule 8 could be read as forbidding that, but the owner also asked that each parameter that a route takes work as before, so it's kept.
+None.
 
 ## What must always hold
 1. My sample's recorded section and offset never change, and a sample that was accepted is never lost.
@@ -11,16 +10,27 @@
 4. A continuous record reports every gap that it leaves, and none that it doesn't.
 5. I can have any sample on any scale, and reading page by page gives me each one once, in order of depth.
 6. Once a sample, a scale or a splice refers to a core, the core stays for good, and each point in it keeps its depth on every scale. So a depth that I quoted for a sample, for a tied or matched core, or from a splice is still the same tomorrow. A core that nothing refers to keeps its depths until it's removed, and may then be logged again at others.
-7. Only lab leads define measurement types, only technicians record, and only correlators define scales and continuous records. Someone with no role sees nothing.
-8. If a read succeeds, no parameter of my query was ignored. (See the open question about cursors.)
+7. Only lab leads define measurement types, only technicians record, and only correlators define or revise scales and continuous records. Someone with no role sees nothing.
+8. If a read succeeds, no parameter of my query was ignored. The one exception is a cursor that a list doesn't know.
 9. Once I've changed my password, neither the old one nor any earlier token gets anyone in. Nobody else can change it for me.
+10. A revised scale gives exactly the depths that it would if I'd sent all of its ties myself.
+11. A carried piece begins and ends at the same sections and offsets as in its base, however often it's carried.
+12. A revision changes nothing about its base, and obeys every rule for scales and splices.
 
 ## Other rules
 - Reading needs a role, since shipboard data is usually held back from the public. Everyone who has a role sees everything.
 - Anyone who can reach the server may join, under any free name or email address, and nothing confirms it. A name can look just like another's, so an admin has to find out whose account it is before giving it a role.
 - No admin is removed, and one whose roles are taken away can give them back.
-- A core that a scale doesn't list stays at its drilled depth, and each depth that's worked out in it is marked as not tied. A splice's pieces are shown as they were sent, with no such mark. A scale isn't limited to one site.
+- A core that a scale doesn't list stays at its drilled depth, and each depth that's worked out in it is marked as not tied. A splice's pieces are shown with no such mark. A scale isn't limited to one site.
 - Scales and splices never change, so that a depth that someone has quoted stays true.
+- Only a revision shows `based_on`. A `without` may name a core twice. With no base, any core that it names gets 400.
+- A revision with a well-formed body is refused for the caller's role first, then for a name that's in use, an unknown scale or base, its `without`, its size, and only then its ties or pieces.
+- `cores[i]` and `pieces[i]` in a refusal count what was sent, and not the whole revision. A circle is reported ahead of any other fault in the ties, at the first of its cores that was sent.
+- A circle is one of cores, so two cores can't match each other, even at different points.
+- A core that's dropped from a scale goes back to its drilled depth, and whatever matches it follows.
+- A carried end that was first given as a depth may not be at its point's own depth, or have the point that `/conversions` gives on the new scale. Samples, gaps and overlaps go by its depth.
+- A piece that's both empty and beyond its core's depths gets `empty_piece`. One whose end works out to be beyond 100 km gets 422 `too_deep`.
+- If more than two pieces share the top of the shallowest overlap, the message names the two that begin highest, and of those that begin together, the first that were sent.
 - Reading an unused core doesn't keep it in place. Its depths from `/cores` or `/conversions` are provisional (rule 6), and replies don't say which cores those are.
 - A core that's in use isn't corrected, even if all of its samples are withdrawn. A scale can move it, but its drilled depth, its section lengths and its number stay.
 - A mistaken sample is withdrawn with a reason, and recorded again.
