@@ -1,5 +1,6 @@
 // Turns what a correlator says about each core into its placement on a new scale.
 import error
+import graph
 import json { Json }
 import ./core_log
 import ./geometry { Core, CoreId, CoreNumber, Depth, Offset, Position, SectionNumber, Spot }
@@ -28,7 +29,7 @@ pub fn Point.id(self) -> CoreId { CoreId { hole: @hole, core: @core } }
 // The cores that have been placed so far, of all those that the scale lists.
 type Progress { listed: Set<CoreId>, placed: Map<CoreId, Placement> = Map() }
 
-// Places the cores in the order that they're listed. A failure names the entry that's at fault.
+// The entries may come in any order. A failure names the entry that's at fault.
 pub fn place_all(state: State, entries: [CoreTies]) -> Map<CoreId, Placement> {
   claim if succeeds {
     every entry in entries {
@@ -43,23 +44,40 @@ pub fn place_all(state: State, entries: [CoreTies]) -> Map<CoreId, Placement> {
   }
 
   var progress = Progress { listed: Set.of(entries.map(entry => entry.id())) }
-  for i, entry in entries {
+  order = placing_order(entries)
+  for step, i in order {
     invariant every each in entries { progress.listed.has(each.id()) }
     invariant every id, _ in progress.placed {
       any each in entries { each.id() == id }
     }
 
-    invariant every done in entries[..i] { progress.has_settled(done) }
-    invariant every done in entries[..i] {
-      progress.placed.get(done.id()) is some(its)
-        and is_made_from(state, progress.placed, done, its)
+    invariant every done in order[..step] { progress.has_settled(entries[done]) }
+    invariant every done in order[..step] {
+      progress.placed.get(entries[done].id()) is some(its)
+        and is_made_from(state, progress.placed, entries[done], its)
     }
 
+    entry = entries[i]
     placement = progress.place(state, entry) catch e { fail error.with_field(e, "cores[{i}]") }
     progress.placed[entry.id()] = placement
   }
 
   progress.placed
+}
+
+// Returns the entries' indexes, each after those of the cores that it matches.
+fn placing_order(entries: [CoreTies]) -> List<u32> {
+  var indexes = Map<CoreId, Int>()
+  for i, entry in entries { _ = indexes.get_or_insert(entry.id(), i) }
+  matches = graph.Graph.of_lists(entries.map(entry => {
+    entry.ties.filter_map(tie => indexes.get((try tie.matches).id()))
+  }))
+
+  matches.reverse_toposort() catch circle {
+    first = circle.nodes.min() else panic("a circle has a core")
+    e = error.new(422, "has matches that lead back to itself", code: "circular")
+    fail error.with_field(e, "cores[{first}]")
+  }
 }
 
 fn Progress.place(self, state: State, entry: CoreTies) -> Placement {
@@ -88,7 +106,6 @@ fn Progress.tie_for(self, state: State, core: Core, given: GivenTie) -> Tie {
   }
 }
 
-// A match to a core that's still to be moved wouldn't line up once it had been, so it's refused.
 fn Progress.depth_of(self, state: State, point: Point) -> Depth {
   claim if succeeds { is_at(state, @placed, point, result) }
   claim if succeeds { @placed.has(point.id()) or not @listed.has(point.id()) }
@@ -98,7 +115,7 @@ fn Progress.depth_of(self, state: State, point: Point) -> Depth {
   depth = if @placed.get(point.id()) is some(placement) {
     placement.depth_at(position)
   } else if @listed.has(point.id()) {
-    fail error.new(422, "matches a core that has to be listed before it", code: "not_placed_yet")
+    panic("a core is placed after those that it matches")
   } else {
     core.top + position
   }

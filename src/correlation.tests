@@ -52,10 +52,27 @@ test "a scale that would reverse a core is refused, whether by depths or by matc
   expect refusal([entry("B", 1, [pinned(1, 150, 4), pinned(2, 0, 5)])]) == "422 reverses_order"
 }
 
-test "a core can't match itself, or one that's placed after it" {
-  later = entry("A", 1, [pinned(1, 0, 1)])
-  expect refusal([entry("B", 1, [top_matching("A", 1)]), later]) == "422 not_placed_yet"
-  expect refusal([entry("B", 1, [top_matching("B", 1)])]) == "422 not_placed_yet"
+test "a core may match one that's listed after it" {
+  placed = place_all(drilled(), [
+    entry("A", 2, [top_matching("B", 1)]),
+    entry("B", 1, [top_matching("A", 1)]),
+    entry("A", 1, [pinned(1, 0, 1)]),
+  ])
+  expect placed[CoreId { hole: "B", core: 1 }].depth_at(0) == 3.5
+  expect placed[CoreId { hole: "A", core: 2 }].depth_at(0) == 6
+}
+
+test "a core can't match itself, even by way of others" {
+  expect refusal([entry("B", 1, [top_matching("B", 1)])]) == "422 circular"
+
+  // A-2 only hangs from the circle, so it isn't at fault.
+  entries = [
+    entry("A", 2, [top_matching("A", 1)]),
+    entry("B", 1, [top_matching("A", 1)]),
+    entry("A", 1, [pinned(2, 100, 9), top_matching("B", 1)]),
+  ]
+  expect refusal(entries) == "422 circular"
+  _ = place_all(drilled(), entries) catch e { expect error.field_of(e) == "cores[1]" }
 }
 
 test "each core is listed once, and each point has to exist" {

@@ -68,10 +68,16 @@ pub fn Model.point_at(self, scale: Scale, core: CoreKey, depth: Int) -> Point? {
   @points_in(core).first_where(point => @depth_of(scale, point) >= depth)
 }
 
+fn Entry.matches(self, core: CoreKey) -> Bool {
+  @ties.any(tie => tie.target is :matches(point) and point.core == core)
+}
+
 // Returns none if the scale has to be refused.
 pub fn Model.scale_of(self, entries: [Entry]) -> Scale? {
-  var scale = Scale {}
-  for i, entry in entries {
+  var scale = Scale {}, left = copy entries
+  while not left.is_empty() {
+    ready = try left.find_where(entry => not left.any(other => entry.matches(other.core)))
+    entry = left.remove(ready)
     if scale.pins.has(entry.core) { return none }
     var pins = List<(Int, Int)>()
     for tie in entry.ties {
@@ -79,7 +85,6 @@ pub fn Model.scale_of(self, entries: [Entry]) -> Scale? {
       depth = match tie.target {
         :depth(given) => given
         :matches(point) => {
-          if entries[i..].any(later => later.core == point.core) { return none }
           scale.matched.push(point.core)
           @depth_of(scale, point)
         }
