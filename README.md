@@ -65,7 +65,7 @@ It listens on `HOST` and `PORT` (127.0.0.1:8080), and saves its data in the fold
 
 **Scales.** The default scale, `drilled`, is a core's drilled top plus the length of core above the sample. Any other lists cores with *ties*. A tie pins a section and offset to a `depth_m`, or to the point that it `matches` in another core. The cores may come in any order, but matches that go round in a circle, or a core that matches itself, are refused with `circular`. A core is stretched evenly between its ties, rounding down to 0.1 mm, and is only shifted outside them, so one tie is a plain shift. Ties of one core that give the same point exactly the same depth count as one, as when one section's bottom and the next one's top are both tied. Otherwise ties have to go strictly deeper as they go down the core, or the scale is refused with `reverses_order`. A scale reads back with all of its ties as they were sent. A core that isn't listed stays at its drilled depth, with `is_tied` false. A conversion takes the highest point in the core that's at least as deep as the depth given, and says whether each scale lists that core, in `is_tied_on_from` and `is_tied_on_to`.
 
-**Splices.** Each piece is a range of depths on the splice's scale, and has to lie within its core. Pieces may touch but not overlap, and where two touch, that depth is the lower one's. Each space between two pieces is a gap, which doesn't include its own ends. `/splices/:name` and its measurements take `scale`, and refuse any but the splice's own with 400.
+**Splices.** Each piece is a range of depths on the splice's scale, and has to lie within its core. Pieces may touch but not overlap, and where two touch, that depth is the lower one's. An `overlap` message names the cores of the shallowest overlap, and the depths that they share. Each space between two pieces is a gap, which doesn't include its own ends. `/splices/:name` and its measurements take `scale`, and refuse any but the splice's own with 400.
 
 ## What's proved, and what's tested
 

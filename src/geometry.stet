@@ -21,6 +21,8 @@ pub type Position = Meters where 0 <= it <= 1_000
 pub data CoreId { hole: Name, core: CoreNumber }
 pub CoreId is Ordered
 
+pub fn CoreId.label(self) -> Text { "{@hole}-{@core}" }
+
 // A point in a core, as a technician records it.
 pub data Spot { section: SectionNumber, offset: Offset }
 pub Spot is Ordered

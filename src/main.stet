@@ -13,6 +13,7 @@ import ./conversions
 import ./core_log
 import ./measurement_types
 import ./measurements
+import ./refusals
 import ./samples
 import ./scales
 import ./splices
@@ -50,7 +51,7 @@ fn main() {
         port,
         http_config,
         sign_in,
-        http.coded_errors,
+        refusals.respond,
         add_routes,
         store: database.upkeep(),
       )

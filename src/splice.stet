@@ -37,6 +37,22 @@ spec fn none_overlap(pieces: [Piece]) -> Bool {
   }
 }
 
+// Two pieces, which share the depths from the lower one's top down to `bottom()`.
+pub data Overlap { upper: Piece, lower: Piece }
+
+pub fn Overlap.bottom(self) -> Depth { min(@upper.bottom, @lower.bottom) }
+
+// Says why `Splice.of` refuses these pieces.
+pub fn shallowest_overlap(pieces: [Piece]) -> Overlap? {
+  sorted = pieces.sorted_by(piece => piece.top)
+  for i in 1..sorted.size {
+    (upper, lower) = (sorted[i - 1], sorted[i])
+    if lower.top < upper.bottom { return Overlap { upper, lower } }
+  }
+
+  none
+}
+
 pub fn Splice.top(self) -> Depth {
   claim every piece in @pieces { result <= piece.top }
 

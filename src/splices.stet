@@ -12,6 +12,7 @@ import ./geometry { CoreId, CoreNumber, Depth, Meters }
 import ./names { Name, Remark }
 import ./paging { Listing, Paging }
 import ./queries { Takes }
+import ./refusals
 import ./samples { SampleView }
 import ./scales { KnownScale }
 import ./splice { Piece, Splice }
@@ -114,13 +115,23 @@ fn define(caller: SignedIn<Text>, request: Request, new: NewSplice) -> Response 
       check_within_core(state, scale, piece) catch e { fail error.with_field(e, "pieces[{i}]") }
     }
 
-    splice =
-      Splice.of(pieces) else fail error.new(422, "two of the pieces overlap", code: "overlap")
+    splice = Splice.of(pieces) else fail overlap_in(pieces)
     saved = SavedSplice { description: new.description, scale: new.scale, splice, defined }
     state.splices.insert(new.name, saved)
     Created(summary(new.name, saved)).respond()
   })
 }
+
+fn overlap_in(pieces: [Piece]) -> error.Error {
+  found = splice.shallowest_overlap(pieces) else panic("there are pieces, and they were refused")
+  cores = "{found.upper.core.label()} and {found.lower.core.label()}"
+  refusals.with_detail(
+    error.new(422, "two of the pieces overlap", code: "overlap"),
+    "{cores}, from {in_meters(found.lower.top)} to {in_meters(found.bottom())}",
+  )
+}
+
+fn in_meters(depth: Meters) -> Text { "{depth.text().without_trailing_zeros()} m" }
 
 // A piece that ran past the end of its core would hide a gap.
 fn check_within_core(state: State, scale: KnownScale, piece: Piece) {

@@ -89,3 +89,16 @@ test "pieces can't overlap, or hide a gap by going beyond their cores" with scen
     expect ann.get("/splices").int_at("items.size") == 0
   })
 }
+
+test "a refusal names the cores of the shallowest overlap, and the depths that they share"
+    with scenarios {
+  with_server(() => {
+    ann = correlated_holes()
+    twice =
+      example_splice.replace(`"top_m":6`, `"top_m":5`).replace(`"bottom_m":2.75`, `"bottom_m":3`)
+    reply = ann.post("/splices", twice)
+    expect reply.status() == 422
+    expect reply.body
+      == `{"error":"overlap","message":"two of the pieces overlap (A-1 and B-1, from 2.75 m to 3 m)"}`
+  })
+}
