@@ -6,6 +6,7 @@ import ./core_log
 import ./geometry { Core, CoreId, CoreNumber, Depth, Offset, Position, SectionNumber, Spot }
 import ./names { Name }
 import ./placement { Placement, Tie }
+import ./revision { Sent }
 import ./state { State }
 
 pub data CoreTies is Json { hole: Name, core: CoreNumber, ties: SomeTies }
@@ -30,7 +31,7 @@ pub fn Point.id(self) -> CoreId { CoreId { hole: @hole, core: @core } }
 type Progress { listed: Set<CoreId>, placed: Map<CoreId, Placement> = Map() }
 
 // The entries may come in any order. A failure names the entry that's at fault.
-pub fn place_all(state: State, entries: [CoreTies]) -> Map<CoreId, Placement> {
+pub fn place_all(state: State, entries: [CoreTies], sent: Sent) -> Map<CoreId, Placement> {
   claim if succeeds {
     every entry in entries {
       result.get(entry.id()) is some(placement) and is_made_from(state, result, entry, placement)
@@ -44,7 +45,7 @@ pub fn place_all(state: State, entries: [CoreTies]) -> Map<CoreId, Placement> {
   }
 
   var progress = Progress { listed: Set.of(entries.map(entry => entry.id())) }
-  order = placing_order(entries)
+  order = placing_order(entries, sent)
   for step, i in order {
     invariant every each in entries { progress.listed.has(each.id()) }
     invariant every id, _ in progress.placed {
@@ -58,7 +59,7 @@ pub fn place_all(state: State, entries: [CoreTies]) -> Map<CoreId, Placement> {
     }
 
     entry = entries[i]
-    placement = progress.place(state, entry) catch e { fail error.with_field(e, "cores[{i}]") }
+    placement = progress.place(state, entry) catch e { fail sent.blame(e, i, entry.id()) }
     progress.placed[entry.id()] = placement
   }
 
@@ -66,7 +67,7 @@ pub fn place_all(state: State, entries: [CoreTies]) -> Map<CoreId, Placement> {
 }
 
 // Returns the entries' indexes, each after those of the cores that it matches.
-fn placing_order(entries: [CoreTies]) -> List<u32> {
+fn placing_order(entries: [CoreTies], sent: Sent) -> List<u32> {
   var indexes = Map<CoreId, Int>()
   for i, entry in entries { _ = indexes.get_or_insert(entry.id(), i) }
   matches = graph.Graph.of_lists(entries.map(entry => {
@@ -74,9 +75,10 @@ fn placing_order(entries: [CoreTies]) -> List<u32> {
   }))
 
   matches.reverse_toposort() catch circle {
+    // A base has no circle, so the first of these cores is one that was sent.
     first = circle.nodes.min() else panic("a circle has a core")
     e = error.new(422, "has matches that lead back to itself", code: "circular")
-    fail error.with_field(e, "cores[{first}]")
+    fail sent.blame(e, first, entries[first].id())
   }
 }
 

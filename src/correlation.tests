@@ -30,16 +30,18 @@ fn top_matching(hole: Name, core: CoreNumber) -> GivenTie {
 
 fn entry(hole: Name, core: CoreNumber, ties: SomeTies) -> CoreTies { CoreTies { hole, core, ties } }
 
+fn place_sent(entries: [CoreTies]) -> Map<CoreId, Placement> {
+  place_all(drilled(), entries, Sent { field: "cores", count: entries.size })
+}
+
 test "a match takes its depth from where the other core is on this scale" {
-  placed = place_all(drilled(), [
-    entry("B", 1, [top_matching("A", 1)]),
-    entry("A", 2, [top_matching("B", 1)]),
-  ])
+  placed =
+    place_sent([entry("B", 1, [top_matching("A", 1)]), entry("A", 2, [top_matching("B", 1)])])
   expect placed.values().map(placement => placement.depth_at(0)) == [2.5, 5]
 }
 
 fn refusal(entries: [CoreTies]) -> Text {
-  _ = place_all(drilled(), entries) catch e { return "{e.status} {e.code}" }
+  _ = place_sent(entries) catch e { return "{e.status} {e.code}" }
   "accepted"
 }
 
@@ -53,7 +55,7 @@ test "a scale that would reverse a core is refused, whether by depths or by matc
 }
 
 test "a core may match one that's listed after it" {
-  placed = place_all(drilled(), [
+  placed = place_sent([
     entry("A", 2, [top_matching("B", 1)]),
     entry("B", 1, [top_matching("A", 1)]),
     entry("A", 1, [pinned(1, 0, 1)]),
@@ -72,7 +74,7 @@ test "a core can't match itself, even by way of others" {
     entry("A", 1, [pinned(2, 100, 9), top_matching("B", 1)]),
   ]
   expect refusal(entries) == "422 circular"
-  _ = place_all(drilled(), entries) catch e { expect error.field_of(e) == "cores[1]" }
+  _ = place_sent(entries) catch e { expect error.field_of(e) == "cores[1]" }
 }
 
 test "each core is listed once, and each point has to exist" {

@@ -139,17 +139,42 @@ fn sent_entry(entry: Entry) -> SentEntry {
   SentEntry { hole: entry.core.0, core: entry.core.1, ties }
 }
 
+// Most revisions drop nothing, and a few name a core that their base may not list.
+fn History.any_without(edit self, listed: [CoreKey]) -> List<CoreKey> {
+  var without = listed.filter(_ => @rng.below(6) == 0)
+  if @rng.below(15) == 0 { without.push(@any_key()) }
+  without
+}
+
+data SentCore is Json { hole: Text, core: Int }
+
+fn sent_cores(keys: [CoreKey]) -> List<SentCore> {
+  keys.map(((hole, core)) => SentCore { hole, core })
+}
+
 fn History.define_scale(edit self) {
   name = "s{@model.scales.size}"
-  entries = List.filled_by(@between(1, 3), _ => @any_entry())
-  sent = entries.map(entry => sent_entry(entry))
-  status =
-    @ann.post("/scales", json.object().put("name", name).put("cores", sent).finish()).status()
+  based_on = if @rng.below(2) == 0 { some(@any_scale()) } else { none }
+  base = @model.scales[based_on else "drilled"]
+  sent = List.filled_by(@between(if based_on is none { 1 } else { 0 }, 3), _ => @any_entry())
+  without = @any_without(base.entries.map(entry => entry.core))
+  body = json.object()
+    .put("name", name)
+    .put("based_on", based_on)
+    .put("cores", sent.map(entry => sent_entry(entry)))
+    .put("without", sent_cores(without))
+  status = @ann.post("/scales", body.finish()).status()
+
+  entries = base.revised(sent, without) else {
+    expect status == 400
+    return
+  }
+
   scale = @model.scale_of(entries)
   expect status == if scale is none { 422 } else { 201 }
   if scale is some(accepted) {
     @model.scales[name] = accepted
-    expect @ann.get("/scales/{name}").json_at("cores") == json.encode(sent)
+    for each_name in [name, based_on else "drilled"] { @compare_scale(each_name) }
   }
 }
 
@@ -201,6 +226,11 @@ fn restart() {
 }
 
 // Reads
+
+fn History.compare_scale(self, name: Str) {
+  expect @ann.get("/scales/{name}").json_at("cores")
+    == json.encode(@model.scales[name].entries.map(entry => sent_entry(entry)))
+}
 
 data ShownCore { hole: Text, core: Int, top_m: Meters, bottom_m: Meters, is_tied: Bool }
 data ShownCores is Json { items: List<ShownCore> }

@@ -12,7 +12,11 @@ pub data Tie { section: Int, offset: Int, target: Target }
 pub data Entry { core: CoreKey, ties: List<Tie> }
 
 // `pins` has a position and a depth for each tie.
-pub data Scale { pins: Map<CoreKey, List<(Int, Int)>> = Map(), matched: List<CoreKey> = [] }
+pub data Scale {
+  entries: List<Entry> = [],
+  pins: Map<CoreKey, List<(Int, Int)>> = Map(),
+  matched: List<CoreKey> = [],
+}
 
 pub data Piece { core: CoreKey, top: Int, bottom: Int }
 pub data Splice { scale: Text, pieces: List<Piece> }
@@ -68,13 +72,29 @@ pub fn Model.point_at(self, scale: Scale, core: CoreKey, depth: Int) -> Point? {
   @points_in(core).first_where(point => @depth_of(scale, point) >= depth)
 }
 
+fn may_drop(without: [CoreKey], listed: [CoreKey], sent: [CoreKey]) -> Bool {
+  without.all(core => listed.has(core) and not sent.has(core))
+}
+
+// All that the correlator would have had to send with no base, or none if the request gets 400.
+pub fn Scale.revised(self, sent: [Entry], without: [CoreKey]) -> List<Entry>? {
+  if not may_drop(without, @entries.map(it => it.core), sent.map(it => it.core)) { return none }
+  var entries = @entries.filter(entry => not without.has(entry.core)), added = copy sent
+  for edit entry in entries {
+    if added.find_where(it => it.core == entry.core) is some(i) { entry = added.remove(i) }
+  }
+
+  entries += added
+  if entries.is_empty() { none } else { entries }
+}
+
 fn Entry.matches(self, core: CoreKey) -> Bool {
   @ties.any(tie => tie.target is :matches(point) and point.core == core)
 }
 
 // Returns none if the scale has to be refused.
 pub fn Model.scale_of(self, entries: [Entry]) -> Scale? {
-  var scale = Scale {}, left = copy entries
+  var scale = Scale { entries }, left = copy entries
   while not left.is_empty() {
     ready = try left.find_where(entry => not left.any(other => entry.matches(other.core)))
     entry = left.remove(ready)

@@ -4,7 +4,7 @@ import json { Json }
 import server/http { Created, Reply, Request, Response, SignedIn }
 import server/verbs { Verbs }
 import ./access { Reader }
-import ./batches { Batch }
+import ./batches
 import ./core_log
 import ./correlation { CoreTies }
 import ./geometry { Core, CoreId, Meters }
@@ -12,6 +12,7 @@ import ./names { Name, Remark }
 import ./paging { Listing, Paging }
 import ./placement { PlacedCore, Placement }
 import ./queries { Takes }
+import ./revision { Dropped, Sent }
 import ./state { database, drilled_scale, Placements, Sample, Scale, Signature, State }
 import ./tie_check
 
@@ -45,36 +46,78 @@ pub fn KnownScale.lists(self, state: State, id: CoreId) -> Bool {
   state.placements.has((@name, id))
 }
 
-data NewScale is Json { name: Name, description: Remark = "", cores: Batch<CoreTies> }
-data ScaleSummary is Json { name: Text, description: Text, defined: Signature }
+data NewScale is Json {
+  name: Name,
+  description: Remark = "",
+  based_on: Name? = none,
+  cores: List<CoreTies> = [],
+  without: List<Dropped> = [],
+}
 
-// `cores` is as it was sent, so that it can be edited and sent again under another name.
-data ScaleView is Json { name: Text, description: Text, cores: List<CoreTies>, defined: Signature? }
+data ScaleSummary is Json { name: Text, description: Text, based_on: Name?, defined: Signature }
+
+// `cores` is in the form that's sent, so that it can be edited and sent again under another name.
+data ScaleView is Json {
+  name: Text,
+  description: Text,
+  based_on: Name?,
+  cores: List<CoreTies>,
+  defined: Signature?,
+}
 
 fn summary(name: Str, scale: Scale) -> ScaleSummary {
-  ScaleSummary { name, description: scale.description, defined: scale.defined }
+  Scale { description, based_on, defined, .. } = scale
+  ScaleSummary { name, description, based_on, defined }
 }
 
 fn define(caller: SignedIn<Text>, request: Request, new: NewScale) -> Response {
+  // With no base, this is a fault in the body alone, and those are reported first.
+  if new.based_on is none { batches.check_size("cores", new.cores.size) }
   database.write(request, caller, (state, tx) => {
     defined = access.sign_as(state, tx, :correlator)
     if state.has_scale(new.name) { fail error.conflict("that name is in use", code: "taken") }
-    scale = Scale { description: new.description, cores: new.cores, defined }
-    save(edit state, new.name, scale)
-    Created(summary(new.name, scale)).respond()
+    Created(summary(new.name, save(edit state, new, defined))).respond()
   })
 }
 
-fn save(edit state: State, name: Str, scale: Scale) {
-  claim if succeeds and (old state).is_valid() { tie_check.is_placed_as(state, name, scale.cores) }
+fn save(edit state: State, new: NewScale, defined: Signature) -> Scale {
+  claim if succeeds and (old state).is_valid() {
+    tie_check.is_placed_as(state, new.name, result.cores)
+  }
 
   spec before = state
-  placed = correlation.place_all(state, scale.cores)
-  save_placements(edit state.placements, name, placed)
-  state.scales.insert(name, scale)
+  base = cores_of_base(state, new)
+  entries = new.all_entries(base)
+  placed = correlation.place_all(state, entries, Sent { field: "cores", count: new.cores.size })
+  cores = in_order_of(base, entries)
+  scale = Scale { description: new.description, based_on: new.based_on, cores, defined }
+  save_placements(edit state.placements, new.name, placed)
+  state.scales.insert(new.name, scale)
   proof if before.is_valid() {
-    tie_check.saving_keeps_ties(before, state, name, scale.cores, placed)
+    tie_check.saving_keeps_ties(before, state, new.name, scale.cores, placed)
   }
+
+  scale
+}
+
+fn cores_of_base(state: State, new: NewScale) -> List<CoreTies> {
+  name = new.based_on else return []
+  if name == drilled_scale { return [] }
+  state.scales.get(name)?.cores else fail error.with_field(no_such_scale(), "based_on")
+}
+
+fn NewScale.all_entries(self, base: [CoreTies]) -> List<CoreTies> {
+  sent = @cores.map(entry => entry.id())
+  entries = @cores + revision.inherited(base, sent, @without, entry => entry.id())
+  batches.check_size("cores", entries.size)
+  entries
+}
+
+// Cores that the base doesn't list come last, in the order that they're given.
+fn in_order_of(base: [CoreTies], entries: [CoreTies]) -> List<CoreTies> {
+  var places = Map<CoreId, Int>()
+  for i, entry in base { places[entry.id()] = i }
+  entries.sorted_by(entry => places.get(entry.id()) else base.size)
 }
 
 fn save_placements(edit saved: Placements, name: Str, placements: Map<CoreId, Placement>) {
@@ -103,9 +146,10 @@ fn show(_: Reader, _: Takes<()>, name: Str) -> ScaleView {
   if name == drilled_scale {
     description =
       "The driller's depth of each core's top, plus the length of core above the sample."
-    return ScaleView { name, description, cores: [], defined: none }
+    return ScaleView { name, description, based_on: none, cores: [], defined: none }
   }
 
   scale = database.state().scales.get(name) else fail no_such_scale()
-  ScaleView { name, description: scale.description, cores: scale.cores, defined: scale.defined }
+  Scale { description, based_on, cores, defined } = take scale
+  ScaleView { name, description, based_on, cores, defined }
 }

@@ -49,8 +49,14 @@ pub SampleIndexes is store.Indexes<Text, Sample> {
   }
 }
 
-// What the correlator sent. Where that puts each core is worked out once, and is in `placements`.
-pub data Scale { description: Remark, cores: List<CoreTies>, defined: Signature }
+// What the correlator sent, along with all that it inherits. Where that puts each core is worked
+// out once, and is in `placements`.
+pub data Scale {
+  description: Remark,
+  cores: List<CoreTies>,
+  defined: Signature,
+  based_on: Name? = none,
+}
 
 spec fn Scale.refers_to(self, id: CoreId) -> Bool {
   any entry in @cores {

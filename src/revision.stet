@@ -1,0 +1,41 @@
+// What revising a scale has in common with revising a splice. An item is one core's ties, or a
+// piece. A scale or a splice with no base is a revision of one with no items.
+import error
+import ./geometry { CoreId, CoreNumber }
+import ./names { Name }
+import ./refusals
+
+pub data Dropped { hole: Name, core: CoreNumber }
+
+pub fn Dropped.id(self) -> CoreId { CoreId { hole: @hole, core: @core } }
+
+// Returns the base's items that are neither replaced nor dropped. `sent` has the core of each item
+// that was sent.
+pub fn inherited<T: Owned + Copy>(
+  base: [T],
+  sent: [CoreId],
+  without: [Dropped],
+  core_of: pure fn(T) -> CoreId,
+) -> List<T> {
+  listed = Set.of(base.map(item => core_of(item)))
+  replaced = Set.of(sent)
+  for i, core in without {
+    if not listed.has(core.id()) or replaced.has(core.id()) {
+      e = error.bad_request("must be a core that the base lists, and that isn't also sent")
+      fail error.with_field(e, "without[{i}]")
+    }
+  }
+
+  dropped = Set.of(without.map(core => core.id()))
+  base.filter(item => not replaced.has(core_of(item)) and not dropped.has(core_of(item)))
+}
+
+// The request's list of items. A revision checks those as one list with the inherited ones, which
+// come after them.
+pub data Sent { field: Text, count: Size }
+
+// Says that item i of that whole list, which is of this core, is at fault.
+pub fn Sent.blame(self, e: error.Error, i: Size, core: CoreId) -> error.Error {
+  if i < @count { return error.with_field(e, "{@field}[{i}]") }
+  refusals.with_detail(error.with_field(e, "based_on"), core.label())
+}
