@@ -6,7 +6,7 @@ import json { Json }
 import random
 import server/scenarios { TestClient, move_clock, power_loss, start }
 import ./geometry { Centimeters, Meters }
-import ./model { Core, CoreKey, Entry, Model, Piece, Point, Query, Rank, Sample, Splice, Tie }
+import ./model { Core, CoreKey, Entry, GivenPiece, Model, Point, Query, Rank, Sample, Splice, Tie }
 import ./scenes { define_type, member_with, record_at, with_server }
 
 const holes: List<Text> = ["A", "B"]
@@ -178,43 +178,80 @@ fn History.define_scale(edit self) {
   }
 }
 
+// Half of the ends are given as one of the points that are nearest to the depth.
+fn History.any_end(edit self, scale: Str, core: CoreKey, depth: Int) -> model.End {
+  if @rng.below(2) == 0 { return :depth(depth) }
+  var points = @model.points_in(core)
+  @rng.shuffle(edit points)
+  points.sort_by(point => (@model.depth_of(@model.scales[scale], point) - depth).abs())
+  :point(points[0])
+}
+
 // Most pieces begin at or just below the last one's bottom and fit their core, and a few are out
 // by one.
-fn History.any_splice(edit self) -> Splice {
-  scale = @any_scale()
-  var pieces = List<Piece>()
-  for _ in 0..@between(1, 8) {
+fn History.any_pieces(edit self, scale: Str, tries: Int) -> List<GivenPiece> {
+  var pieces = List<GivenPiece>(), reached: Int? = none
+  for _ in 0..tries {
     core = @any_core()
     (first, last) = @model.extent(@model.scales[scale], core)
-    top = max(first, pieces.last()?.bottom else first) + pick(edit @rng, [0, 0, 0, 0, 0, 1, 2, -1])
+    top = max(first, reached else first) + pick(edit @rng, [0, 0, 0, 0, 0, 1, 2, -1])
     bottom = min(top + @between(1, 5), last + pick(edit @rng, [0, 0, 0, 0, 0, 1]))
-    if top < bottom { pieces.push(Piece { core, top, bottom }) }
+    if top >= bottom { continue }
+    reached = bottom
+    pieces.push(GivenPiece {
+      core,
+      top: @any_end(scale, core, top),
+      bottom: @any_end(scale, core, bottom),
+    })
   }
 
   @rng.shuffle(edit pieces)
-  Splice { scale, pieces }
+  pieces
 }
 
-data SentPiece is Json { hole: Text, core: Int, top_m: Meters, bottom_m: Meters }
+data Cut { section: Int, offset_cm: Centimeters }
+
+data SentPiece is Json {
+  hole: Text,
+  core: Int,
+  top_m: Meters?,
+  bottom_m: Meters?,
+  top: Cut?,
+  bottom: Cut?,
+}
+
+fn cut_at(point: Point) -> Cut {
+  Cut { section: point.section, offset_cm: Centimeters.units(point.offset) }
+}
+
+fn sent_end(end: model.End) -> (Meters?, Cut?) {
+  match end {
+    :depth(depth) => (Meters.units(depth), none)
+    :point(point) => (none, cut_at(point))
+  }
+}
+
+fn sent_piece(given: GivenPiece) -> SentPiece {
+  ((top_m, top), (bottom_m, bottom)) = (sent_end(given.top), sent_end(given.bottom))
+  SentPiece { hole: given.core.0, core: given.core.1, top_m, bottom_m, top, bottom }
+}
 
 fn History.define_splice(edit self) {
-  (name, splice) = ("p{@model.splices.size}", @any_splice())
-  if splice.pieces.is_empty() { return }
-  pieces = splice.pieces.map(piece => SentPiece {
-    hole: piece.core.0,
-    core: piece.core.1,
-    top_m: Meters.units(piece.top),
-    bottom_m: Meters.units(piece.bottom),
-  })
-
-  body = json.object().put("name", name).put("scale", splice.scale).put("pieces", pieces)
+  (name, scale) = ("p{@model.splices.size}", @any_scale())
+  sent = @any_pieces(scale, @between(1, 8))
+  if sent.is_empty() { return }
+  body = json.object()
+    .put("name", name)
+    .put("scale", scale)
+    .put("pieces", sent.map(given => sent_piece(given)))
   reply = @ann.post("/splices", body.finish())
-  expect reply.status() == if @model.accepts(splice) { 201 } else { 422 }
-  if @model.accepts(splice) {
-    @model.splices[name] = splice
-    compare_coverage(reply, splice)
-    expect @ann.get("/splices/{name}").json_at("pieces")
-      == json.encode(pieces.sorted_by(piece => piece.top_m))
+
+  splice = @model.splice_of(scale, sent)
+  expect reply.status() == if splice is none { 422 } else { 201 }
+  if splice is some(accepted) {
+    @model.splices[name] = accepted
+    compare_coverage(reply, accepted)
+    @compare_pieces(name)
   }
 }
 
@@ -230,6 +267,19 @@ fn restart() {
 fn History.compare_scale(self, name: Str) {
   expect @ann.get("/scales/{name}").json_at("cores")
     == json.encode(@model.scales[name].entries.map(entry => sent_entry(entry)))
+}
+
+fn History.compare_pieces(self, name: Str) {
+  pieces = @model.splices[name].pieces.sorted_by(piece => piece.top).map(piece => SentPiece {
+    hole: piece.core.0,
+    core: piece.core.1,
+    top_m: Meters.units(piece.top),
+    bottom_m: Meters.units(piece.bottom),
+    top: cut_at(piece.top_at),
+    bottom: cut_at(piece.bottom_at),
+  })
+
+  expect @ann.get("/splices/{name}").json_at("pieces") == json.encode(pieces)
 }
 
 data ShownCore { hole: Text, core: Int, top_m: Meters, bottom_m: Meters, is_tied: Bool }

@@ -18,7 +18,9 @@ pub data Scale {
   matched: List<CoreKey> = [],
 }
 
-pub data Piece { core: CoreKey, top: Int, bottom: Int }
+pub type End = depth(Int) | point(Point)
+pub data GivenPiece { core: CoreKey, top: End, bottom: End }
+pub data Piece { core: CoreKey, top: Int, bottom: Int, top_at: Point, bottom_at: Point }
 pub data Splice { scale: Text, pieces: List<Piece> }
 
 pub data Model {
@@ -121,12 +123,33 @@ pub fn Model.scale_of(self, entries: [Entry]) -> Scale? {
   scale
 }
 
-pub fn Model.accepts(self, splice: Splice) -> Bool {
+fn Model.end_of(self, scale: Scale, core: CoreKey, end: End) -> (Int, Point)? {
+  match end {
+    :depth(depth) => (depth, try @point_at(scale, core, depth))
+    :point(point) => (@depth_of(scale, point), point)
+  }
+}
+
+// Returns none if an end isn't in the core.
+fn Model.piece_of(self, scale: Scale, given: GivenPiece) -> Piece? {
+  (top, top_at) = try @end_of(scale, given.core, given.top)
+  (bottom, bottom_at) = try @end_of(scale, given.core, given.bottom)
+  Piece { core: given.core, top, bottom, top_at, bottom_at }
+}
+
+// Returns none if the splice has to be refused.
+pub fn Model.splice_of(self, scale: Str, sent: [GivenPiece]) -> Splice? {
+  var splice = Splice { scale, pieces: [] }
+  for given in sent { splice.pieces.push(try @piece_of(@scales[scale], given)) }
+  if @accepts(splice) { splice } else { none }
+}
+
+fn Model.accepts(self, splice: Splice) -> Bool {
   splice.pieces.all(piece => {
     (top, bottom) = @extent(@scales[splice.scale], piece.core)
     overlapping =
       splice.pieces.count(other => other.top < piece.bottom and piece.top < other.bottom)
-    top <= piece.top and piece.bottom <= bottom and overlapping == 1
+    top <= piece.top < piece.bottom <= bottom and overlapping == 1
   })
 }
 

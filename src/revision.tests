@@ -1,6 +1,6 @@
 // Revisions through the real server. Each scene goes on from the end of README.md's example.
-import server/scenarios { Reply, TestClient }
-import ./scenes { log_core, member_with, places_at, readme_example, record_at, with_server }
+import server/scenarios { TestClient }
+import ./scenes { fault, log_core, member_with, places_at, readme_example, record_at, with_server }
 
 const v2 = `
   {"name":"v2","based_on":"ccsf","cores":[{"hole":"A","core":2,"ties":[
@@ -39,11 +39,6 @@ fn cores_of(reader: TestClient, scale: Str) -> Text {
       shown.text_at("cores.{i}.hole") + shown.json_at("cores.{i}.core")
     })
     .join(" ")
-}
-
-// A refusal's status, code and field.
-fn fault(reply: Reply) -> Text {
-  "{reply.status()} {reply.text_at("error")} {reply.text_at("field")}"
 }
 
 test "a revised scale has its base's cores and those that were sent" with scenarios {

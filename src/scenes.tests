@@ -109,6 +109,26 @@ pub fn places_at(reader: TestClient, path: Str) -> Text {
   }
 }
 
+// Returns each piece's core, depths and points, as in "A1 0 (1, 0) to 3 (2, 150)".
+pub fn pieces_of(reader: TestClient, splice: Str) -> List<Text> {
+  shown = reader.get("/splices/{splice}")
+  List.filled_by(shown.int_at("pieces.size"), i => {
+    core = shown.text_at("pieces.{i}.hole") + shown.json_at("pieces.{i}.core")
+    "{core} {end_at(shown, "pieces.{i}.top")} to {end_at(shown, "pieces.{i}.bottom")}"
+  })
+}
+
+fn end_at(shown: Reply, path: Str) -> Text {
+  depth = shown.json_at("{path}_m").without_trailing_zeros()
+  offset = shown.json_at("{path}.offset_cm").without_trailing_zeros()
+  "{depth} ({shown.int_at("{path}.section")}, {offset})"
+}
+
+// A refusal's status, code and field.
+pub fn fault(reply: Reply) -> Text {
+  "{reply.status()} {reply.text_at("error")} {reply.text_at("field")}"
+}
+
 // On the scale above, this goes from A-1 to B-1 at 2.75 m, and has a gap from 5.5 to 6 m.
 pub const example_splice = `
   {"name":"main","scale":"ccsf","pieces":[

@@ -1,9 +1,16 @@
 // A continuous record, or splice: pieces of cores, laid end to end along one scale.
 import server/store
-import ./geometry { CoreId, Depth, Meters }
+import ./geometry { CoreId, Depth, Meters, Spot }
 
-// The depths are on the splice's scale.
-pub data Piece { core: CoreId, top: Depth, bottom: Depth } where top < bottom
+// The depths are on the splice's scale. An end that was given as a depth is saved with no spot, and
+// src/ends.stet works that out.
+pub data Piece {
+  core: CoreId,
+  top: Depth,
+  bottom: Depth,
+  top_spot: Spot? = none,
+  bottom_spot: Spot? = none,
+} where top < bottom
 
 pub type Splice { pub readonly pieces: List<Piece> }
   claim not @pieces.is_empty()

@@ -11,6 +11,7 @@ import ./depth_order { Selection, Window }
 import ./geometry { CoreId, CoreNumber, Depth, Meters }
 import ./names { Name, Remark }
 import ./paging { Listing, Paging }
+import ./pieces { GivenPiece, PieceView }
 import ./queries { Takes }
 import ./refusals
 import ./samples { SampleView }
@@ -39,9 +40,6 @@ fn named(state: State, name: Str, expected: Expected) -> SavedSplice {
   saved
 }
 
-data GivenPiece { hole: Name, core: CoreNumber, top_m: Depth, bottom_m: Depth }
-  where top_m < bottom_m, "must have its top above its bottom"
-
 data NewSplice is Json {
   name: Name,
   description: Remark = "",
@@ -61,7 +59,7 @@ data SpliceSummary is Json {
   coverage: format.Flat<Coverage>,
 }
 
-data SpliceView is Json { summary: format.Flat<SpliceSummary>, pieces: List<GivenPiece> }
+data SpliceView is Json { summary: format.Flat<SpliceSummary>, pieces: List<PieceView> }
 
 data Record { coverage: format.Flat<Coverage>, items: List<SampleView>, next: Text? }
 Record is Json { writes_null = true }
@@ -85,45 +83,30 @@ fn summary(name: Str, saved: SavedSplice) -> SpliceSummary {
   }
 }
 
-fn view(name: Str, saved: SavedSplice) -> SpliceView {
-  pieces = saved.splice.pieces.map(piece => {
-    GivenPiece {
-      hole: piece.core.hole,
-      core: piece.core.core,
-      top_m: piece.top,
-      bottom_m: piece.bottom,
-    }
-  })
-
-  SpliceView { summary: format.Flat(summary(name, saved)), pieces }
-}
-
 fn define(caller: SignedIn<Text>, request: Request, new: NewSplice) -> Response {
-  pieces = new.pieces.map(given => {
-    Piece {
-      core: CoreId { hole: given.hole, core: given.core },
-      top: given.top_m,
-      bottom: given.bottom_m,
-    }
-  })
-
   database.write(request, caller, (state, tx) => {
     defined = access.sign_as(state, tx, :correlator)
     if state.splices.has(new.name) { fail error.conflict("that name is in use", code: "taken") }
-    scale = scales.named(state, new.scale)
-    for i, piece in pieces {
-      check_within_core(state, scale, piece) catch e { fail error.with_field(e, "pieces[{i}]") }
-    }
-
-    splice = Splice.of(pieces) else fail overlap_in(pieces)
+    all = new.all_pieces(state)
+    splice = Splice.of(all) else fail overlap_in(all)
     saved = SavedSplice { description: new.description, scale: new.scale, splice, defined }
     state.splices.insert(new.name, saved)
     Created(summary(new.name, saved)).respond()
   })
 }
 
-fn overlap_in(pieces: [Piece]) -> error.Error {
-  found = splice.shallowest_overlap(pieces) else panic("there are pieces, and they were refused")
+fn NewSplice.all_pieces(self, state: State) -> List<Piece> {
+  scale = scales.named(state, @scale)
+  var all = List<Piece>()
+  for i, given in @pieces {
+    all.push(given.on_scale(state, scale) catch e { fail error.with_field(e, "pieces[{i}]") })
+  }
+
+  all
+}
+
+fn overlap_in(all: [Piece]) -> error.Error {
+  found = splice.shallowest_overlap(all) else panic("there are pieces, and they were refused")
   cores = "{found.upper.core.label()} and {found.lower.core.label()}"
   refusals.with_detail(
     error.new(422, "two of the pieces overlap", code: "overlap"),
@@ -133,19 +116,6 @@ fn overlap_in(pieces: [Piece]) -> error.Error {
 
 fn in_meters(depth: Meters) -> Text { "{depth.text().without_trailing_zeros()} m" }
 
-// A piece that ran past the end of its core would hide a gap.
-fn check_within_core(state: State, scale: KnownScale, piece: Piece) {
-  placed = scale.place(state, piece.core, core_log.named(state, piece.core))
-  (top, bottom) = (placed.top(), placed.bottom())
-  if piece.top < top or bottom < piece.bottom {
-    fail error.new(
-      422,
-      "goes beyond its core, which is at {top} to {bottom} m",
-      code: "outside_core",
-    )
-  }
-}
-
 fn list(_: Reader, _: Takes<Paging>, request: Request, paging: Paging) -> Listing<SpliceSummary> {
   database.read(request, state => {
     Listing(
@@ -154,8 +124,21 @@ fn list(_: Reader, _: Takes<Paging>, request: Request, paging: Paging) -> Listin
   })
 }
 
-fn show(_: Reader, _: Takes<Expected>, name: Str, expected: Expected) -> SpliceView {
-  view(name, named(database.state(), name, expected))
+fn show(
+  _: Reader,
+  _: Takes<Expected>,
+  request: Request,
+  name: Str,
+  expected: Expected,
+) -> SpliceView {
+  database.read(request, state => {
+    saved = named(state, name, expected)
+    scale = scales.named(state, saved.scale)
+    SpliceView {
+      summary: format.Flat(summary(name, saved)),
+      pieces: saved.splice.pieces.map(piece => pieces.view(state, scale, piece)),
+    }
+  })
 }
 
 fn measurements(

@@ -156,7 +156,10 @@ fn State.has_place_for(self, sample: Sample) -> Bool {
 fn State.has_all_of(self, piece: Piece, scale: Str) -> Bool {
   row = @cores.get(piece.core) else return false
   placed = @place(scale, piece.core, row.core)
-  placed.top() <= piece.top and piece.bottom <= placed.bottom()
+  placed.top() <= piece.top
+    and piece.bottom <= placed.bottom()
+    and (piece.top_spot is not some(top) or row.core.has(top))
+    and (piece.bottom_spot is not some(bottom) or row.core.has(bottom))
 }
 
 // Rule 6 in NOTES.md. No change moves a core on any scale. It may only remove one that nothing

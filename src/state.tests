@@ -196,3 +196,16 @@ test "each piece of a splice lies within its core" {
   expect not may_splice("ccsf", 2, 3, 6) and not may_splice("drilled", 2, 4, 7)
   expect not may_splice("ccsf", 9, 4, 7)
 }
+
+fn may_cut(top_section: SectionNumber, bottom_section: SectionNumber) -> Bool {
+  top_spot = Spot { section: top_section, offset: 0 }
+  bottom_spot = Spot { section: bottom_section, offset: 150 }
+  piece = Piece { core: core_id(1), top: 0, bottom: 3, top_spot, bottom_spot }
+  splice = Splice.of([piece]) else panic("it's one piece")
+  saved = SavedSplice { description: "", scale: "drilled", splice, defined: signature() }
+  is_allowed("correlator", state => state.splices.put("new", saved))
+}
+
+test "the points at a piece's ends are in its core" {
+  expect may_cut(1, 2) and not may_cut(3, 2) and not may_cut(1, 3)
+}

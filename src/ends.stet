@@ -1,0 +1,21 @@
+// The ends of a splice's pieces. Each has both a depth on the splice's scale and a point in its
+// core.
+import ./geometry { Meters, Spot }
+import ./placement { PlacedCore }
+import ./splice { Piece }
+
+// `spot` is none if the end was given as a depth.
+pub data End { depth: Meters, spot: Spot? }
+
+pub fn End.top_of(piece: Piece) -> End { End { depth: piece.top, spot: piece.top_spot } }
+
+pub fn End.bottom_of(piece: Piece) -> End { End { depth: piece.bottom, spot: piece.bottom_spot } }
+
+pub fn End.is_in(self, placed: PlacedCore) -> Bool {
+  placed.top() <= @depth <= placed.bottom() and (@spot is not some(spot) or placed.core.has(spot))
+}
+
+// A depth's point is the one that a conversion gives.
+pub fn End.spot_in(self, placed: PlacedCore) -> Spot {
+  @spot else placed.spot_at(@depth) else panic("a saved piece lies within its core")
+}

@@ -1,0 +1,92 @@
+// Turns what a correlator says about each piece of a splice into its depths and points, and back.
+import error
+import ./core_log
+import ./ends { End }
+import ./geometry { CoreId, CoreNumber, Depth, Offset, SectionNumber, Spot }
+import ./names { Name }
+import ./placement { PlacedCore }
+import ./scales { KnownScale }
+import ./splice { Piece }
+import ./state { State }
+
+// A point in the piece's core.
+pub data Cut { section: SectionNumber, offset_cm: Offset }
+
+pub data GivenPiece {
+  hole: Name,
+  core: CoreNumber,
+  top_m: Depth? = none,
+  bottom_m: Depth? = none,
+  top: Cut? = none,
+  bottom: Cut? = none,
+}
+  where (top_m is none) != (top is none), "must have either top_m or top",
+    (bottom_m is none) != (bottom is none), "must have either bottom_m or bottom",
+    are_in_order(top_m, bottom_m), "must have its top above its bottom"
+
+fn are_in_order(top: Depth?, bottom: Depth?) -> Bool {
+  (some(upper), some(lower)) = (top, bottom) else return true
+  upper < lower
+}
+
+pub fn GivenPiece.id(self) -> CoreId { CoreId { hole: @hole, core: @core } }
+
+pub fn GivenPiece.on_scale(self, state: State, scale: KnownScale) -> Piece {
+  placed = scale.place(state, @id(), core_log.named(state, @id()))
+  between(@id(), placed, given_end(placed, @top_m, @top), given_end(placed, @bottom_m, @bottom))
+}
+
+fn given_end(placed: PlacedCore, depth: Depth?, cut: Cut?) -> End {
+  if depth is some(given) { return End { depth: given, spot: none } }
+  point = cut else panic("an end has either a depth or a point")
+  spot = Spot { section: point.section, offset: point.offset_cm }
+  if not placed.core.has(spot) { fail core_log.outside_core() }
+  End { depth: placed.depth_of(spot), spot }
+}
+
+// Nothing is trimmed or extended to fit.
+fn between(core: CoreId, placed: PlacedCore, top: End, bottom: End) -> Piece {
+  if top.depth >= bottom.depth {
+    fail error.new(
+      422,
+      "has its top at {top.depth} m, which isn't above its bottom at {bottom.depth} m",
+      code: "empty_piece",
+    )
+  }
+
+  // A piece that ran past the end of its core would hide a gap.
+  if not top.is_in(placed) or not bottom.is_in(placed) {
+    fail error.new(
+      422,
+      "goes beyond its core, which is at {placed.top()} to {placed.bottom()} m",
+      code: "outside_core",
+    )
+  }
+
+  (some(upper), some(lower)) = (Depth.of(top.depth), Depth.of(bottom.depth))
+    else fail error.new(422, "has an end beyond 100 km", code: "too_deep")
+  Piece { core, top: upper, bottom: lower, top_spot: top.spot, bottom_spot: bottom.spot }
+}
+
+pub data PieceView {
+  hole: Name,
+  core: CoreNumber,
+  top_m: Depth,
+  bottom_m: Depth,
+  top: Cut,
+  bottom: Cut,
+}
+
+pub fn view(state: State, scale: KnownScale, piece: Piece) -> PieceView {
+  placed = scale.place(state, piece.core, core_log.in_use(state, piece.core))
+  PieceView {
+    hole: piece.core.hole,
+    core: piece.core.core,
+    top_m: piece.top,
+    bottom_m: piece.bottom,
+    top: cut_at(End.top_of(piece).spot_in(placed)),
+    bottom: cut_at(End.bottom_of(piece).spot_in(placed)),
+  }
+}
+
+fn cut_at(spot: Spot) -> Cut { Cut { section: spot.section, offset_cm: spot.offset } }
