@@ -19,3 +19,10 @@ pub fn End.is_in(self, placed: PlacedCore) -> Bool {
 pub fn End.spot_in(self, placed: PlacedCore) -> Spot {
   @spot else placed.spot_at(@depth) else panic("a saved piece lies within its core")
 }
+
+// The end keeps its point, and moves as far as that point does. Its depth may be a little above the
+// point's own, so working either out afresh from the other would move the end at each carry.
+pub fn End.carried(self, from: PlacedCore, to: PlacedCore) -> End {
+  spot = @spot_in(from)
+  End { depth: @depth + (to.depth_of(spot) - from.depth_of(spot)), spot }
+}

@@ -174,7 +174,8 @@ fn History.define_scale(edit self) {
   expect status == if scale is none { 422 } else { 201 }
   if scale is some(accepted) {
     @model.scales[name] = accepted
-    for each_name in [name, based_on else "drilled"] { @compare_scale(each_name) }
+    @compare_scale(name)
+    if based_on is some(unchanged) { @compare_scale(unchanged) }
   }
 }
 
@@ -238,20 +239,35 @@ fn sent_piece(given: GivenPiece) -> SentPiece {
 
 fn History.define_splice(edit self) {
   (name, scale) = ("p{@model.splices.size}", @any_scale())
-  sent = @any_pieces(scale, @between(1, 8))
-  if sent.is_empty() { return }
+  var based_on: Text? = none, base = Splice { scale, pieces: [] }
+  if not @model.splices.is_empty() and @rng.below(2) == 0 {
+    chosen = pick(edit @rng, @model.splices.keys())
+    based_on = chosen
+    base = @model.splices[chosen]
+  }
+
+  sent = @any_pieces(scale, if based_on is none { @between(1, 8) } else { @between(0, 2) })
+  without = @any_without(base.pieces.map(piece => piece.core))
   body = json.object()
     .put("name", name)
+    .put("based_on", based_on)
     .put("scale", scale)
     .put("pieces", sent.map(given => sent_piece(given)))
+    .put("without", sent_cores(without))
   reply = @ann.post("/splices", body.finish())
 
-  splice = @model.splice_of(scale, sent)
+  kept = base.kept(sent, without) else {
+    expect reply.status() == 400
+    return
+  }
+
+  splice = @model.splice_of(scale, sent, kept)
   expect reply.status() == if splice is none { 422 } else { 201 }
   if splice is some(accepted) {
     @model.splices[name] = accepted
     compare_coverage(reply, accepted)
     @compare_pieces(name)
+    if based_on is some(unchanged) { @compare_pieces(unchanged) }
   }
 }
 
@@ -428,13 +444,13 @@ fn History.turn_pages(edit self) {
 }
 
 fn History.write(edit self) {
-  match @rng.below(25) {
+  match @rng.below(35) {
     0..=2 => @log_core()
     3..=5 => @remove_core()
     6..=11 => @record()
     12..=13 => @withdraw()
-    14..=18 => @define_scale()
-    19..=23 => @define_splice()
+    14..=23 => @define_scale()
+    24..=33 => @define_splice()
     else => restart()
   }
 }
@@ -445,7 +461,7 @@ test "the server agrees with a plain model, whatever is written" (seed: u64) wit
     ann = member_with("ann", ["lab_lead", "technician", "correlator"])
     for name in ["ms", "ms2"] { define_type(ann, name) }
     var history = History { ann, rng: random.new(seed) }
-    for _ in 0..50 {
+    for _ in 0..70 {
       while history.model.cores.size < 3 { history.log_core() }
       history.write()
       history.turn_pages()

@@ -137,10 +137,24 @@ fn Model.piece_of(self, scale: Scale, given: GivenPiece) -> Piece? {
   Piece { core: given.core, top, bottom, top_at, bottom_at }
 }
 
+// What a revision inherits, or none if the request gets 400.
+pub fn Splice.kept(self, sent: [GivenPiece], without: [CoreKey]) -> Splice? {
+  replaced = sent.map(it => it.core)
+  if not may_drop(without, @pieces.map(it => it.core), replaced) { return none }
+  pieces = @pieces.filter(piece => not (replaced + without).has(piece.core))
+  if pieces.is_empty() and sent.is_empty() { none } else { Splice { scale: @scale, pieces } }
+}
+
 // Returns none if the splice has to be refused.
-pub fn Model.splice_of(self, scale: Str, sent: [GivenPiece]) -> Splice? {
-  var splice = Splice { scale, pieces: [] }
-  for given in sent { splice.pieces.push(try @piece_of(@scales[scale], given)) }
+pub fn Model.splice_of(self, scale: Str, sent: [GivenPiece], kept: Splice) -> Splice? {
+  (was, now) = (@scales[kept.scale], @scales[scale])
+  var splice = Splice { scale, pieces: kept.pieces }
+  for edit piece in splice.pieces {
+    piece.top += @depth_of(now, piece.top_at) - @depth_of(was, piece.top_at)
+    piece.bottom += @depth_of(now, piece.bottom_at) - @depth_of(was, piece.bottom_at)
+  }
+
+  for given in sent { splice.pieces.push(try @piece_of(now, given)) }
   if @accepts(splice) { splice } else { none }
 }
 

@@ -44,6 +44,13 @@ fn given_end(placed: PlacedCore, depth: Depth?, cut: Cut?) -> End {
   End { depth: placed.depth_of(spot), spot }
 }
 
+pub fn carry(state: State, piece: Piece, from: KnownScale, to: KnownScale) -> Piece {
+  core = core_log.in_use(state, piece.core)
+  (was, now) = (from.place(state, piece.core, core), to.place(state, piece.core, core))
+  (top, bottom) = (End.top_of(piece), End.bottom_of(piece))
+  between(piece.core, now, top.carried(was, now), bottom.carried(was, now))
+}
+
 // Nothing is trimmed or extended to fit.
 fn between(core: CoreId, placed: PlacedCore, top: End, bottom: End) -> Piece {
   if top.depth >= bottom.depth {

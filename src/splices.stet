@@ -5,7 +5,7 @@ import json { Json }
 import server/http { Created, Reply, Request, Response, SignedIn }
 import server/verbs { Verbs }
 import ./access { Reader }
-import ./batches { Batch }
+import ./batches
 import ./core_log
 import ./depth_order { Selection, Window }
 import ./geometry { CoreId, CoreNumber, Depth, Meters }
@@ -14,6 +14,7 @@ import ./paging { Listing, Paging }
 import ./pieces { GivenPiece, PieceView }
 import ./queries { Takes }
 import ./refusals
+import ./revision { Dropped, Sent }
 import ./samples { SampleView }
 import ./scales { KnownScale }
 import ./splice { Piece, Splice }
@@ -32,7 +33,7 @@ Expected is http.Query { null_is_none = false }
 
 // A splice's pieces are depths on its own scale, so it's served on no other.
 fn named(state: State, name: Str, expected: Expected) -> SavedSplice {
-  saved = state.splices.get(name) else fail error.not_found("there's no such splice")
+  saved = state.splices.get(name) else fail no_such_splice()
   if expected.scale is some(scale) and scale != saved.scale {
     fail error.with_field(error.bad_request("isn't this splice's scale"), "scale")
   }
@@ -40,11 +41,15 @@ fn named(state: State, name: Str, expected: Expected) -> SavedSplice {
   saved
 }
 
+fn no_such_splice() -> error.Error { error.not_found("there's no such splice") }
+
 data NewSplice is Json {
   name: Name,
   description: Remark = "",
+  based_on: Name? = none,
   scale: Name,
-  pieces: Batch<GivenPiece>,
+  pieces: List<GivenPiece> = [],
+  without: List<Dropped> = [],
 }
 
 data GapView { top_m: Meters, bottom_m: Meters }
@@ -55,6 +60,7 @@ data Coverage { scale: Text, top_m: Meters, bottom_m: Meters, gaps: List<GapView
 data SpliceSummary is Json {
   name: Text,
   description: Text,
+  based_on: Name?,
   defined: Signature,
   coverage: format.Flat<Coverage>,
 }
@@ -78,28 +84,53 @@ fn summary(name: Str, saved: SavedSplice) -> SpliceSummary {
   SpliceSummary {
     name,
     description: saved.description,
+    based_on: saved.based_on,
     defined: saved.defined,
     coverage: coverage(saved),
   }
 }
 
 fn define(caller: SignedIn<Text>, request: Request, new: NewSplice) -> Response {
+  // With no base, this is a fault in the body alone, and those are reported first.
+  if new.based_on is none { batches.check_size("pieces", new.pieces.size) }
   database.write(request, caller, (state, tx) => {
     defined = access.sign_as(state, tx, :correlator)
     if state.splices.has(new.name) { fail error.conflict("that name is in use", code: "taken") }
     all = new.all_pieces(state)
     splice = Splice.of(all) else fail overlap_in(all)
-    saved = SavedSplice { description: new.description, scale: new.scale, splice, defined }
+    NewSplice { description, based_on, scale, .. } = new
+    saved = SavedSplice { description, based_on, scale, splice, defined }
     state.splices.insert(new.name, saved)
     Created(summary(new.name, saved)).respond()
   })
 }
 
+// The scale that the base is on, and its pieces.
+fn NewSplice.base(self, state: State) -> (KnownScale, List<Piece>) {
+  name = @based_on else return (scales.named(state, @scale), [])
+  saved = state.splices.get(name) else fail error.with_field(no_such_splice(), "based_on")
+  (scales.named(state, saved.scale), saved.splice.pieces)
+}
+
 fn NewSplice.all_pieces(self, state: State) -> List<Piece> {
   scale = scales.named(state, @scale)
+  (base_scale, base) = @base(state)
+  inherited = revision.inherited(base, @pieces.map(given => given.id()), @without, it => it.core)
+  batches.check_size("pieces", @pieces.size + inherited.size)
+
+  sent = Sent { field: "pieces", count: @pieces.size }
   var all = List<Piece>()
-  for i, given in @pieces {
-    all.push(given.on_scale(state, scale) catch e { fail error.with_field(e, "pieces[{i}]") })
+  for given in @pieces {
+    piece = given.on_scale(state, scale) catch e { fail sent.blame(e, all.size, given.id()) }
+    all.push(piece)
+  }
+
+  for piece in inherited {
+    carried = pieces.carry(state, piece, base_scale, scale) catch e {
+      fail sent.blame(e, all.size, piece.core)
+    }
+
+    all.push(carried)
   }
 
   all

@@ -86,7 +86,13 @@ pub type Placements = store.Table<(Text, CoreId), Frozen<Placement>>  // by scal
 // The scale that's always there, and that moves no core.
 pub const drilled_scale = "drilled"
 
-pub data SavedSplice { description: Remark, scale: Name, splice: Splice, defined: Signature }
+pub data SavedSplice {
+  description: Remark,
+  scale: Name,
+  splice: Splice,
+  defined: Signature,
+  based_on: Name? = none,
+}
 
 spec fn SavedSplice.refers_to(self, id: CoreId) -> Bool {
   any piece in @splice.pieces { piece.core == id }
