@@ -34,6 +34,16 @@ const one_piece_splice = `
   {"name":"short","scale":"ccsf-shifted","pieces":[{"hole":"A","core":1,"top_m":1,"bottom_m":2}]}
   `
 
+const revised_scale = `
+  {"name":"ccsf-revised","based_on":"ccsf","without":[{"hole":"B","core":1}],"cores":[
+    {"hole":"A","core":1,"ties":[{"section":1,"offset_cm":0,"depth_m":0.1}]}]}
+  `
+
+const revised_splice = `
+  {"name":"ccsf-revised","based_on":"ccsf","scale":"ccsf-revised","without":[{"hole":"B","core":1}],
+    "pieces":[{"hole":"A","core":1,"top":{"section":1,"offset_cm":0},"bottom":{"section":2,"offset_cm":0}}]}
+  `
+
 // Sends each route a request that works, for the searches to copy and vary. They start from each
 // route's first request, so those are the simplest: a text value, and a scale with one tie.
 fn set_up_party(name: Str) -> Customer {
@@ -59,6 +69,8 @@ fn set_up_party(name: Str) -> Customer {
   splice = example_splice.replace(`"main"`, `"ccsf","description":"ccsf"`)
   expect scientist.post("/splices", renamed(splice, name)).status() == 201
   expect scientist.get("/splices/{name}/measurements?type={name}").status() == 200
+  expect scientist.post("/scales", renamed(revised_scale, name)).status() == 201
+  expect scientist.post("/splices", renamed(revised_splice, name)).status() == 201
   log_core(scientist, name, 3, 6)
   expect scientist.delete("/cores/{name}/3").status() == 204
   log_core(scientist, name, 3, 6.5)
@@ -118,6 +130,8 @@ test "someone with no role can't tell whether there's any data" with scenarios {
       ("/samples", text_sample),
       ("/scales", one_tie_scale),
       ("/splices", one_piece_splice),
+      ("/scales", `{"name":"again","based_on":"ccsf-shifted"}`),
+      ("/splices", `{"name":"again","based_on":"short","scale":"drilled"}`),
     ]
 
     for (path, body) in writes {

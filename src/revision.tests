@@ -1,5 +1,6 @@
 // Revisions through the real server. Each scene goes on from the end of README.md's example.
 import json
+import tasks
 import server/scenarios { Reply, TestClient, power_loss, start }
 import ./scenes {
   fault, log_core, member_with, pieces_of, places_at, readme_example, record_at, with_server,
@@ -287,5 +288,29 @@ test "revisions read back as before after a power failure" with scenarios {
     power_loss()
     start([])
     expect paths.map(path => chief.get(path).body) == before
+  })
+}
+
+test "revisions of one base at the same moment don't mix, or change it" with scenarios {
+  with_server(() => {
+    (chief, bo) = (with_a2_tied(), member_with("bo", ["correlator"]))
+    expect chief.post("/splices", s2).status() == 201
+    bases = ["/scales/v2", "/splices/s2"]
+    before = bases.map(path => chief.get(path).body)
+    statuses = simulate(only: [], () => tasks.map_index(4, i => match i {
+      0 => chief.post("/scales", v3).status()
+      1 => bo.post("/scales", v4).status()
+      2 => chief.post("/splices", s2_without_b1).status()
+      else => carry(bo, "s2", "v3", "s3").status()
+    }))
+
+    // The carry may have come before its scale, and then saved nothing.
+    expect statuses == [201, 201, 201, 201] or statuses == [201, 201, 201, 404]
+    expect carry(bo, "s2", "v3", "s3").status() == if statuses[3] == 201 { 409 } else { 201 }
+    expect samples_on(bo, "v3") == "B1 2.5300, B1 3.8500, A2 6.5000"
+    expect samples_on(bo, "v4") == "B1 2.7000, B1 3.5000, A2 5.5000"
+    expect samples_along(bo, "s3") == "B1 3.8500, A2 6.5000"
+    expect samples_along(bo, "s5") == "A2 6.5000"
+    expect bases.map(path => chief.get(path).body) == before
   })
 }

@@ -12,6 +12,7 @@ const password = "a long password"
 const new_password = "a new long password"
 
 type Meters = Decimal(4)
+type Centimeters = Decimal(2)
 
 data Session is Json { token: Text }
 data Recorded is Json { ids: List<Text> }
@@ -20,6 +21,9 @@ data Point { hole: Text, core: Int, section: Int, offset_cm: Int }
 data Tie is Json { section: Int, offset_cm: Int, depth_m: Int? = none, matches: Point? = none }
 data CoreTies is Json { hole: Text, core: Int, ties: List<Tie> }
 data Piece is Json { hole: Text, core: Int, top_m: Int, bottom_m: Int }
+data Cut { section: Int, offset_cm: Centimeters }
+data ShownPiece { core: Int, top_m: Meters, bottom_m: Meters, top: Cut, bottom: Cut }
+data Splice is Json { pieces: List<ShownPiece> }
 data Served { id: Text, depth_m: Meters }
 data Gap { top_m: Meters, bottom_m: Meters }
 data Extent is Json { top_m: Meters, bottom_m: Meters }
@@ -123,6 +127,49 @@ fn chain_cores(api: web.Client) {
   _ = api.post("/splices", :json(splice.finish()))
 }
 
+// Moves the chain's first core up by 1 m, so that all the others follow, and carries the splice.
+fn revise_chain(api: web.Client) {
+  moved = `
+    {"name":"raised","based_on":"chain","cores":[
+      {"hole":"B","core":1,"ties":[{"section":1,"offset_cm":0,"depth_m":-1}]}]}
+    `
+  one_more_piece = `
+    {"name":"carried","based_on":"whole","scale":"chain","pieces":[
+      {"hole":"A","core":1,"top_m":0,"bottom_m":1}]}
+    `
+  to_last = `"matches":{"hole":"B","core":10000,"section":1,"offset_cm":0}`
+  refused: List<(Url, Text, Int)> = [
+    ("/scales", moved.replace(`"B"`, `"A"`), 400),  // It would have 10,001 cores.
+    ("/splices", one_more_piece, 400),
+    ("/scales", moved.replace(`"depth_m":-1`, to_last), 422),
+  ]
+
+  for (path, body, status) in refused {
+    if status_of(api, path, web.Request { method: "POST", body: :json(body) }) != status {
+      panic("a revision wasn't refused as it should be")
+    }
+  }
+
+  began = Clock.monotonic()
+  _ = api.post("/scales", :json(moved))
+  _ = api.post("/splices", :json(`{"name":"carried","based_on":"whole","scale":"raised"}`))
+  if Clock.monotonic() - began > 5s { panic("the revisions took more than a few seconds") }
+}
+
+fn check_carried(api: web.Client) {
+  expected = List.filled_by(largest_batch, i => ShownPiece {
+    core: i + 1,
+    top_m: Meters(i - 1),
+    bottom_m: Meters(i),
+    top: Cut { section: 1, offset_cm: 0 },
+    bottom: Cut { section: 1, offset_cm: 100 },
+  })
+
+  if api.get_json<Splice>("/splices/carried").pieces != expected {
+    panic("the carried pieces are wrong")
+  }
+}
+
 fn change_password(edit api: web.Client, url: Url) {
   change = json.object().put("old_password", password).put("new_password", new_password)
   api.auth = web.bearer_from_secret(api.post_json<Session>("/password", change.finish()).token, url)
@@ -152,6 +199,7 @@ fn main() {
   ids = record_core(api)
   correlate(api)
   chain_cores(api)
+  revise_chain(api)
   leaked = copy api
   change_password(edit api, url)
 
@@ -175,6 +223,7 @@ fn main() {
 
   whole = api.get_json<Record>("/splices/whole/measurements?type=ms")
   if not whole.gaps.is_empty() { panic("the chain has gaps") }
+  check_carried(api)
 
   if exec.stop(server, :term, 10s) is not :exited(0) { panic("the server didn't stop cleanly") }
 }
