@@ -46,21 +46,24 @@ pub fn place_all(state: State, entries: [CoreTies], sent: Sent) -> Map<CoreId, P
 
   var progress = Progress { listed: Set.of(entries.map(entry => entry.id())) }
   order = placing_order(entries, sent)
+  spec var finished = List<CoreTies>()
   for step, i in order {
     invariant every each in entries { progress.listed.has(each.id()) }
     invariant every id, _ in progress.placed {
       any each in entries { each.id() == id }
     }
 
-    invariant every done in order[..step] { progress.has_settled(entries[done]) }
-    invariant every done in order[..step] {
-      progress.placed.get(entries[done].id()) is some(its)
-        and is_made_from(state, progress.placed, entries[done], its)
+    invariant every j in order[..step] { finished.has(entries[j]) }
+    invariant every done in finished { progress.has_settled(done) }
+    invariant every done in finished {
+      progress.placed.get(done.id()) is some(its)
+        and is_made_from(state, progress.placed, done, its)
     }
 
     entry = entries[i]
     placement = progress.place(state, entry) catch e { fail sent.blame(e, i, entry.id()) }
     progress.placed[entry.id()] = placement
+    spec finished += [entry]
   }
 
   progress.placed
@@ -68,6 +71,16 @@ pub fn place_all(state: State, entries: [CoreTies], sent: Sent) -> Map<CoreId, P
 
 // Returns the entries' indexes, each after those of the cores that it matches.
 fn placing_order(entries: [CoreTies], sent: Sent) -> List<u32> {
+  claim if succeeds {
+    every i in result { i < entries.size }
+  }
+
+  claim if succeeds {
+    every i in 0..entries.size {
+      any each in result { each == i }
+    }
+  }
+
   var indexes = Map<CoreId, Int>()
   for i, entry in entries { _ = indexes.get_or_insert(entry.id(), i) }
   matches = graph.Graph.of_lists(entries.map(entry => {

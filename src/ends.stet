@@ -20,9 +20,22 @@ pub fn End.spot_in(self, placed: PlacedCore) -> Spot {
   @spot else placed.spot_at(@depth) else panic("a saved piece lies within its core")
 }
 
-// The end keeps its point, and moves as far as that point does. Its depth may be a little above the
+// The end keeps its point, and moves as far as that point does. Its depth may be above the
 // point's own, so working either out afresh from the other would move the end at each carry.
 pub fn End.carried(self, from: PlacedCore, to: PlacedCore) -> End {
   spot = @spot_in(from)
   End { depth: @depth + (to.depth_of(spot) - from.depth_of(spot)), spot }
+}
+
+// Nothing drifts. By induction, an end is where one carry from its first scale would have put it,
+// however many it has been through.
+pub proof fn carrying_twice_is_carrying_once(
+  end: End,
+  a: PlacedCore,
+  b: PlacedCore,
+  c: PlacedCore,
+) {
+  require end.is_in(a), identical(a.core, b.core), identical(a.core, c.core)
+  claim end.carried(a, b).carried(b, c) == end.carried(a, c)
+  claim end.carried(a, b).carried(b, a).depth == end.depth
 }

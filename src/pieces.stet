@@ -2,7 +2,7 @@
 import error
 import ./core_log
 import ./ends { End }
-import ./geometry { CoreId, CoreNumber, Depth, Offset, SectionNumber, Spot }
+import ./geometry { CoreId, CoreNumber, Depth, Meters, Offset, SectionNumber, Spot }
 import ./names { Name }
 import ./placement { PlacedCore }
 import ./scales { KnownScale }
@@ -45,10 +45,29 @@ fn given_end(placed: PlacedCore, depth: Depth?, cut: Cut?) -> End {
 }
 
 pub fn carry(state: State, piece: Piece, from: KnownScale, to: KnownScale) -> Piece {
+  // Rule 11 in NOTES.md, for what a reader is shown.
+  claim if succeeds {
+    before = view(state, from, piece)
+    after = view(state, to, result)
+    result.core == piece.core
+      and after.top == before.top
+      and after.bottom == before.bottom
+      and after.top_m - before.top_m == shift_of(state, piece.core, before.top, from, to)
+      and after.bottom_m - before.bottom_m == shift_of(state, piece.core, before.bottom, from, to)
+  }
+
   core = core_log.in_use(state, piece.core)
   (was, now) = (from.place(state, piece.core, core), to.place(state, piece.core, core))
   (top, bottom) = (End.top_of(piece), End.bottom_of(piece))
   between(piece.core, now, top.carried(was, now), bottom.carried(was, now))
+}
+
+// How much deeper the point is on one scale than on the other, if it exists.
+spec fn shift_of(state: State, id: CoreId, cut: Cut, from: KnownScale, to: KnownScale) -> Meters? {
+  core = (try state.cores.row(id)).core
+  spot = Spot { section: cut.section, offset: cut.offset_cm }
+  if not core.has(spot) { return none }
+  to.place(state, id, core).depth_of(spot) - from.place(state, id, core).depth_of(spot)
 }
 
 // Nothing is trimmed or extended to fit.

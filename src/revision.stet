@@ -11,12 +11,21 @@ pub fn Dropped.id(self) -> CoreId { CoreId { hole: @hole, core: @core } }
 
 // Returns the base's items that are neither replaced nor dropped. `sent` has the core of each item
 // that was sent.
-pub fn inherited<T: Owned + Copy>(
+pub fn inherited<T: Owned + Copy + Equal>(
   base: [T],
   sent: [CoreId],
   without: [Dropped],
   core_of: pure fn(T) -> CoreId,
 ) -> List<T> {
+  claim if succeeds {
+    every item: T {
+      result.has(item)
+        == (base.has(item)
+          and not sent.has(core_of(item))
+          and not any core in without { core.id() == core_of(item) })
+    }
+  }
+
   listed = Set.of(base.map(item => core_of(item)))
   replaced = Set.of(sent)
   for i, core in without {

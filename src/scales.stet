@@ -85,6 +85,11 @@ fn save(edit state: State, new: NewScale, defined: Signature) -> Scale {
     tie_check.is_placed_as(state, new.name, result.cores)
   }
 
+  // Rule 10 in NOTES.md. The ties that place it are those of its base, changed only as was asked.
+  claim if succeeds {
+    every entry: CoreTies { result.cores.has(entry) == new.asks_for(old state, entry) }
+  }
+
   spec before = state
   base = cores_of_base(state, new)
   entries = new.all_entries(base)
@@ -98,6 +103,16 @@ fn save(edit state: State, new: NewScale, defined: Signature) -> Scale {
   }
 
   scale
+}
+
+spec fn NewScale.asks_for(self, state: State, entry: CoreTies) -> Bool {
+  if @cores.has(entry) { return true }
+  name = @based_on else return false
+  base = state.scales.row(name) else return false
+  name != drilled_scale
+    and base.cores.has(entry)
+    and not (any sent in @cores { sent.id() == entry.id() })
+    and not (any dropped in @without { dropped.id() == entry.id() })
 }
 
 fn cores_of_base(state: State, new: NewScale) -> List<CoreTies> {
@@ -115,6 +130,8 @@ fn NewScale.all_entries(self, base: [CoreTies]) -> List<CoreTies> {
 
 // Cores that the base doesn't list come last, in the order that they're given.
 fn in_order_of(base: [CoreTies], entries: [CoreTies]) -> List<CoreTies> {
+  claim is_permutation(result, entries)
+
   var places = Map<CoreId, Int>()
   for i, entry in base { places[entry.id()] = i }
   entries.sorted_by(entry => places.get(entry.id()) else base.size)

@@ -51,8 +51,27 @@ pub fn Overlap.bottom(self) -> Depth { min(@upper.bottom, @lower.bottom) }
 
 // Says why `Splice.of` refuses these pieces.
 pub fn shallowest_overlap(pieces: [Piece]) -> Overlap? {
+  claim (result is none) == none_overlap(pieces)
+  claim if result is some(found) {
+    pieces.has(found.upper)
+      and pieces.has(found.lower)
+      and found.upper.top <= found.lower.top < found.bottom()
+  }
+
+  claim if result is some(found) {
+    every i in 0..pieces.size {
+      every j in 0..i {
+        are_apart(pieces[j], pieces[i]) or found.lower.top <= max(pieces[j].top, pieces[i].top)
+      }
+    }
+  }
+
   sorted = pieces.sorted_by(piece => piece.top)
   for i in 1..sorted.size {
+    invariant every j in 0..i {
+      every k in 0..j { sorted[k].bottom <= sorted[j].top }
+    }
+
     (upper, lower) = (sorted[i - 1], sorted[i])
     if lower.top < upper.bottom { return Overlap { upper, lower } }
   }

@@ -113,6 +113,10 @@ fn NewSplice.base(self, state: State) -> (KnownScale, List<Piece>) {
 }
 
 fn NewSplice.all_pieces(self, state: State) -> List<Piece> {
+  claim if succeeds {
+    state.has_scale(@scale) and every piece in result { state.has_all_of(piece, @scale) }
+  }
+
   scale = scales.named(state, @scale)
   (base_scale, base) = @base(state)
   inherited = revision.inherited(base, @pieces.map(given => given.id()), @without, it => it.core)

@@ -159,7 +159,7 @@ fn State.has_place_for(self, sample: Sample) -> Bool {
   @types.has(sample.type) and @cores.get(sample.core) is some(row) and row.core.has(sample.spot)
 }
 
-fn State.has_all_of(self, piece: Piece, scale: Str) -> Bool {
+pub fn State.has_all_of(self, piece: Piece, scale: Str) -> Bool {
   row = @cores.get(piece.core) else return false
   placed = @place(scale, piece.core, row.core)
   placed.top() <= piece.top
