@@ -26,7 +26,7 @@ None.
 - Only a revision shows `based_on`. A `without` may name a core twice. With no base, any core that it names gets 400.
 - A revision with a well-formed body is refused for the caller's role first, then for a name that's in use, an unknown scale or base, its `without`, its size, and only then its ties or pieces.
 - `cores[i]` and `pieces[i]` in a refusal count what was sent, and not the whole revision. A circle is reported ahead of any other fault in the ties, at the first of its cores that was sent.
-- Only what's sent counts toward a request's 4 MB. A revision is saved whole, so one that has gathered over a million ties may be refused with 413 or 422, as too large for one write.
+- Only what's sent counts toward a request's 4 MB. A revision is saved whole, so one that has gathered about a million ties is refused with 413, as too large for one write.
 - A circle is one of cores, so two cores can't match each other, even at different points.
 - A core that's dropped from a scale goes back to its drilled depth, and whatever matches it follows.
 - A carried end that was first given as a depth may not be at its point's own depth, or have the point that `/conversions` gives on the new scale. Samples, gaps and overlaps go by its depth.
