@@ -238,16 +238,33 @@ fn sent_piece(given: GivenPiece) -> SentPiece {
 }
 
 fn History.define_splice(edit self) {
-  (name, scale) = ("p{@model.splices.size}", @any_scale())
-  var based_on: Text? = none, base = Splice { scale, pieces: [] }
-  if not @model.splices.is_empty() and @rng.below(2) == 0 {
-    chosen = pick(edit @rng, @model.splices.keys())
-    based_on = chosen
-    base = @model.splices[chosen]
+  scale = @any_scale()
+  @send_splice(none, scale, @any_pieces(scale, @between(1, 8)), @any_without([]))
+}
+
+// Few revisions that send pieces are accepted, so the base is also just carried to each scale.
+fn History.revise_splice(edit self) {
+  if @model.splices.is_empty() { return }
+  (base, scale) = (pick(edit @rng, @model.splices.keys()), @any_scale())
+  without = @any_without(@model.splices[base].pieces.map(piece => piece.core))
+  @send_splice(base, scale, @any_pieces(scale, @between(0, 2)), without)
+  for other in @model.scales.keys() { @send_splice(base, other, [], []) }
+}
+
+fn History.send_splice(
+  edit self,
+  based_on: Text?,
+  scale: Str,
+  sent: [GivenPiece],
+  without: [CoreKey],
+) {
+  name = "p{@model.splices.size}"
+  base = if based_on is some(chosen) {
+    @model.splices[chosen]
+  } else {
+    Splice { scale, pieces: [] }
   }
 
-  sent = @any_pieces(scale, if based_on is none { @between(1, 8) } else { @between(0, 2) })
-  without = @any_without(base.pieces.map(piece => piece.core))
   body = json.object()
     .put("name", name)
     .put("based_on", based_on)
@@ -450,7 +467,8 @@ fn History.write(edit self) {
     6..=11 => @record()
     12..=13 => @withdraw()
     14..=23 => @define_scale()
-    24..=33 => @define_splice()
+    24..=28 => @define_splice()
+    29..=33 => @revise_splice()
     else => restart()
   }
 }
