@@ -67,7 +67,7 @@ It listens on `HOST` and `PORT` (127.0.0.1:8080), and saves its data in the fold
 
 **Splices.** Each piece is a range of depths on the splice's scale, and has to lie within its core. Each end is given either as a depth, `top_m` or `bottom_m`, or as a point, `top` or `bottom`, with `section` and `offset_cm`. `/splices/:name` shows both, and what was sent reads back as sent. A point's depth is its depth on the scale, and a depth's point is the one that `/conversions` gives. A piece whose top isn't shallower than its bottom gets 400 if both were sent as depths, and otherwise 422 `empty_piece`. Pieces may touch but not overlap, and where two touch, that depth is the lower one's. An `overlap` message names the cores of the shallowest overlap, and the depths that they share. Each space between two pieces is a gap, which doesn't include its own ends. `/splices/:name` and its measurements take `scale`, and refuse any but the splice's own with 400.
 
-**Revisions.** A scale may be `based_on` another, even `drilled`, and a splice on another splice. It has all of its base's cores or pieces, and those that are sent are added, or replace what the base had for the same core. `without`, a list of `{hole, core}`, drops cores, each of which has to be in the base and not also sent. The result has to have 1 to 10,000 cores or pieces, but none need be sent. It reads back whole, with `based_on`, and its base doesn't change. If something that's inherited is at fault, a refusal's `field` is `based_on`, and its message names the core, as `B-1`.
+**Revisions.** A scale may be `based_on` another, even `drilled`, and a splice on another splice. It has all of its base's cores or pieces, and those that are sent are added, or replace what the base had for the same core. `without`, a list of `{hole, core}`, drops cores, each of which has to be in the base and not also sent. The result has to have 1 to 10,000 cores or pieces, but none need be sent. It reads back whole, with `based_on`, and its base doesn't change. If an inherited tie or piece is at fault by itself, a refusal's `field` is `based_on`, and its message names the core, as `B-1`.
 - Every match of a revised scale is worked out afresh, so moving a core moves all that's matched to it. A `depth_m` tie stays. The cores read back in the base's order, with replaced ones in place, and then the new ones as sent.
 - A revised splice still needs a `scale`, which may be any. Inherited pieces are *carried* to it: each end keeps its point, and its depth changes by exactly as much as that point's does. Nothing is trimmed or extended to fit, so a gap that opens is reported, and a piece that then overlaps another, is empty or leaves its core gets the splice refused.
 
@@ -90,7 +90,7 @@ These are proved for every input, taking the store library's word for what it sa
 - Within a core, a sample's depth on a scale converts back to a point with that same depth.
 
 **Splices.**
-- Pieces that lie within their cores are refused exactly when there are none or two overlap, and no depth belongs to two pieces.
+- Pieces that are each good by themselves are refused as a splice exactly when there are none or two overlap, and no depth belongs to two pieces.
 - Each depth from a splice's top to its bottom is either searched for samples in exactly one piece's core, or is in one of the gaps made for the reply, and never both.
 - The overlap that's found for a refusal's message is between pieces of that splice, and no other overlap begins above it.
 

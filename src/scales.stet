@@ -85,6 +85,10 @@ fn save(edit state: State, new: NewScale, defined: Signature) -> Scale {
     tie_check.is_placed_as(state, new.name, result.cores)
   }
 
+  claim if succeeds {
+    state.scales.row(new.name) is some(saved) and identical(saved, result)
+  }
+
   // Rule 10 in NOTES.md. The ties that place it are those of its base, changed only as was asked.
   claim if succeeds {
     every entry: CoreTies { result.cores.has(entry) == new.asks_for(old state, entry) }
