@@ -1,7 +1,11 @@
 # Notes
 
 ## Open questions about the spec
-None.
+- **May a correction move or cut off points of a core that's in use?** The ticket on corrections says that the core needn't be unused, but doesn't mention rule 6, and none of its cases does either. So rule 6 is kept: such a core can have its last section lengthened and sections added, and any other change gets 409 `in_use`. That leaves two slips that can't be put right once a core is in use:
+  - A wrong length in any section but the last, such as 15, 150 for 150, 150. Correcting it would move every point below, with any samples, ties and pieces there.
+  - A last section that's too long or shouldn't be there, even if a correction made it so. Its lowest points would lose their depths.
+
+  If rule 6 only covered the points that samples, ties and pieces use, both could be allowed wherever none of those is affected.
 
 ## What must always hold
 1. My sample's recorded section and offset never change, and a sample that was accepted is never lost.
@@ -9,13 +13,14 @@ None.
 3. A continuous record takes each depth from exactly one core.
 4. A continuous record reports every gap that it leaves, and none that it doesn't.
 5. I can have any sample on any scale, and reading page by page gives me each one once, in order of depth.
-6. Once a sample, a scale or a splice refers to a core, the core stays for good, and each point in it keeps its depth on every scale. So a depth that I quoted for a sample, for a tied or matched core, or from a splice is still the same tomorrow. A core that nothing refers to keeps its depths until it's removed, and may then be logged again at others.
-7. Only lab leads define measurement types, only technicians record, and only correlators define or revise scales and continuous records. Someone with no role sees nothing.
+6. Once a sample, a scale or a splice refers to a core, the core stays for good, and each point in it keeps its depth on every scale. So a depth that I quoted for a sample, for a tied or matched core, or from a splice is still the same tomorrow. A correction may add points below its bottom. A core that nothing refers to keeps its depths until it's corrected, or removed and logged again.
+7. Only lab leads define measurement types, only technicians record values or correct a core, and only correlators define or revise scales and continuous records. Someone with no role sees nothing.
 8. If a read succeeds, no parameter of my query was ignored. The one exception is a cursor that a list doesn't know.
 9. Once I've changed my password, neither the old one nor any earlier token gets anyone in. Nobody else can change it for me.
 10. A revised scale gives exactly the depths that it would if I'd sent all of its ties myself.
 11. A carried piece begins and ends at the same sections and offsets as in its base, however often it's carried.
 12. A revision changes nothing about its base, and obeys every rule for scales and splices.
+13. A corrected core keeps its hole, its number, its drilled top and `logged`. A correction that's accepted survives a restart, and one that's refused changes nothing.
 
 ## Other rules
 - Reading needs a role, since shipboard data is usually held back from the public. Everyone who has a role sees everything.
@@ -33,14 +38,17 @@ None.
 - A piece that's both empty and beyond its core's depths gets `empty_piece`. One whose end works out to be beyond 100 km gets 422 `too_deep`.
 - If more than two pieces share the top of the shallowest overlap, the message names the two that begin highest, and of those that begin together, the first that were sent.
 - Reading an unused core doesn't keep it in place. Its depths from `/cores` or `/conversions` are provisional (rule 6), and replies don't say which cores those are.
-- A core that's in use isn't corrected, even if all of its samples are withdrawn. A scale can move it, but its drilled depth, its section lengths and its number stay.
+- A core is in use even if all of its samples are withdrawn. A scale can move it and a correction can extend it, but its drilled top and its number stay.
+- A correction gets `in_use` only after the checks for 400, 403 and 404. A path that couldn't name any core, such as `/cores/A/0/sections`, gets 404 whatever the member's roles.
+- A correction doesn't extend a splice. A piece that ended at the core's old bottom still ends there, and any gap below it is still reported.
+- A core that's corrected back to its first lengths still shows `corrected`. Earlier lengths aren't kept.
 - A mistaken sample is withdrawn with a reason, and recorded again.
 - Gaps lie only between a splice's pieces. What's above the first or below the last is outside the splice, which reports its own top and bottom. Voids inside a section aren't recorded.
 - Names are compared exactly, so `U1313A` and `u1313a` are two holes, except that a member's name ignores case. A hole exists while it has a core.
 - Cores may overlap or leave gaps, and nothing compares one core's drilled depth with another's.
 - A core catcher is logged as the core's last section.
 - The bottom of one section and the top of the next are the same point. A conversion names it by the upper section.
-- A conversion may gain a point when a core is logged, and lose one when an unused core is removed.
+- A conversion may gain a point when a core is logged or corrected. It may lose one when an unused core is removed or corrected, and that correction may also change the point's section and offset.
 - A depth on a scale may be negative, as when the first core is shifted up.
 - Samples at the same depth are listed by hole, core, section and offset, and then in the order that they were recorded.
 - Several samples of one type may share a section and offset.
@@ -53,7 +61,7 @@ None.
 - An unknown field in a body is refused, except by `/join` and `/login`.
 - Withdrawing is final. Withdrawing a sample again keeps the first reason, and a withdrawn sample still keeps its core from being removed.
 - A withdrawal's reason may be empty. A withdrawal is refused with 413 if its samples' values and a copy of the reason for each come to about 64 MB, and then has to be sent in parts.
-- Any technician may withdraw any sample, or remove any unused core.
+- Any technician may withdraw any sample, correct any core, or remove any unused one.
 - Whoever has a member's password can change it, and so shut that member out. Nobody can reset a lost one. A member may later go back to an earlier password, but its tokens stay ended.
 - After five wrong old passwords, further tries at changing one wait or get 429, as at `/login`.
 - An admin has no other role, and so can't read, until they give themselves one.
