@@ -1,4 +1,4 @@
-// The routes by which technicians log each core as it comes aboard.
+// The routes by which technicians log each core as it comes aboard, and put their slips right.
 import error
 import json { Json }
 import server/http { Created, Reply, Request, Response, SignedIn }
@@ -15,6 +15,7 @@ import ./state { database, drilled_scale, LoggedCore, Signature, State }
 
 pub fn add_routes(edit router: http.Router<Text>) {
   router.write("POST /cores", add)
+  router.write("PUT /cores/:hole/:core/sections", correct)
   router.write("DELETE /cores/:hole/:core", remove)
   router.read("GET /cores", list)
   router.read("GET /cores/:hole/:core", show)
@@ -58,6 +59,7 @@ data CoreView is Json {
   is_tied: Bool,
   section_lengths_cm: SectionLengths,
   logged: Signature,
+  corrected: Signature?,
 }
 
 fn view(state: State, scale: KnownScale, id: CoreId, stored: LoggedCore) -> CoreView {
@@ -70,6 +72,7 @@ fn view(state: State, scale: KnownScale, id: CoreId, stored: LoggedCore) -> Core
     is_tied: scale.lists(state, id),
     section_lengths_cm: stored.core.sections,
     logged: stored.logged,
+    corrected: stored.corrected,
   }
 }
 
@@ -88,7 +91,41 @@ fn add(caller: SignedIn<Text>, request: Request, new: NewCore) -> Response {
   })
 }
 
-// This is how a mistyped core is put right. Once it's in use, new lengths would move its samples.
+data Correction is Json { section_lengths_cm: SectionLengths }
+
+fn correct(
+  caller: SignedIn<Text>,
+  request: Request,
+  hole: Name,
+  core: CoreNumber,
+  correction: Correction,
+) -> Response {
+  id = CoreId { hole, core }
+  database.write(request, caller, (state, tx) => {
+    signed = access.sign_as(state, tx, :technician)
+    set_sections(edit state, id, correction.section_lengths_cm, signed)
+    Reply.respond(view(state, scales.named(state, drilled_scale), id, logged(state, id)))
+  })
+}
+
+fn set_sections(edit state: State, id: CoreId, sections: SectionLengths, signed: Signature) {
+  stored = logged(state, id)
+  if sections == stored.core.sections { return }
+
+  // Rule 6 in NOTES.md. Any other change would move or cut off a point that someone may have
+  // quoted.
+  core = Core { ..stored.core, sections }
+  if not core.extends(stored.core) and state.uses_core(id) {
+    fail error.conflict(
+      "a sample, a scale or a splice refers to that core, so it can only have its last section lengthened or sections added",
+      code: "in_use",
+    )
+  }
+
+  state.cores.put(id, LoggedCore { ..stored, core, corrected: signed })
+}
+
+// This is how a core with the wrong hole, number or top is put right, so long as it's unused.
 fn remove(caller: SignedIn<Text>, request: Request, hole: Name, core: CoreNumber) -> Response {
   id = CoreId { hole, core }
   database.write(request, caller, (state, tx) => {

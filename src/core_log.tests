@@ -1,7 +1,11 @@
 import json
 import tasks
 import server/scenarios { TestClient, day, power_loss, start, wait }
-import ./scenes { composite_scale, drill_two_holes, log_core, member_with, record_at, with_server }
+import ./geometry { Centimeters }
+import ./scenes {
+  composite_scale, correct_core, drill_two_holes, fault, log_core, member_with, places_at,
+  readme_example, record_at, with_server,
+}
 
 test "a technician logs a core once, and it may overlap the next" with scenarios {
   with_server(() => {
@@ -113,6 +117,7 @@ test "a depth in a core that's in use is the same tomorrow, whatever is tried" w
 
     relogged = `{"hole":"A","core":1,"top_m":0.5,"section_lengths_cm":[100,150]}`
     expect ann.delete("/cores/A/1").status() == 409 and ann.post("/cores", relogged).status() == 409
+    expect correct_core(ann, "A/1", [100, 150]).status() == 409
     for name in names {
       expect ann.post("/scales", scale_shifting_a1(name, 2)).status() == 409
     }
@@ -135,5 +140,167 @@ test "when a core is removed just as it's sampled, only one of the two succeeds"
     }))
 
     expect statuses == [201, 409] or statuses == [404, 204]
+  })
+}
+
+// Corrections
+
+// A core's top and bottom, as in "2 to 5.2".
+fn extent_at(reader: TestClient, path: Str) -> Text {
+  shown = reader.get(path)
+  ["top_m", "bottom_m"].map(end => shown.json_at(end).without_trailing_zeros()).join(" to ")
+}
+
+fn add_core_catcher(chief: TestClient) {
+  sample = `{"type":"caco3","hole":"B","core":1,"samples":[{"section":3,"offset_cm":10,"value":1}]}`
+  expect fault(chief.post("/samples", sample)) == "422 outside_core samples[0]"
+
+  before = chief.get("/cores/B/1")
+  reply = chief.put("/cores/B/1/sections", `{"section_lengths_cm":[150,150,20]}`)
+  expect reply.status() == 200 and reply.body == chief.get("/cores/B/1").body
+  expect reply.json_at("section_lengths_cm") == "[150.00,150.00,20.00]"
+  expect reply.json_at("logged") == before.json_at("logged")
+  expect reply.text_at("corrected.by") == "chief"
+  expect extent_at(chief, "/cores/B/1") == "2 to 5.2"
+  expect extent_at(chief, "/cores/B/1?scale=ccsf") == "2.5 to 6.7"
+}
+
+fn use_core_catcher(chief: TestClient) {
+  ids = record_at(chief, "caco3", "B", 1, [(3, 10)])
+  expect chief.get("/samples/{ids[0]}").json_at("depth_m") == "5.1000"
+  expect chief.get("/samples/{ids[0]}?scale=ccsf").json_at("depth_m") == "6.6000"
+  points = chief.get("/conversions?hole=B&depth_m=6.6&from=ccsf&to=drilled").json_at("points")
+  expect points.starts_with(`[{"core":1,"section":3,"offset_cm":10.00,"depth_m":5.1000,`)
+
+  splice = `
+    {"name":"longer","based_on":"main","scale":"ccsf","pieces":[
+      {"hole":"B","core":1,"top_m":3.5,"bottom":{"section":3,"offset_cm":20}}]}
+    `
+  expect chief.post("/splices", splice).status() == 201
+  expect places_at(chief, "/splices/longer/measurements?type=caco3") == "B1 4.0000, B1 6.6000"
+}
+
+fn lengthen_sampled_section(chief: TestClient) {
+  core = `{"hole":"A","core":2,"top_m":3,"section_lengths_cm":[150,15]}`
+  expect chief.post("/cores", core).status() == 201
+  _ = record_at(chief, "caco3", "A", 2, [(2, 10)])
+  expect correct_core(chief, "A/2", [150, 150]).json_at("bottom_m") == "6.0000"
+  _ = record_at(chief, "caco3", "A", 2, [(2, 100)])
+  expect places_at(chief, "/measurements?type=caco3&hole=A") == "A2 4.6000, A2 5.5000"
+}
+
+fn recut_unused_core(chief: TestClient) {
+  core = `{"hole":"C","core":1,"top_m":1,"section_lengths_cm":[15,150,150]}`
+  expect chief.post("/cores", core).status() == 201
+  expect correct_core(chief, "C/1", [150, 140]).json_at("bottom_m") == "3.9000"
+  points = chief.get("/conversions?hole=C&depth_m=3&from=drilled&to=drilled").json_at("points")
+  expect points.starts_with(`[{"core":1,"section":2,"offset_cm":50.00,`)
+
+  expect chief.delete("/cores/C/1").status() == 204 and chief.post("/cores", core).status() == 201
+  expect not chief.get("/cores/C/1").contains("corrected")
+}
+
+fn send_same_lengths(chief: TestClient) {
+  reply = correct_core(chief, "A/1", [150, 150])
+  expect reply.status() == 200 and not reply.contains("corrected")
+  listed = chief.get("/cores")  // A-1, A-2, B-1 and C-1
+  cores = List.filled_by(listed.int_at("items.size"), i => listed.json_at("items.{i}"))
+  expect cores.map(core => core.contains("corrected")) == [false, true, true, false]
+}
+
+fn send_bad_corrections(chief: TestClient) {
+  (cora, before) = (member_with("cora", ["correlator"]), chief.get("/cores").body)
+  bad_bodies: List<Text> = [
+    `{"section_lengths_cm":[]}`,
+    `{"section_lengths_cm":[150,150,0]}`,
+    json.object().put("section_lengths_cm", List.filled(101, 150)).finish(),
+    `{"section_lengths_cm":[150,150,25],"top_m":2}`,
+    `{"section_lengths_cm":[150,150,1000.01]}`,
+    `{"section_lengths_cm":[150,150,25.001]}`,
+    `{}`,
+  ]
+
+  for body in bad_bodies {
+    expect chief.put("/cores/B/1/sections", body).status() == 400
+    expect cora.put("/cores/A/9/sections", body).status() == 400
+  }
+
+  expect correct_core(chief, "A/9", [150, 150, 25]).status() == 404
+  for core in ["B/1", "A/9"] {
+    expect correct_core(cora, core, [150, 150, 25]).status() == 403
+  }
+
+  expect correct_core(cora, "B/1", [150, 150, 20]).status() == 403  // though it has those lengths
+  expect correct_core(cora, "A/0", [150]).status() == 404
+  expect chief.get("/cores").body == before
+}
+
+test "the cores of README's example are corrected, and stay so after a power failure"
+    with scenarios {
+  with_server(() => {
+    chief = readme_example()
+    add_core_catcher(chief)
+    use_core_catcher(chief)
+    lengthen_sampled_section(chief)
+    recut_unused_core(chief)
+    send_same_lengths(chief)
+    send_bad_corrections(chief)
+
+    paths = ["/cores", "/measurements?type=caco3", "/measurements?type=caco3&scale=ccsf"]
+    before = paths.map(path => chief.get(path).json_at("items"))
+    power_loss()
+    start([])
+    expect paths.map(path => chief.get(path).json_at("items")) == before
+  })
+}
+
+test "a core shows the latest correction that changed it" with scenarios {
+  with_server(() => {
+    (ann, tom) = (drill_two_holes(), member_with("tom", ["technician"]))
+    first = correct_core(ann, "A/1", [150, 15])
+    wait(1h)
+    expect correct_core(tom, "A/1", [150, 15]).body == first.body
+
+    undone = correct_core(tom, "A/1", [150, 150])
+    expect undone.text_at("corrected.by") == "tom"
+    expect undone.text_at("corrected.at") > first.text_at("corrected.at")
+    expect undone.json_at("logged") == first.json_at("logged")
+  })
+}
+
+test "a core that's in use can be extended, but no point of it moved or cut off" with scenarios {
+  use = each(Use.all)
+  with_server(() => {
+    ann = drill_two_holes()
+    put_to(use, ann)
+    before = ann.get("/cores/A/1").body
+    harmful: List<List<Centimeters>> = [
+      [150.01, 150],
+      [149.99, 150.01],
+      [150, 149.99],
+      [150, 100, 50],
+      [150],
+      [300],
+    ]
+    for lengths in harmful {
+      reply = correct_core(ann, "A/1", lengths)
+      expect reply.status() == 409 and reply.text_at("error") == "in_use"
+    }
+
+    expect ann.get("/cores/A/1").body == before
+    expect correct_core(ann, "A/1", [150, 160, 20]).json_at("bottom_m") == "3.3000"
+  })
+}
+
+test "extending its cores leaves a splice's pieces, gaps and samples as they were" with scenarios {
+  with_server(() => {
+    chief = readme_example()
+    paths = ["/scales/ccsf", "/splices/main", "/splices/main/measurements?type=caco3"]
+    quoted = paths.map(path => chief.get(path).body)
+    expect correct_core(chief, "A/1", [150, 250]).status() == 200  // It now spans the gap.
+    expect correct_core(chief, "B/1", [150, 150, 20]).status() == 200
+    _ = record_at(chief, "caco3", "A", 1, [(2, 150.01), (2, 250)])
+    _ = record_at(chief, "caco3", "B", 1, [(3, 0.01)])
+    expect paths.map(path => chief.get(path).body) == quoted
   })
 }

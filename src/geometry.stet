@@ -37,6 +37,16 @@ pub fn Core.has(self, spot: Spot) -> Bool {
   spot.section <= @sections.size and spot.offset <= @sections[spot.section - 1]
 }
 
+// This is the earlier core, with nothing changed above that one's bottom. Its last section may be
+// longer, and more may follow.
+pub fn Core.extends(self, earlier: Core) -> Bool {
+  last = earlier.sections.size - 1
+  @top == earlier.top
+    and @sections.size > last
+    and @sections[..last] == earlier.sections[..last]
+    and @sections[last] >= earlier.sections[last]
+}
+
 // The length of the first `count` sections, in tenths of a millimeter.
 spec fn Core.units_in(self, count: Int) -> Int {
   @sections[..count.clamp(0, @sections.size)].sum(length => length.units)

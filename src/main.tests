@@ -6,9 +6,10 @@ import server/request_search
 import server/scenarios { Reply, TestClient, anonymous, as_user, power_loss, start }
 import server/two_worlds
 import ./scenes {
-  change_password, composite_scale, define_type, drill_two_holes, places_at, example_splice,
-  give_roles, log_core, logged_in, member_with, record_at, sign_up, with_server,
+  change_password, composite_scale, correct_core, define_type, drill_two_holes, places_at,
+  example_splice, give_roles, log_core, logged_in, member_with, record_at, sign_up, with_server,
 }
+import ./geometry { Centimeters }
 
 // Both parties share a server, so each needs its own names for the examples' holes and scale.
 fn renamed(body: Str, name: Str) -> Text {
@@ -74,6 +75,7 @@ fn set_up_party(name: Str) -> Customer {
   log_core(scientist, name, 3, 6)
   expect scientist.delete("/cores/{name}/3").status() == 204
   log_core(scientist, name, 3, 6.5)
+  expect correct_core(scientist, "{name}/3", [150, 150, 20]).status() == 200
 
   (reader, stranger) = (member_with("{name}-reader", ["reader"]), sign_up("{name}-stranger"))
 
@@ -141,6 +143,7 @@ test "someone with no role can't tell whether there's any data" with scenarios {
     for outsider in outsiders {
       for (path, body) in writes { _ = outsider.post(path, body) }
       _ = outsider.delete("/cores/A/1")
+      for length in [15, 150, 160] { _ = correct_core(outsider, "A/1", [Centimeters(length)]) }
     }
   })
 }

@@ -50,6 +50,14 @@ pub fn log_core(technician: TestClient, hole: Str, core: Int, top_m: Meters) {
   expect technician.post("/cores", body).status() == 201
 }
 
+// `core` is a hole and a number, as in "A/1".
+pub fn correct_core(technician: TestClient, core: Str, lengths: [Centimeters]) -> Reply {
+  technician.put(
+    "/cores/{core}/sections",
+    json.object().put("section_lengths_cm", lengths).finish(),
+  )
+}
+
 data Reading is Json { section: Int, offset_cm: Centimeters, value: Int }
 
 // Records a sample at each section and offset, whose value is its index. Returns their ids.

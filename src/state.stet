@@ -15,12 +15,13 @@ pub type Role = reader | lab_lead | technician | correlator
 // The server library's role for an admin, who hands out the roles above.
 pub const admin_rank = 1
 
-// Who added a row, by their name, and when.
+// Who added or changed a row, by their name, and when.
 pub data Signature { by: Text, at: Moment }
 
 pub data MeasurementType { description: Remark, values: Accepted, defined: Signature }
 
-pub data LoggedCore { core: Core, logged: Signature }
+// `corrected` is for the latest correction of its sections' lengths.
+pub data LoggedCore { core: Core, logged: Signature, corrected: Signature? = none }
 
 // A sample has no depth of its own. That's worked out from its spot, for whichever scale is wanted.
 pub data Sample {
@@ -193,6 +194,10 @@ pub spec fn State.is_valid(self) -> Bool {
 
 pub proof fn new_state_is_valid() { claim State {}.is_valid() }
 
+fn LoggedCore.is_corrected_copy_of(self, earlier: LoggedCore) -> Bool {
+  @core.top == earlier.core.top and @logged == earlier.logged and @corrected is not none
+}
+
 fn Sample.is_withdrawn_copy_of(self, earlier: Sample) -> Bool {
   earlier == Sample { ..self, withdrawal: none }
 }
@@ -215,13 +220,23 @@ pub State is saved_state.Stored {
     proved require kept_types_added
 
     is_technician = before.has_role(tx.user_id, :technician)
-    cores_fixed = cores.all_changes(before.cores, (id, was, now) => {
-      is_technician and (was is none or (now is none and not after.uses_core(id)))
+    cores_fixed = cores.all_changes(before.cores, (id, was, now) => match (was, now) {
+      (some(earlier), some(later)) => is_technician and later.is_corrected_copy_of(earlier)
+      (none, _) => is_technician
+      (some(_), none) => is_technician and not after.uses_core(id)
     })
 
     kept_cores_fixed =
-      tx.keeps_rule("a technician adds a core, or removes an unused one", cores_fixed)
+      tx.keeps_rule("a technician adds or corrects a core, or removes an unused one", cores_fixed)
     proved require kept_cores_fixed
+
+    only_extended = cores.all_changes(before.cores, (id, was, now) => {
+      (some(earlier), some(later)) = (was, now) else return true
+      later.core.extends(earlier.core) or not after.uses_core(id)
+    })
+
+    kept_only_extended = tx.keeps_rule("a core that's in use is only extended", only_extended)
+    proved require kept_only_extended
 
     samples_fixed = samples.all_changes(before.samples, (_, was, now) => match (was, now) {
       (some(earlier), some(later)) => is_technician and later.is_withdrawn_copy_of(earlier)

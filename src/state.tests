@@ -1,7 +1,9 @@
 // These tests break each rule in `State.rules` on purpose. The routes never do, so nothing else
 // would notice if a rule were weakened or removed.
 import ./correlation { GivenTie, Point }
-import ./geometry { CoreNumber, Depth, DrilledDepth, Position, SectionNumber }
+import ./geometry {
+  CoreNumber, Depth, DrilledDepth, Meters, Position, SectionLengths, SectionNumber,
+}
 import ./placement { Tie }
 
 fn signature() -> Signature { Signature { by: "ann", at: Moment.epoch() } }
@@ -88,6 +90,32 @@ test "a technician adds a core, or removes an unused one" {
   expect not is_allowed("technician", state => state.cores.remove(core_id(each(1, 2, 3))))
   expect is_allowed("technician", state => state.cores.remove(core_id(4)))
   expect not is_allowed("correlator", state => state.cores.remove(core_id(4)))
+}
+
+fn with_sections(top: DrilledDepth, sections: SectionLengths) -> LoggedCore {
+  LoggedCore { core: Core { top, sections }, logged: signature(), corrected: signature() }
+}
+
+fn may_put(user_id: Str, core: CoreNumber, row: LoggedCore) -> Bool {
+  is_allowed(user_id, state => state.cores.put(core_id(core), row))
+}
+
+test "a technician signs a correction, which keeps the core's top and who logged it" {
+  shorter = with_sections(9, [15])
+  expect may_put("technician", 4, shorter) and not may_put("correlator", 4, shorter)
+  expect not may_put("technician", 4, with_sections(9.0001, [15]))
+  expect not may_put("technician", 4, LoggedCore { ..shorter, corrected: none })
+  by_another = Signature { ..signature(), by: "bo" }
+  expect not may_put("technician", 4, LoggedCore { ..shorter, logged: by_another })
+}
+
+test "a core that's in use is only extended" {
+  core: CoreNumber = each(1, 2, 3)
+  top = Meters(3 * (core - 1))
+  expect may_put("technician", core, with_sections(top, [150, 151, 20]))
+  expect not may_put("technician", core, with_sections(top, [150.01, 150]))
+  expect not may_put("technician", core, with_sections(top, [150, 149.99, 20]))
+  expect not may_put("technician", core, with_sections(top, [150]))
 }
 
 fn may_save(user_id: Str, id: Str, sample: Sample) -> Bool {
