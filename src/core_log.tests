@@ -304,3 +304,49 @@ test "extending its cores leaves a splice's pieces, gaps and samples as they wer
     expect paths.map(path => chief.get(path).body) == quoted
   })
 }
+
+test "when a core is shortened just as its end is sampled, only one of the two succeeds"
+    with scenarios {
+  with_server(() => {
+    ann = drill_two_holes()
+    body = `{"type":"ms","hole":"A","core":1,"samples":[{"section":2,"offset_cm":100,"value":1}]}`
+    statuses = simulate(only: [], () => tasks.map_index(2, i => {
+      reply = if i == 0 { ann.post("/samples", body) } else { correct_core(ann, "A/1", [150, 15]) }
+      reply.status()
+    }))
+
+    expect statuses == [201, 409] or statuses == [422, 200]
+  })
+}
+
+test "when two technicians extend a core in ways that disagree, one of them is refused"
+    with scenarios {
+  with_server(() => {
+    (ann, tom) = (drill_two_holes(), member_with("tom", ["technician"]))
+    put_to(:sample, ann)
+    replies = simulate(only: [], () => tasks.map_index(2, i => {
+      if i == 0 {
+        correct_core(ann, "A/1", [150, 160])
+      } else {
+        correct_core(tom, "A/1", [150, 150, 20])
+      }
+    }))
+
+    expect replies.map(reply => reply.status()).sorted() == [200, 409]
+    expect replies.any(reply => reply.body == ann.get("/cores/A/1").body)
+  })
+}
+
+test "whatever fails, a correction is saved whole or not at all, and is kept if it was accepted"
+    with scenarios {
+  with_server(() => {
+    ann = drill_two_holes()
+    before = ann.get("/cores/A/1").body
+    reply = simulate(() => correct_core(ann, "A/1", [150, 150, 20]))
+
+    saved = ann.get("/cores/A/1")
+    if reply.end is :status(200) or saved.body != before {
+      expect saved.json_at("bottom_m") == "3.2000" and saved.text_at("corrected.by") == "ann"
+    }
+  })
+}

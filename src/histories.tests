@@ -7,7 +7,7 @@ import random
 import server/scenarios { TestClient, move_clock, power_loss, start }
 import ./geometry { Centimeters, Meters }
 import ./model { Core, CoreKey, Entry, GivenPiece, Model, Point, Query, Rank, Sample, Splice, Tie }
-import ./scenes { define_type, member_with, record_at, with_server }
+import ./scenes { correct_core, define_type, member_with, record_at, with_server }
 
 const holes: List<Text> = ["A", "B"]
 
@@ -35,11 +35,15 @@ fn History.any_scale(edit self) -> Text { pick(edit @rng, @model.scales.keys()) 
 
 fn History.any_point(edit self, core: CoreKey) -> Point { pick(edit @rng, @model.points_in(core)) }
 
+fn History.any_lengths(edit self) -> List<Int> {
+  List.filled_by(@between(1, 3), _ => @between(1, 3))
+}
+
 // Writes
 
 fn History.log_core(edit self) {
   key = @any_key()
-  core = Core { top: @between(0, 12), lengths: List.filled_by(@between(1, 3), _ => @between(1, 3)) }
+  core = Core { top: @between(0, 12), lengths: @any_lengths() }
   body = json.object()
     .put("hole", key.0)
     .put("core", key.1)
@@ -48,6 +52,26 @@ fn History.log_core(edit self) {
   expect @ann.post("/cores", body.finish()).status()
     == if @model.cores.has(key) { 409 } else { 201 }
   if not @model.cores.has(key) { @model.cores[key] = core }
+}
+
+// Most corrections are small, since few of a core in use would be accepted otherwise.
+fn History.correct(edit self) {
+  key = @any_core()
+  var lengths = copy @model.cores[key].lengths
+  for _ in 0..@between(1, 2) {
+    i = @rng.below(lengths.size)
+    match @rng.below(6) {
+      0..=2 => lengths[i] = @between(1, 4)
+      3..=4 => lengths.push(@between(1, 3))
+      else => lengths = @any_lengths()
+    }
+  }
+
+  reply = correct_core(@ann, "{key.0}/{key.1}", lengths.map(length => Centimeters.units(length)))
+  after = @model.corrected(key, lengths)
+  expect reply.status() == if after is none { 409 } else { 200 }
+  if after is some(accepted) { @model = accepted }
+  for name in @model.splices.keys() { @compare_pieces(name) }
 }
 
 fn History.remove_core(edit self) {
@@ -315,15 +339,34 @@ fn History.compare_pieces(self, name: Str) {
   expect @ann.get("/splices/{name}").json_at("pieces") == json.encode(pieces)
 }
 
-data ShownCore { hole: Text, core: Int, top_m: Meters, bottom_m: Meters, is_tied: Bool }
+data Author { by: Text }
+
+data ShownCore {
+  hole: Text,
+  core: Int,
+  top_m: Meters,
+  bottom_m: Meters,
+  is_tied: Bool,
+  section_lengths_cm: List<Centimeters>,
+  corrected: Author?,
+}
+
 data ShownCores is Json { items: List<ShownCore> }
 
 fn History.compare_cores(self, scale_name: Str) {
   scale = @model.scales[scale_name]
   items = @model.cores.keys().sorted().map(key => {
     (top, bottom) = @model.extent(scale, key)
-    (top_m, bottom_m) = (Meters.units(top), Meters.units(bottom))
-    ShownCore { hole: key.0, core: key.1, top_m, bottom_m, is_tied: scale.pins.has(key) }
+    core = @model.cores[key]
+    ShownCore {
+      hole: key.0,
+      core: key.1,
+      top_m: Meters.units(top),
+      bottom_m: Meters.units(bottom),
+      is_tied: scale.pins.has(key),
+      section_lengths_cm: core.lengths.map(length => Centimeters.units(length)),
+      corrected: if core.is_corrected { some(Author { by: "ann" }) } else { none },
+    }
   })
 
   expect json.decode<ShownCores>(@ann.get("/cores?scale={scale_name}").body).items == items
@@ -461,7 +504,7 @@ fn History.turn_pages(edit self) {
 }
 
 fn History.write(edit self) {
-  match @rng.below(35) {
+  match @rng.below(40) {
     0..=2 => @log_core()
     3..=5 => @remove_core()
     6..=11 => @record()
@@ -469,6 +512,7 @@ fn History.write(edit self) {
     14..=23 => @define_scale()
     24..=28 => @define_splice()
     29..=33 => @revise_splice()
+    34..=38 => @correct()
     else => restart()
   }
 }
@@ -479,7 +523,7 @@ test "the server agrees with a plain model, whatever is written" (seed: u64) wit
     ann = member_with("ann", ["lab_lead", "technician", "correlator"])
     for name in ["ms", "ms2"] { define_type(ann, name) }
     var history = History { ann, rng: random.new(seed) }
-    for _ in 0..70 {
+    for _ in 0..80 {
       while history.model.cores.size < 3 { history.log_core() }
       history.write()
       history.turn_pages()

@@ -3,7 +3,7 @@
 
 pub type CoreKey = (Text, Int)  // hole and number
 
-pub data Core { top: Int, lengths: List<Int> }
+pub data Core { top: Int, lengths: List<Int>, is_corrected: Bool = false }
 pub data Point { core: CoreKey, section: Int, offset: Int }
 pub data Sample { id: Text, type: Text, at: Point, is_withdrawn: Bool = false }
 
@@ -72,6 +72,19 @@ pub fn Model.extent(self, scale: Scale, core: CoreKey) -> (Int, Int) {
 pub fn Model.point_at(self, scale: Scale, core: CoreKey, depth: Int) -> Point? {
   if depth < @extent(scale, core).0 { return none }
   @points_in(core).first_where(point => @depth_of(scale, point) >= depth)
+}
+
+// Returns none if the correction has to be refused, because it would break rule 6.
+pub fn Model.corrected(self, core: CoreKey, lengths: [Int]) -> Model? {
+  if lengths == @cores[core].lengths { return self }
+  var after = copy self
+  after.cores[core] = Core { ..@cores[core], lengths, is_corrected: true }
+  keeps_depths = @points_in(core).all(point => {
+    after.points_in(core).has(point)
+      and @scales.all((_, scale) => after.depth_of(scale, point) == @depth_of(scale, point))
+  })
+
+  if keeps_depths or not @is_in_use(core) { after } else { none }
 }
 
 fn may_drop(without: [CoreKey], listed: [CoreKey], sent: [CoreKey]) -> Bool {
