@@ -2,9 +2,10 @@ import json
 import tasks
 import server/scenarios { TestClient, day, power_loss, start, wait }
 import ./geometry { Centimeters }
+import ./main
 import ./scenes {
-  composite_scale, correct_core, drill_two_holes, fault, log_core, member_with, places_at,
-  readme_example, record_at, with_server,
+  composite_scale, correct_core, drill_two_holes, fault, log_core, logged_in, member_with,
+  places_at, readme_example, record_at, with_server,
 }
 
 test "a technician logs a core once, and it may overlap the next" with scenarios {
@@ -151,18 +152,18 @@ fn extent_at(reader: TestClient, path: Str) -> Text {
   ["top_m", "bottom_m"].map(end => shown.json_at(end).without_trailing_zeros()).join(" to ")
 }
 
-fn add_core_catcher(chief: TestClient) {
+fn add_core_catcher(tech: TestClient, name: Str) {
   sample = `{"type":"caco3","hole":"B","core":1,"samples":[{"section":3,"offset_cm":10,"value":1}]}`
-  expect fault(chief.post("/samples", sample)) == "422 outside_core samples[0]"
+  expect fault(tech.post("/samples", sample)) == "422 outside_core samples[0]"
 
-  before = chief.get("/cores/B/1")
-  reply = chief.put("/cores/B/1/sections", `{"section_lengths_cm":[150,150,20]}`)
-  expect reply.status() == 200 and reply.body == chief.get("/cores/B/1").body
+  before = tech.get("/cores/B/1")
+  reply = tech.put("/cores/B/1/sections", `{"section_lengths_cm":[150,150,20]}`)
+  expect reply.status() == 200 and reply.body == tech.get("/cores/B/1").body
   expect reply.json_at("section_lengths_cm") == "[150.00,150.00,20.00]"
   expect reply.json_at("logged") == before.json_at("logged")
-  expect reply.text_at("corrected.by") == "chief"
-  expect extent_at(chief, "/cores/B/1") == "2 to 5.2"
-  expect extent_at(chief, "/cores/B/1?scale=ccsf") == "2.5 to 6.7"
+  expect reply.text_at("corrected.by") == name
+  expect extent_at(tech, "/cores/B/1") == "2 to 5.2"
+  expect extent_at(tech, "/cores/B/1?scale=ccsf") == "2.5 to 6.7"
 }
 
 fn use_core_catcher(chief: TestClient) {
@@ -239,7 +240,7 @@ test "the cores of README's example are corrected, and stay so after a power fai
     with scenarios {
   with_server(() => {
     chief = readme_example()
-    add_core_catcher(chief)
+    add_core_catcher(chief, "chief")
     use_core_catcher(chief)
     lengthen_sampled_section(chief)
     recut_unused_core(chief)
@@ -251,6 +252,23 @@ test "the cores of README's example are corrected, and stay so after a power fai
     power_loss()
     start([])
     expect paths.map(path => chief.get(path).json_at("items")) == before
+  })
+}
+
+// The last build without corrections saved these files, when it was sent README's example.
+const old_data = embed "../test/before_corrections/"
+
+test "a core that was saved before there were corrections can be corrected" with scenarios {
+  paths = old_data.map(((name, _)) => "data/{name}")
+  files = List.filled_by(paths.size, i => (paths[i][..], old_data[i].1[..]))
+
+  // A scene fakes the hashing of passwords, so the chief's saved one doesn't work.
+  new_admin = ["ADMIN_NAME=ann", "ADMIN_PASSWORD=ann password"]
+  scenarios.run(main.main, settings: new_admin, files: files, () => {
+    ann = logged_in("ann")
+    expect ann.put("/members/ann/roles", `{"roles":["technician"]}`).status() == 200
+    expect not ann.get("/cores").contains("corrected")
+    add_core_catcher(ann, "ann")
   })
 }
 

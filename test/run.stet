@@ -170,6 +170,12 @@ fn check_carried(api: web.Client) {
   }
 }
 
+// Extends the chain's first core, which every other hangs from, to the longest that a core may be.
+fn extend_core(api: web.Client) {
+  lengths = json.object().put("section_lengths_cm", List.filled(100, 1_000)).finish()
+  _ = api.request("/cores/B/1/sections", web.Request { method: "PUT", body: :json(lengths) })
+}
+
 fn change_password(edit api: web.Client, url: Url) {
   change = json.object().put("old_password", password).put("new_password", new_password)
   api.auth = web.bearer_from_secret(api.post_json<Session>("/password", change.finish()).token, url)
@@ -200,6 +206,7 @@ fn main() {
   correlate(api)
   chain_cores(api)
   revise_chain(api)
+  extend_core(api)
   leaked = copy api
   change_password(edit api, url)
 
@@ -215,6 +222,9 @@ fn main() {
   })
 
   if record.gaps != gaps { panic("the gaps are wrong") }
+
+  first = api.get_json<Extent>("/cores/B/1?scale=raised")
+  if first != Extent { top_m: -1, bottom_m: 999 } { panic("the correction was lost") }
 
   last = api.get_json<Extent>("/cores/B/{largest_batch}?scale=chain")
   if last != Extent { top_m: 9_999, bottom_m: 10_000 } {
