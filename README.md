@@ -80,11 +80,12 @@ These are proved for every input, taking the store library's word for what it sa
 
 **Saved data,** whichever route changes it. All but the last are also checked at run time, before each write is saved.
 - No route changes a sample's section, offset or value, or removes a sample. A new sample is within a logged core.
-- No route edits a type, a core, a scale or a splice once it's saved, or removes any of those but a core.
+- No route edits or removes a type, a scale or a splice once it's saved.
+- No edit of a core changes its drilled top or `logged`, and a core that's in use is only ever extended.
 - No write to types, cores, samples, scales, splices or roles is saved without the role that it needs.
 - A scale is saved with placements for just the cores that it lists, each by just the ties that it shows. A matched point has the same depth as its match on the finished scale.
 - A splice is saved only if each piece names a core that exists, lies within it on the splice's scale, and has no point that's outside it.
-- No write moves a core on any scale. Once a sample, a scale or a splice refers to a core, it's never removed, so each point in it keeps its depths. An unused core can be removed and logged again at other depths.
+- No write moves a core's top on any scale. Once a sample, a scale or a splice refers to a core, it's never removed, and each point in it stays there and keeps its depths, however it's corrected. An unused core's points can be moved, by correcting it or by removing it and logging it again.
 
 **Depths.**
 - On no scale does a sample from further down a core get a shallower depth. Once their positions and depths are known, a core's ties are refused exactly when there are none, or two of them are out of order, give one point two depths, or give two points one depth. So repeating a tie never gets them refused.
@@ -97,6 +98,10 @@ These are proved for every input, taking the store library's word for what it sa
 - Each depth from a splice's top to its bottom is either searched for samples in exactly one piece's core, or is in one of the gaps made for the reply, and never both.
 - The overlap that's found for a refusal's message is between pieces of that splice, and no other overlap begins above it.
 
+**Corrections.**
+- New lengths for a logged core are refused exactly when they'd move or cut off a point of it, and it's found to be in use. Otherwise it's saved with just those lengths, and with a new `corrected` only if they differ from its old ones.
+- Each depth that a core had on a scale converts to the same section and offset once the core is extended.
+
 **Revisions.** All of the above holds for them too, so none changes its base.
 - A revised scale is saved with just the cores and ties that were sent, and those of its base that weren't replaced or dropped. Like any scale, it's placed by just those ties.
 - Carrying a piece keeps its core and the points that are shown for its ends, and changes each end's depth by exactly as much as that point's. Carrying an end by way of another scale is the same as carrying it directly, and carrying it back gives its first depth.
@@ -104,8 +109,9 @@ These are proved for every input, taking the store library's word for what it sa
 The proofs stop at the functions that work out depths, gaps and where to search. They don't cover a route's calling those with what was asked for, or its reply, and a server that refused every write would keep the rules on saved data.
 
 These are only tested:
-- Finding, ordering and paging the samples of holes and splices, and the depths and gaps in replies, including conversions between any two scales. src/histories.tests compares the real server with a plain model over random histories, with withdrawals, power failures and writes between pages.
-- That a valid sample, scale or splice is accepted and saved as it was sent, and that an unused core can be removed. The same histories check those.
+- Finding, ordering and paging the samples of holes and splices, and the depths and gaps in replies, including conversions between any two scales. src/histories.tests compares the real server with a plain model over random histories, with withdrawals, corrections, power failures and writes between pages.
+- That a valid sample, scale or splice is accepted and saved as it was sent, and that an unused core can be removed or given any lengths. The same histories check those.
+- That data from before there were corrections opens, and its cores can be corrected. test/before_corrections has the example above, as that build saved it.
 - That a scale's cores may come in any order and only a circle gets `circular`, the order in which a revision reads back, which pieces a splice inherits and between which scales, the depth and point of an end that's sent, and what a refusal names. The histories check most of those, and src/revision.tests and src/pieces.tests have examples.
 - That a chain of 10,000 cores is revised, and its pieces carried, within seconds.
 - That samples at one spot come in the order recorded. That rests on the store's ids, and is tested across a restart and a clock that goes back.
@@ -113,4 +119,4 @@ These are only tested:
 - That no read ignores a parameter. src/queries.tests tries every GET route that the server has.
 - Looking up a member's roles, and that someone with none can't read, or tell from a refusal what has been saved.
 - That a change of password shuts out the old one and every earlier token, including across a restart, under crashes, and when a thief logs in or changes it at the same moment.
-- That accepted writes survive crashes and power failures, and that writes at the same moment don't mix.
+- That accepted writes survive crashes and power failures, that refused ones change nothing, and that writes at the same moment don't mix.

@@ -109,6 +109,17 @@ fn correct(
 }
 
 fn set_sections(edit state: State, id: CoreId, sections: SectionLengths, signed: Signature) {
+  claim if (old state).cores.row(id) is some(was) {
+    is_harmless = Core { ..was.core, sections }.keeps_points_of(was.core)
+    succeeds == (is_harmless or not (old state).uses_core(id))
+  }
+
+  claim if succeeds and (old state).cores.row(id) is some(was) {
+    state.cores.row(id) is some(now)
+      and now.core.sections == sections
+      and now.corrected == if sections == was.core.sections { was.corrected } else { some(signed) }
+  }
+
   stored = logged(state, id)
   if sections == stored.core.sections { return }
 

@@ -27,6 +27,9 @@ pub fn CoreId.label(self) -> Text { "{@hole}-{@core}" }
 pub data Spot { section: SectionNumber, offset: Offset }
 pub Spot is Ordered
 
+// The top of any section but the first is the same point as the bottom of the one above.
+pub spec fn Spot.is_top_of_later_section(self) -> Bool { @section > 1 and @offset == 0 }
+
 pub type SectionLengths = List<SectionLength>
   where 1 <= it.size <= 100, "must have 1 to 100 sections"
 
@@ -40,11 +43,43 @@ pub fn Core.has(self, spot: Spot) -> Bool {
 // This is the earlier core, with nothing changed above that one's bottom. Its last section may be
 // longer, and more may follow.
 pub fn Core.extends(self, earlier: Core) -> Bool {
+  claim result == @keeps_points_of(earlier)
+
   last = earlier.sections.size - 1
+  proof if @keeps_points_of(earlier) {
+    section_is_kept(earlier, self, last)
+    prove every i in 0..last { @sections[i] == earlier.sections[i] } by {
+      section_is_kept(earlier, self, i)
+    }
+  }
+
   @top == earlier.top
     and @sections.size > last
     and @sections[..last] == earlier.sections[..last]
     and @sections[last] >= earlier.sections[last]
+}
+
+// Each point of the earlier core is still there, at the same drilled depth.
+pub spec fn Core.keeps_points_of(self, earlier: Core) -> Bool {
+  @top == earlier.top and every spot: Spot {
+    if earlier.has(spot) {
+      @has(spot) and @position_of(spot) == earlier.position_of(spot)
+    }
+  }
+}
+
+// If no point is lost or moved, no section is shorter, and only the last can be longer.
+proof fn section_is_kept(earlier: Core, later: Core, i: Size) {
+  require later.keeps_points_of(earlier), i < earlier.sections.size
+  claim i < later.sections.size and later.sections[i] >= earlier.sections[i]
+  claim if i + 1 < earlier.sections.size { later.sections[i] == earlier.sections[i] }
+
+  spec bottom = Spot { section: i + 1, offset: earlier.sections[i] }
+  prove later.has(bottom) and later.position_of(bottom) == earlier.position_of(bottom)
+  if i + 1 < earlier.sections.size {
+    spec next = Spot { section: i + 2, offset: 0 }
+    prove later.has(next) and later.position_of(next) == earlier.position_of(next)
+  }
 }
 
 // The length of the first `count` sections, in tenths of a millimeter.
@@ -72,6 +107,7 @@ pub fn Core.position_of(self, spot: Spot) -> Position {
 pub fn Core.spot_at(self, position: Position) -> Spot {
   require position <= @length()
   claim @has(result) and @position_of(result) == position
+  claim not result.is_top_of_later_section()
 
   var left = Centimeters.units(position.units)
   for i, length in @sections {
@@ -91,4 +127,10 @@ pub proof fn positions_follow_spots(core: Core, upper: Spot, lower: Spot) {
   require upper.section < lower.section
     or (upper.section == lower.section and upper.offset <= lower.offset)
   claim core.position_of(upper) <= core.position_of(lower)
+}
+
+// Two spots only share a position where sections meet.
+pub proof fn spots_only_meet_at_breaks(core: Core, a: Spot, b: Spot) {
+  require core.has(a), core.has(b), core.position_of(a) == core.position_of(b)
+  claim a == b or a.is_top_of_later_section() or b.is_top_of_later_section()
 }

@@ -133,6 +133,14 @@ pub fn PlacedCore.depth_of(self, spot: Spot) -> Meters {
   @placement.depth_at(@core.position_of(spot))
 }
 
+pub spec fn PlacedCore.keeps_depths_of(self, earlier: PlacedCore) -> Bool {
+  every spot: Spot {
+    if earlier.core.has(spot) {
+      @core.has(spot) and @depth_of(spot) == earlier.depth_of(spot)
+    }
+  }
+}
+
 // Pieces and conversions are held to a core's top and bottom, so if either lay beyond the sediment
 // it would hide a gap. Each is the depth of a point that a technician could record.
 pub proof fn ends_are_in_the_core(placed: PlacedCore) {
@@ -148,6 +156,7 @@ pub proof fn ends_are_in_the_core(placed: PlacedCore) {
 pub fn PlacedCore.first_spot_from(self, depth: Meters) -> Spot? {
   claim (result is none) == (@bottom() < depth)
   claim if result is some(spot) { @core.has(spot) and @depth_of(spot) >= depth }
+  claim if result is some(spot) { not spot.is_top_of_later_section() }
   claim if result is some(spot) {
     every position: Position {
       if position < @core.position_of(spot) { @placement.depth_at(position) < depth }
@@ -187,6 +196,23 @@ pub proof fn depths_convert_back(placed: PlacedCore, spot: Spot) {
   if placed.spot_at(placed.depth_of(spot)) is some(found) {
     prove placed.core.position_of(found) <= position
     depths_follow_positions(placed.placement, placed.core.position_of(found), position)
+  }
+}
+
+// Each depth that a core had converts to the same point once it's extended. So a saved piece still
+// lies within it, and an end that was given as a depth shows the point that it always did.
+pub proof fn extending_keeps_conversions(earlier: PlacedCore, later: PlacedCore, depth: Meters) {
+  require later.core.extends(earlier.core), identical(later.placement, earlier.placement)
+  claim if earlier.spot_at(depth) is some(spot) { later.spot_at(depth) == spot }
+
+  if earlier.spot_at(depth) is some(spot) {
+    position = earlier.core.position_of(spot)
+    prove later.core.has(spot) and later.core.position_of(spot) == position
+    depths_follow_positions(later.placement, position, later.core.length())
+    if later.spot_at(depth) is some(found) {
+      prove later.core.position_of(found) == position
+      geometry.spots_only_meet_at_breaks(later.core, spot, found)
+    }
   }
 }
 

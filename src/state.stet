@@ -169,8 +169,8 @@ pub fn State.has_all_of(self, piece: Piece, scale: Str) -> Bool {
     and (piece.bottom_spot is not some(bottom) or row.core.has(bottom))
 }
 
-// Rule 6 in NOTES.md. No change moves a core on any scale. It may only remove one that nothing
-// refers to, and nothing ever stops referring to a core.
+// Rule 6 in NOTES.md. No change moves a core on any scale. It may only remove one, or move or cut
+// off any point of it, if nothing refers to it, and nothing ever stops referring to a core.
 spec fn State.keeps_depths_of(self, before: State) -> Bool {
   (every id: CoreId {
     if before.refers_to(id) { @refers_to(id) }
@@ -178,7 +178,11 @@ spec fn State.keeps_depths_of(self, before: State) -> Bool {
     and every scale: Text, id: CoreId {
       if before.has_scale(scale) and before.cores.row(id) is some(was) {
         @has_scale(scale) and match @cores.row(id) {
-          some(now) => identical(@place(scale, id, now.core), before.place(scale, id, was.core))
+          some(now) => {
+            (earlier, later) = (before.place(scale, id, was.core), @place(scale, id, now.core))
+            identical(later.placement, earlier.placement)
+              and (later.keeps_depths_of(earlier) or not before.refers_to(id))
+          }
           none => not before.refers_to(id)
         }
       }
