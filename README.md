@@ -76,37 +76,40 @@ It listens on `HOST` and `PORT` (127.0.0.1:8080), and saves its data in the fold
 
 ## What's proved, and what's tested
 
-These are proved for every input, taking the store library's word for what it saves and what its indexes find.
+The rules below are proved for every input, taking the store library's word for what it saves and what its indexes find. The proofs cover what may be saved, and the functions that work out depths, gaps and where to look for samples. They don't cover how a route calls those functions or what it replies, and a server that refused every write would keep the rules on saved data.
+
+A *point* is a section and an offset. A core is *in use* once a sample, a scale or a splice refers to it.
 
 **Saved data,** whichever route changes it. All but the last are also checked at run time, before each write is saved.
-- No route changes a sample's section, offset or value, or removes a sample. A new sample is within a logged core.
-- No route edits or removes a type, a scale or a splice once it's saved.
-- No edit of a core changes its drilled top or `logged`, and a core that's in use is only ever extended.
+- A sample is never removed, and its section, offset and value never change. A new one is within a logged core.
+- A type, a scale or a splice is never edited or removed.
+- A correction keeps a core's drilled top and `logged`, and can only extend a core that's in use.
 - No write to types, cores, samples, scales, splices or roles is saved without the role that it needs.
-- A scale is saved with placements for just the cores that it lists, each by just the ties that it shows. A matched point has the same depth as its match on the finished scale.
-- A splice is saved only if each piece names a core that exists, lies within it on the splice's scale, and has no point that's outside it.
-- No write moves a core's top on any scale. Once a sample, a scale or a splice refers to a core, it's never removed, and each point in it stays there and keeps its depths, however it's corrected. An unused core's points can be moved, by correcting it or by removing it and logging it again.
+- A scale moves just the cores that it lists, each by just the ties that it shows. A matched point has the same depth as its match on that scale.
+- Each piece of a splice lies within a logged core, both by its depths on the splice's scale and by any points that were given for its ends.
+- A core that's in use is never removed, and each point in it keeps its depth on every scale. An unused core's depths can change, if it's corrected, or removed and logged again.
 
 **Depths.**
-- On no scale does a sample from further down a core get a shallower depth. Once their positions and depths are known, a core's ties are refused exactly when there are none, or two of them are out of order, give one point two depths, or give two points one depth. So repeating a tie never gets them refused.
-- Each tie gets its own depth. A core is stretched evenly between its ties, rounding down, and is only shifted outside them.
+- On no scale does a sample from further down a core get a shallower depth.
+- Ties that are within their core, and whose depths have been found, are refused exactly when there are none, or two of them are out of order, give one point two depths, or give two points one depth. So repeating a tie never gets them refused.
+- A tied point is at exactly its tie's depth. A core is stretched evenly between its ties, rounding down, and is only shifted outside them.
 - A core's top and bottom on a scale are the depths of its first and last points.
-- Within a core, a sample's depth on a scale converts back to a point with that same depth.
+- A sample's depth on a scale converts back to a point in its core with that same depth.
 
 **Splices.**
-- Pieces that are each good by themselves are refused as a splice exactly when there are none or two overlap, and no depth belongs to two pieces.
-- Each depth from a splice's top to its bottom is either searched for samples in exactly one piece's core, or is in one of the gaps made for the reply, and never both.
-- The overlap that's found for a refusal's message is between pieces of that splice, and no other overlap begins above it.
+- Pieces that are each valid are refused as a splice exactly when there are none, or two overlap.
+- Each depth from a splice's top to its bottom belongs either to exactly one piece or to a reported gap, and never to both. Finding a piece's samples is only tested.
+- The overlap that's found for a refusal is a real one, and no other begins above it.
 
 **Corrections.**
-- New lengths for a logged core are refused exactly when they'd move or cut off a point of it, and it's found to be in use. Otherwise it's saved with just those lengths, and with a new `corrected` only if they differ from its old ones.
-- Each depth that a core had on a scale converts to the same section and offset once the core is extended.
+- Valid lengths are never refused as `in_use` if every point of the core stays where it was. That an unused core takes any other lengths is only tested.
+- An accepted correction saves just the lengths that were sent, and only sets `corrected` if they differ from the old ones.
+- Once a core is extended, each depth that it had on a scale still converts to the same point.
 
 **Revisions.** All of the above holds for them too, so none changes its base.
-- A revised scale is saved with just the cores and ties that were sent, and those of its base that weren't replaced or dropped. Like any scale, it's placed by just those ties.
-- Carrying a piece keeps its core and the points that are shown for its ends, and changes each end's depth by exactly as much as that point's. Carrying an end by way of another scale is the same as carrying it directly, and carrying it back gives its first depth.
-
-The proofs stop at the functions that work out depths, gaps and where to search. They don't cover a route's calling those with what was asked for, or its reply, and a server that refused every write would keep the rules on saved data.
+- A revised scale has just the cores and ties that were sent, and those of its base that weren't replaced or dropped.
+- A carried piece keeps its core and shows the same points for its ends, and each end's depth changes by exactly as much as its point's. Its samples go by depth, so one that's at or right beside an end can still move into or out of it.
+- Carrying an end by way of another scale is the same as carrying it directly, and carrying it back gives its first depth.
 
 These are only tested:
 - Finding, ordering and paging the samples of holes and splices, and the depths and gaps in replies, including conversions between any two scales. src/histories.tests compares the real server with a plain model over random histories, with withdrawals, corrections, power failures and writes between pages.
