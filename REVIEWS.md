@@ -24,3 +24,33 @@ README.md or NOTES.md names each of these gaps, and each behaves as it says. The
 6. **A splice doesn't mark a piece whose core its scale never placed.** Log B-2 at 6 m, and splice 6 to 7 m of it on `ccsf`. `/splices/:name` shows those drilled depths as if they were `ccsf`'s. Only the core and its samples say `is_tied` false.
 7. **A conversion in an unused core can change, and the reply doesn't say so.** In a core at 1 m with 15 and 150 cm, 2 m converts to (2, 85). Once it's corrected to 150 and 150, that's (1, 100).
 8. **A list other than samples starts again on a cursor that it doesn't know.** `/cores?cursor=junk` gets 200 and the first page, so a script that mangles its cursor gets repeats, or never ends.
+
+## 2027-01-07, a second review, at a619592
+
+**One small bug found,** and none in depths, splices or access. This review looked where the one above didn't. Time passing was tried in a scene, which runs the real server on a simulated clock, and all the rest on the built server.
+
+- Idempotency keys: reused for another body, path, member or token, after a refusal, after roles were taken away, and a day later.
+- 24 kills and shutdowns under four writers, who then retried. Each of 891,000 samples was saved once.
+- Data from the first release, opened, corrected, revised and carried. That release then refuses the newer data, and leaves it whole.
+- Running out of file space or memory, a data folder reached through a link, and 100 flipped bits. No accepted write was lost, and it either served the same data or refused to start.
+- Data moved, removed or replaced while in use. Writes get 503, except for one that was saved in the moved folder. Older files copied over the live ones in place go unnoticed, with writes still getting 201, until the next start refuses them as damaged.
+- 300 revisions in a row of a scale of 10,000 cores, each core with 100 sections (1.5 GB, and 7 s to restart), 32 readers at once on the largest replies, and 10,000 samples of a type with 9,000 choices.
+- The greatest stretches, squeezes and depths, stray fields in a type, values just outside a type's range, empty and `null` parameters, paging the members, and chunked, doubled or cut bodies.
+
+### Bug
+
+1. **A batch that's sent again a day later, with the same idempotency key, is recorded twice.**
+   - Input: with a type `ms` and a core A-1, send `POST /samples` with `idempotency-key: run-1` and `{"type":"ms","hole":"A","core":1,"samples":[{"section":1,"offset_cm":10,"value":1}]}`. Send the same request 23 hours later, and again at 25 hours, as when yesterday's upload script is run again.
+   - Right answer: one sample. README.md says that a write that's repeated with the same key "is only done once", and neither it nor NOTES.md gives a time limit.
+   - What it did: at 23 hours it returned the first id. At 25 hours it returned 201 with a new id, and `/measurements?type=ms` listed two samples. Nothing tells the second from a real repeat measurement.
+
+### For the owner to decide
+
+These add to the eight gaps above. None breaks a rule in README.md or NOTES.md. The likeliest to hurt comes first, and each example begins where README's example ends.
+
+1. **A wrong drilled top or hole can't be put right once the core has a sample.** Log A-2 at 30 m, meaning 3, and record a sample at (1, 10). It's served at 30.1 m. Even once it's withdrawn, removing the core gets 409, so A-2 is at 30 m on `drilled` for good. Likewise, a core logged as `b`-2 starts a new hole, and `hole=B` leaves out its samples.
+2. **Revising one of a core's pieces drops its others, maybe with no gap to show it.** On `ccsf`, splice A-1 from 0 to 1 m and from 1.2 to 3 m, and B-1 from 3 to 6.5 m. A revision that sends A-1 from 1.3 to 3 m, to widen the gap, gets 201 with no gaps. It begins at 1.3 m, and the top meter's samples are no longer served.
+3. **Any technician can withdraw anyone's samples for good, and no list shows it.** Another technician withdrew both of `chief`'s with an empty reason. `main` then served no samples, with the same gaps as before. Only someone who kept the ids can read the values, or see who withdrew them.
+4. **A write ignores its query.** `POST /scales?based_on=ccsf`, with a tie that puts A-1's top at 1 m, gets 201 and makes a scale with no base. B-1's samples are at 2.2 and 3 m on it, with `is_tied` false, where the revision would have had 3.7 and 4.5 m. Its name can't be used again.
+5. **A list of samples takes another list's cursor, and skips samples with no warning.** Define `ms`, and record one at A-1's (1, 10). With the `next` from `/measurements?type=caco3&scale=ccsf&limit=1` as its cursor, `/measurements?type=ms` gets 200, no items and a null `next`.
+6. **Tokens end in two ways that README.md doesn't mention.** One gets 401 after 30 days, which can be in the middle of an expedition. So does a member's least recently used one when they have over 20, as when instruments share an account.
