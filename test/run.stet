@@ -176,6 +176,17 @@ fn extend_core(api: web.Client) {
   _ = api.request("/cores/B/1/sections", web.Request { method: "PUT", body: :json(lengths) })
 }
 
+// Keys are kept for a year, so a member has to be able to hold more than one day's 100,000.
+fn use_many_keys(api: web.Client) {
+  sample = `{"type":"gra","hole":"A","core":1,"samples":[{"section":1,"offset_cm":0,"value":1}]}`
+  _ = api.post("/types", :json(`{"name":"gra","values":{"kind":"number","unit":"g/cm3"}}`))
+  _ = tasks.map_index(100_001, max_tasks: 50, i => {
+    key = "run-{i}"
+    headers = [("idempotency-key", key[..])]
+    _ = api.request("/samples", web.Request { method: "POST", headers, body: :json(sample) })
+  })
+}
+
 fn change_password(edit api: web.Client, url: Url) {
   change = json.object().put("old_password", password).put("new_password", new_password)
   api.auth = web.bearer_from_secret(api.post_json<Session>("/password", change.finish()).token, url)
@@ -207,6 +218,7 @@ fn main() {
   chain_cores(api)
   revise_chain(api)
   extend_core(api)
+  use_many_keys(api)
   leaked = copy api
   change_password(edit api, url)
 
