@@ -6,6 +6,7 @@
   - A last section that's too long or shouldn't be there, even if a correction made it so. Its lowest points would lose their depths.
 
   If rule 6 only covered the points that samples, ties and pieces use, both could be allowed wherever none of those is affected.
+- **Should `/join`, `/login`, `/logout` and `/password` remember an idempotency key?** The ticket on repeats says that every write's key is remembered, but these four have never looked at one, and still don't. Their first reply can't be given again, since tokens aren't saved and rule 9 ends them, and a skipped `/logout` would leave a token working. So a repeated `/join` gets 409 `taken`, `/login` gives another token, and `/logout` ends the token that it's sent with. A repeated `/password` gets 403, unless the member has gone back to the old password, and then it's changed again.
 
 ## What must always hold
 1. My sample's recorded section and offset never change, and a sample that was accepted is never lost.
@@ -21,6 +22,7 @@
 11. A carried piece begins and ends at the same sections and offsets as in its base, however often it's carried.
 12. A revision changes nothing about its base, and obeys every rule for scales and splices.
 13. A corrected core keeps its hole, its number, its drilled top and `logged`. A correction that's accepted survives a restart, and one that's refused changes nothing.
+14. A write to the data or to roles that I repeat with its key within 365 days is done once.
 
 ## Other rules
 - Reading needs a role, since shipboard data is usually held back from the public. Everyone who has a role sees everything.
@@ -58,6 +60,9 @@
 - A query is refused with 401 or 403 first, then for a parameter that the route doesn't take, and only then for one that's missing or has a bad value, such as another scale on a splice.
 - A part of a query that's empty or only `?` is no parameter. Any other `?` after the first is part of a name or a value, so `??scale=ccsf` is refused for `?scale`. A parameter with no name is refused with no `field`.
 - An empty `from_m`, `to_m` or `cursor` is the same as none. A write ignores its query.
+- A key is its member's own, and a refused write doesn't use it up. A repeat doesn't make it last longer. One that was saved when keys lasted a day still lapses after a day.
+- Keys are limited by the year, and not by the day. A member who holds 36,600,000 gets 429 for a new one.
+- A repeat gets 409 `already_done` in place of the first reply if the member has lost all their roles since, or if that reply was too large to keep: over 1 MB, or over 2,000 bytes once memory is half full.
 - An unknown field in a body is refused, except by `/join` and `/login`.
 - Withdrawing is final. Withdrawing a sample again keeps the first reason, and a withdrawn sample still keeps its core from being removed.
 - A withdrawal's reason may be empty. A withdrawal is refused with 413 if its samples' values and a copy of the reason for each come to about 64 MB, and then has to be sent in parts.

@@ -7,7 +7,7 @@ An HTTP service for sediment cores. Lab leads define measurement types, and tech
     stet build
     ADMIN_NAME=chief ADMIN_PASSWORD='a long password' tmp/main
 
-It listens on `HOST` and `PORT` (127.0.0.1:8080), and saves its data in the folder `DATA` (data). The two settings above create the first admin, and never reset their password. The data is also held in memory, where a million samples take about 500 MB, and 3 seconds to load.
+It listens on `HOST` and `PORT` (127.0.0.1:8080), and saves its data in the folder `DATA` (data). The two settings above create the first admin, and never reset their password. The data is also held in memory, where a million samples take about 500 MB, and 3 seconds to load. So are idempotency keys, each with its reply. A million with short replies take about 300 MB, so a whole year at 100,000 a day needs 11 GB. Writes get 507 once three quarters of memory is full.
 
 ## An example
 
@@ -60,7 +60,7 @@ It listens on `HOST` and `PORT` (127.0.0.1:8080), and saves its data in the fold
 - A list has `items`, and a `next` to pass as `cursor`. Its `limit` is 1,000, or up to 10,000.
 - Every GET but `/healthz` refuses a query parameter that it doesn't take, with 400 and the first such name in `field`. Names are compared exactly, after percent-decoding.
 - A refusal has an `error` code and a `message`, and often the `field` at fault.
-- A write that's repeated with the same `idempotency-key` header is only done once.
+- A write that's repeated with the same `idempotency-key` header is only done once, for 365 days from the key's first use, through restarts and new tokens. After that the key is new, and the write is done again. Until then, a different request with that key gets 409 `key_reused`. A member may use 100,000 keys a day. `/join`, `/login`, `/logout` and `/password` take no notice of a key.
 - Lengths are exact to 0.1 mm, and a finer one is refused. A measured number is kept as it was written.
 - A request may have 10,000 samples, cores or pieces, in 4 MB. A core may have 100 sections of up to 10 m, and a depth may be up to 100 km.
 
@@ -119,6 +119,7 @@ These are only tested:
 - That a chain of 10,000 cores is revised, and its pieces carried, within seconds.
 - That samples at one spot come in the order recorded. That rests on the store's ids, and is tested across a restart and a clock that goes back.
 - That a value fits its type.
+- That a repeated write is done once for 365 days. src/repeats.tests tries every route that takes a key. That a member may hold a year's keys is only tried up to 100,001 of them.
 - That no read ignores a parameter. src/queries.tests tries every GET route that the server has.
 - Looking up a member's roles, and that someone with none can't read, or tell from a refusal what has been saved.
 - That a change of password shuts out the old one and every earlier token, including across a restart, under crashes, and when a thief logs in or changes it at the same moment.

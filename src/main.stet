@@ -19,6 +19,16 @@ import ./scales
 import ./splices
 import ./state { admin_rank, database }
 
+const days_to_keep_keys = 365
+const keys_per_day = 100_000
+
+// The store limits all the keys that a member has, whichever day they're from, and their lifetime
+// can take in part of one more day.
+const store_options = saved_state.Options {
+  idempotency_key_ttl: 24h * days_to_keep_keys,
+  max_idempotency_keys_per_caller: keys_per_day * (days_to_keep_keys + 1),
+}
+
 fn add_routes(edit router: http.Router<Text>) {
   accounts.add_routes(edit router)
   measurement_types.add_routes(edit router)
@@ -43,7 +53,7 @@ fn main() {
 
   // Check the settings first, since opening the data may upgrade it, and that can't be undone.
   http_config.validate(host)
-  with saved_state.Store = database.open() {
+  with saved_state.Store = database.open(store_options) {
     members.add_admin_from_env("ADMIN_NAME", "ADMIN_PASSWORD", database, role: admin_rank)
     cores.each(config.core_count(port), _ => {
       http.serve(

@@ -17,7 +17,8 @@ fn write_of(method: Str, pattern: Str, sample_id: Str) -> Write {
     "POST /types" => `{"name":"smell","values":{"kind":"text"}}`
     "POST /cores" => `{"hole":"D","core":1,"top_m":0,"section_lengths_cm":[150]}`
     "PUT /cores/:hole/:core/sections" => `{"section_lengths_cm":[150,150,20]}`
-    "POST /samples" => `{"type":"caco3","hole":"A","core":1,"samples":[{"section":1,"offset_cm":0,"value":1}]}`
+    "POST /samples" =>
+      `{"type":"caco3","hole":"A","core":1,"samples":[{"section":1,"offset_cm":0,"value":1}]}`
     "POST /withdrawals" => json.object().put("samples", [sample_id]).put("reason", "wet").finish()
     "POST /scales" => `{"name":"again","based_on":"ccsf"}`
     "POST /splices" => `{"name":"again","based_on":"main","scale":"ccsf"}`
@@ -36,6 +37,7 @@ pub fn every_write() -> List<Write> {
   sample_id = chief.get("/measurements?type=caco3").text_at("items.0.id")
   routes = served_routes().filter(route => route.0 != "GET")
   expect routes.has(("POST", "/samples"))
-  routes.sorted_by(route => route.1 == "/password")
+  routes
+    .sorted_by(route => route.1 == "/password")
     .map(((method, pattern)) => write_of(method, pattern, sample_id))
 }
