@@ -117,6 +117,15 @@ pub fn places_at(reader: TestClient, path: Str) -> Text {
   }
 }
 
+data Placed { depth_m: Meters }
+data Page is Json { items: List<Placed> }
+
+// The depth of each sample on a page.
+pub fn depths_in(page: Reply) -> List<Meters> {
+  expect page.status() == 200
+  json.decode<Page>(page.body).items.map(item => item.depth_m)
+}
+
 // Returns each piece's core, depths and points, as in "A1 0 (1, 0) to 3 (2, 150)".
 pub fn pieces_of(reader: TestClient, splice: Str) -> List<Text> {
   shown = reader.get("/splices/{splice}")
