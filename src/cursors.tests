@@ -1,5 +1,7 @@
 // Tests that a list of samples takes its own cursors, and no others.
+import random
 import server/scenarios { Reply, TestClient, power_loss, start }
+import ./geometry { Centimeters, Meters }
 import ./scenes { define_type, depths_in, readme_example, record_at, with_server }
 
 fn is_bad_cursor(reply: Reply) -> Bool {
@@ -49,5 +51,105 @@ test "a cursor works however its list is asked for" with scenarios {
     top = chief.get("{spliced}&limit=1")
     expect depths_in(top) == [2.5]
     expect depths_in(chief.get("{spliced}&scale=ccsf&cursor={top.text_at("next")}")) == [4]
+  })
+}
+
+// Two of these are equal only if they mean the same list.
+data Asked { splice: Text?, holes: List<Text>, scale: Text, type: Text, from: Int?, to: Int? }
+
+// Some have the same samples as others, such as the two splices, and are still other lists.
+fn every_list() -> List<Asked> {
+  var sources: List<(Text?, List<Text>, Text)> = [("main", [], "ccsf"), ("ccsf", [], "ccsf")]
+  for scale in ["drilled", "ccsf"] {
+    for holes in ["", "A", "B", "A B"] {
+      sources.push((none, holes.words().map(hole => copy hole), scale))
+    }
+  }
+
+  ends: List<Int?> = [none, 0, 3]
+  var all = List<Asked>()
+  for (splice, holes, scale) in sources {
+    for type_name in ["caco3", "ms"] {
+      for from in ends {
+        for to in ends.filter(end => (from else 0) <= (end else 3)) {
+          all.push(Asked { splice, holes, scale, type: type_name, from, to })
+        }
+      }
+    }
+  }
+
+  all
+}
+
+// Writes the query in any of the ways that mean the same, with any limit.
+fn Asked.any_path(self, edit rng: random.Rng, cursor: Str) -> Text {
+  var parts: List<Text> = ["type={@type}", "cursor={cursor}", "limit={1 + rng.below(3)}"]
+  is_usual_scale = @splice is not none or @scale == "drilled"
+  if not is_usual_scale or rng.below(2) == 0 { parts.push("scale={@scale}") }
+  for hole in @holes { parts.append(List.filled(1 + rng.below(2), "hole={hole}")) }
+  for (name, end) in [("from_m", @from), ("to_m", @to)] {
+    match (end, rng.below(2) == 0) {
+      (some(depth), true) => parts.push("{name}={depth}")
+      (some(depth), false) => parts.push("{name}={Meters(depth)}")
+      (none, true) => parts.push("{name}=")
+      (none, false) => {}
+    }
+  }
+
+  rng.shuffle(edit parts)
+  route = if @splice is some(name) { "/splices/{name}/measurements" } else { "/measurements" }
+  "{route}?{parts.join("&")}"
+}
+
+// Gives most of those lists more than a page of samples, and returns a reader.
+fn fill_lists() -> TestClient {
+  chief = three_samples()
+  for type_name in ["caco3", "ms"] {
+    for hole in ["A", "B"] {
+      for (section, offset) in [(1, 0), (2, 150)] {
+        _ = record_at(chief, type_name, hole, 1, List.filled(4, (section, Centimeters(offset))))
+      }
+    }
+  }
+
+  twin = `{"name":"ccsf","based_on":"main","scale":"ccsf"}`
+  expect chief.post("/splices", twin).status() == 201
+  chief
+}
+
+test "a list takes a cursor exactly when it's from the same list" (seed: u64) with scenarios {
+  set_time_limit(120s)
+  with_server(() => {
+    chief = fill_lists()
+    var rng = random.new(seed), lists = every_list()
+    rng.shuffle(edit lists)
+    for asked in lists {
+      first = chief.get(asked.any_path(edit rng, ""))
+      if first.json_at("next") == "null" { continue }
+      for other in lists {
+        reply = chief.get(other.any_path(edit rng, first.text_at("next")))
+        expect if other == asked { reply.status() == 200 } else { is_bad_cursor(reply) }
+      }
+
+      return
+    }
+
+    panic("no list had a second page")
+  })
+}
+
+test "a cursor that's cut, changed or pieced together from two others is refused" with scenarios {
+  with_server(() => {
+    (chief, list) = (three_samples(), "/measurements?type=caco3")
+    (a, b) =
+      (chief.get("{list}&limit=1").text_at("next"), chief.get("{list}&limit=2").text_at("next"))
+    var damaged: List<Text> = ["{a}0", "0{a}", "{a}.", "{a}{b}"]
+    for i in 1..a.size {
+      damaged.append([copy a[..i], copy a[i..], "{a[..i]}~{a[i + 1..]}", "{a[..i]}{b[i..]}"])
+    }
+
+    for cursor in damaged.filter(it => it != a and it != b) {
+      expect is_bad_cursor(chief.get("{list}&cursor={cursor}"))
+    }
   })
 }
