@@ -13,10 +13,10 @@
 2. No scale reverses the order of samples within a core. One that would is refused, and ties that only repeat each other never get one refused.
 3. A continuous record takes each depth from exactly one core.
 4. A continuous record reports every gap that it leaves, and none that it doesn't.
-5. I can have any sample on any scale, and reading page by page gives me each one once, in order of depth.
+5. I can have any sample on any scale, and reading page by page gives me each one once, in order of depth. If I change the list on the way, I'm refused.
 6. Once a sample, a scale or a splice refers to a core, the core stays for good, and each point in it keeps its depth on every scale. So a depth that I quoted for a sample, for a tied or matched core, or from a splice is still the same tomorrow. A correction may add points below its bottom. A core that nothing refers to keeps its depths until it's corrected, or removed and logged again.
 7. Only lab leads define measurement types, only technicians record values or correct a core, and only correlators define or revise scales and continuous records. Someone with no role sees nothing.
-8. If a read succeeds, no parameter of my query was ignored. The one exception is a cursor that a list doesn't know.
+8. If a read succeeds, no parameter of my query was ignored. The one exception is an unknown cursor, on a list of anything but samples.
 9. Once I've changed my password, neither the old one nor any earlier token gets anyone in. Nobody else can change it for me.
 10. A revised scale gives exactly the depths that it would if I'd sent all of its ties myself.
 11. A carried piece begins and ends at the same sections and offsets as in its base, however often it's carried.
@@ -56,7 +56,8 @@
 - Several samples of one type may share a section and offset.
 - A sample that's recorded while someone is paging is on a later page only if it comes after their cursor.
 - A page of samples ends early once it has 2 MB of text values, and a page of any other list may if its items are large. Only a null `next` means the end.
-- A list of samples refuses a cursor that isn't a sample's id. Any other list starts again from its first page if it doesn't know the cursor.
+- Naming every hole gives another list than naming none, so neither takes the other's cursor. An unknown splice, type, scale or hole gets 404 ahead of `bad_cursor`.
+- A list of anything but samples starts again from its first page if it doesn't know the cursor.
 - A query is refused with 401 or 403 first, then for a parameter that the route doesn't take, and only then for one that's missing or has a bad value, such as another scale on a splice.
 - A part of a query that's empty or only `?` is no parameter. Any other `?` after the first is part of a name or a value, so `??scale=ccsf` is refused for `?scale`. A parameter with no name is refused with no `field`.
 - An empty `from_m`, `to_m` or `cursor` is the same as none. A write ignores its query.

@@ -58,6 +58,7 @@ It listens on `HOST` and `PORT` (127.0.0.1:8080), and saves its data in the fold
 
 - A type, a scale or a splice may have a `description`. None of them can be changed, so a revision takes a new name.
 - A list has `items`, and a `next` to pass as `cursor`. Its `limit` is 1,000, or up to 10,000.
+- A list of samples takes only a `next` from the same list: the same route, splice, type, scale, holes, `from_m` and `to_m`, however they're written. Any other cursor gets 400 `bad_cursor`. `limit` may change between pages, and a cursor outlasts a restart and any withdrawal.
 - Every GET but `/healthz` refuses a query parameter that it doesn't take, with 400 and the first such name in `field`. Names are compared exactly, after percent-decoding.
 - A refusal has an `error` code and a `message`, and often the `field` at fault.
 - A write that's repeated with the same `idempotency-key` header is only done once, for 365 days from the key's first use, through restarts and new tokens. After that the key is new, and the write is done again. Until then, a different request with that key gets 409 `key_reused`. A member may use 100,000 keys a day. `/join`, `/login`, `/logout` and `/password` take no notice of a key.
@@ -113,6 +114,7 @@ A *point* is a section and an offset. A core is *in use* once a sample, a scale 
 
 These are only tested:
 - Finding, ordering and paging the samples of holes and splices, and the depths and gaps in replies, including conversions between any two scales. src/histories.tests compares the real server with a plain model over random histories, with withdrawals, corrections, power failures and writes between pages.
+- That a list of samples takes its own cursors and no others. src/cursors.tests sends a drawn list's cursor to every list in a grid of queries.
 - That a valid sample, scale or splice is accepted and saved as it was sent, and that an unused core can be removed or given any lengths. The same histories check those.
 - That data from before there were corrections opens, and its cores can be corrected. test/before_corrections has the example above, as that build saved it.
 - That a scale's cores may come in any order and only a circle gets `circular`, the order in which a revision reads back, which pieces a splice inherits and between which scales, the depth and point of an end that's sent, and what a refusal names. The histories check most of those, and src/revision.tests and src/pieces.tests have examples.

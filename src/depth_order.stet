@@ -1,19 +1,12 @@
 // Merges the samples of many cores into one list in order of depth, a page at a time.
-import error
-import server/http
 import ./core_log
+import ./cursors { SampleList }
 import ./geometry { CoreId, Meters, Spot }
 import ./measurement_types
-import ./names { Name }
 import ./paging { Listing, Paging }
 import ./samples { SampleView }
 import ./scales { KnownScale }
 import ./state { State }
-
-// The samples that a reader wants. Both depths are inclusive.
-pub data Selection is http.Query { type: Name, from_m: Meters? = none, to_m: Meters? = none }
-  where from_m is not some(from) or from <= (to_m else from),
-    "must not have from_m deeper than to_m"
 
 // The part of a core to take samples from. Both depths are inclusive.
 pub data Window { id: CoreId, top: Meters, bottom: Meters }
@@ -26,16 +19,21 @@ Rank is Ordered
 // A page ends early once its values have this much text.
 const max_page_text = 2_000_000
 
-// The cursor is the id of the last sample sent. Its rank is the same whenever it's worked out.
+// The windows are those of the list's source.
 pub fn page(
   state: State,
-  scale: KnownScale,
+  list: SampleList,
   take windows: List<Window>,
-  wanted: Selection,
   paging: Paging,
 ) -> Listing<SampleView> {
+  (scale, wanted) = (scales.named(state, list.scale), list.wanted)
   _ = measurement_types.named(state, wanted.type)
-  after = if paging.cursor == "" { none } else { some(rank_of(state, scale, paging.cursor)) }
+  after = if paging.cursor == "" {
+    none
+  } else {
+    some(rank_of(state, scale, list.last_sent(paging.cursor)))
+  }
+
   for edit window in windows {
     if wanted.from_m is some(from) { window.top = max(window.top, from) }
     if wanted.to_m is some(to) { window.bottom = min(window.bottom, to) }
@@ -50,7 +48,7 @@ pub fn page(
   var items = List<SampleView>(), text_size = 0
   for rank in ranks {
     if items.size == paging.limit or text_size >= max_page_text {
-      return Listing { items, next: items.last()?.id }
+      return Listing { items, next: items.last().map(last => list.cursor_after(last.id)) }
     }
 
     sample = state.samples.get(rank.id) else panic("the index had this sample")
@@ -61,9 +59,9 @@ pub fn page(
   Listing { items, next: none }
 }
 
+// A sample's rank is the same whenever it's worked out, even once it's withdrawn.
 fn rank_of(state: State, scale: KnownScale, id: Str) -> Rank {
-  sample =
-    state.samples.get(id) else fail error.bad_request("that isn't a cursor", code: "bad_cursor")
+  sample = state.samples.get(id) else fail cursors.bad_cursor()
   Rank { depth: scale.depth_of(state, sample), core: sample.core, spot: sample.spot, id }
 }
 

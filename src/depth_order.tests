@@ -1,4 +1,6 @@
+import ./cursors { Selection }
 import ./geometry { Centimeters, Core }
+import ./names { Name }
 import ./placement { Placement, Tie }
 import ./state { LoggedCore, MeasurementType, Sample, Scale, Signature }
 import ./values { Value }
@@ -49,6 +51,10 @@ fn state_with(cores: [DrawnCore], value: Value) -> (State, List<Window>) {
   (state, windows)
 }
 
+fn list_of(wanted: Selection) -> SampleList {
+  SampleList { source: :holes([]), scale: "s", wanted }
+}
+
 // Works out every sample's depth by hand, and sorts them all.
 fn model(cores: [DrawnCore], from: Int, to: Int) -> List<(Int, Text)> {
   var rows = List<(Int, Int, Bool, Int, Text)>()
@@ -75,7 +81,7 @@ test "the pages together have each wanted sample once, in order" (
   wanted = Selection { type: "ms", from_m: Meters.units(from), to_m: Meters.units(from + span) }
   var served = List<(Int, Text)>(), paging = Paging { limit: 1 + extra * extra }
   loop {
-    listing = page(state, scales.named(state, "s"), windows, wanted, paging)
+    listing = page(state, list_of(wanted), windows, paging)
     served.append(listing.items.map(item => (item.depth_m.units, item.id)))
     paging.cursor = listing.next else break
     expect listing.items.size == paging.limit
@@ -88,8 +94,8 @@ test "a page of long texts ends early, and the next goes on from there" {
   drawn = List.filled(600, DrawnSample { is_lower: false, offset: 0, is_other_type: false })
   (state, windows) =
     state_with([DrawnCore { top: 0, stretch: 3, samples: drawn }], :text("a".repeat(4_000)))
-  (scale, wanted) = (scales.named(state, "s"), Selection { type: "ms" })
-  first = page(state, scale, windows, wanted, Paging {})
-  second = page(state, scale, windows, wanted, Paging { cursor: first.next else "" })
+  list = list_of(Selection { type: "ms" })
+  first = page(state, list, windows, Paging {})
+  second = page(state, list, windows, Paging { cursor: first.next else "" })
   expect first.items.size == 500 and second.items.size == 100 and second.next is none
 }

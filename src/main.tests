@@ -70,6 +70,12 @@ fn set_up_party(name: Str) -> Customer {
   splice = example_splice.replace(`"main"`, `"ccsf","description":"ccsf"`)
   expect scientist.post("/splices", renamed(splice, name)).status() == 201
   expect scientist.get("/splices/{name}/measurements?type={name}").status() == 200
+  _ = record_at(scientist, name, name, 1, [(1, 60), (1, 70)])
+  for list in ["/measurements?type={name}", "/splices/{name}/measurements?type={name}"] {
+    next = scientist.get("{list}&limit=1").text_at("next")
+    expect scientist.get("{list}&cursor={next}").status() == 200
+  }
+
   expect scientist.post("/scales", renamed(revised_scale, name)).status() == 201
   expect scientist.post("/splices", renamed(revised_splice, name)).status() == 201
   log_core(scientist, name, 3, 6)

@@ -3,7 +3,8 @@ import server/http { Request }
 import server/verbs { Verbs }
 import ./access { Reader }
 import ./core_log
-import ./depth_order { Selection, Window }
+import ./cursors { SampleList, Selection, Source }
+import ./depth_order { Window }
 import ./names { Name }
 import ./paging { Listing, Paging }
 import ./queries { Takes }
@@ -47,5 +48,6 @@ fn page(
     Window { id, top: placed.top(), bottom: placed.bottom() }
   })
 
-  depth_order.page(state, scale, windows, wanted, paging)
+  listed = SampleList { source: Source.of_holes(holes), scale: scale_name, wanted }
+  depth_order.page(state, listed, windows, paging)
 }

@@ -46,11 +46,12 @@ test "a misspelled name is refused, and isn't taken for having no data" with sce
   })
 }
 
-test "a withdrawn sample is left out, but still works as a cursor" with scenarios {
+test "a withdrawn sample is left out, but the cursor after it still works" with scenarios {
   with_server(() => {
     ann = sampled_holes()
-    next = ann.get("/measurements?type=ms&hole=B&limit=1").text_at("next")
-    body = json.object().put("samples", [next]).put("reason", "cracked").finish()
+    first = ann.get("/measurements?type=ms&hole=B&limit=1")
+    (id, next) = (first.text_at("items.0.id"), first.text_at("next"))
+    body = json.object().put("samples", [id]).put("reason", "cracked").finish()
     expect ann.post("/withdrawals", body).status() == 204
     expect places_at(ann, "/measurements?type=ms&hole=B") == "B1 4.7500"
     rest = ann.get("/measurements?type=ms&hole=B&cursor={next}")

@@ -7,7 +7,8 @@ import server/verbs { Verbs }
 import ./access { Reader }
 import ./batches
 import ./core_log
-import ./depth_order { Selection, Window }
+import ./cursors { SampleList, Selection }
+import ./depth_order { Window }
 import ./geometry { CoreId, CoreNumber, Depth, Meters }
 import ./names { Name, Remark }
 import ./paging { Listing, Paging }
@@ -187,8 +188,8 @@ fn measurements(
 ) -> Record {
   database.read(request, state => {
     saved = named(state, name, expected)
-    scale = scales.named(state, saved.scale)
-    page = depth_order.page(state, scale, windows_of(saved.splice), wanted, paging)
+    listed = SampleList { source: :splice(name), scale: saved.scale, wanted }
+    page = depth_order.page(state, listed, windows_of(saved.splice), paging)
     Record { coverage: coverage(saved), items: page.items, next: page.next }
   })
 }
