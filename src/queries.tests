@@ -1,6 +1,8 @@
 import random
 import server/scenarios { Reply, TestClient, anonymous, served_routes }
-import ./scenes { define_type, places_at, readme_example, record_at, sign_up, with_server }
+import ./scenes {
+  define_type, log_core, places_at, readme_example, record_at, sign_up, with_server,
+}
 
 fn refused_field(reply: Reply) -> Text {
   expect reply.status() == 400 and reply.text_at("error") == "bad_request"
@@ -179,5 +181,35 @@ test "every read names the first parameter that it doesn't take, to those who ma
 
       expect anonymous().get(path).status() == 401 and stranger.get(path).status() == 403
     }
+  })
+}
+
+const scale_v2 =
+  `{"name":"v2","cores":[{"hole":"A","core":1,"ties":[{"section":1,"offset_cm":0,"depth_m":1}]}]}`
+
+test "a scale's base is refused in the query, and taken in the body" with scenarios {
+  with_server(() => {
+    chief = readme_example()
+    _ = record_at(chief, "caco3", "A", 1, [(2, 100)])
+    expect refused_field(chief.post("/scales?based_on=ccsf", scale_v2)) == "based_on"
+    expect chief.get("/scales/v2").status() == 404
+
+    revision = scale_v2.replace(`"cores"`, `"based_on":"ccsf","cores"`)
+    expect chief.post("/scales", revision).status() == 201
+    expect places_at(chief, "/measurements?type=caco3&scale=v2")
+      == "A1 3.5000, B1 3.7000, B1 4.5000"
+  })
+}
+
+test "a write that has a parameter is refused, and changes nothing" with scenarios {
+  with_server(() => {
+    chief = readme_example()
+    log_core(chief, "C", 1, 0)
+    expect refused_field(chief.delete("/cores/C/1?dry_run=true")) == "dry_run"
+    expect anonymous().delete("/cores/C/1?dry_run=true").status() == 401
+    expect refused_field(chief.post("/logout?all=", "")) == "all"
+    expect chief.get("/cores/C/1").status() == 200
+    expect refused_field(chief.post("/cores?x=1&y=2", `{}`)) == "x"
+    expect chief.delete("/cores/C/1?").status() == 204
   })
 }
