@@ -13,6 +13,7 @@ import ./conversions
 import ./core_log
 import ./measurement_types
 import ./measurements
+import ./queries
 import ./refusals
 import ./samples
 import ./scales
@@ -27,6 +28,13 @@ const keys_per_day = 100_000
 const store_options = saved_state.Options {
   idempotency_key_ttl: 24h * days_to_keep_keys,
   max_idempotency_keys_per_caller: keys_per_day * (days_to_keep_keys + 1),
+}
+
+// Rule 8 in NOTES.md. No route writes to the data, or succeeds, until its query has been checked.
+claim before saved_state.Database.write inside http.run_route { queries.refuse_others returned _ }
+
+claim before http.route_answers(_, _, answer) inside http.run_route {
+  answer is :refused(_) or queries.refuse_others returned _
 }
 
 fn add_routes(edit router: http.Router<Text>) {

@@ -1,8 +1,10 @@
 import random
-import server/scenarios { Reply, TestClient, anonymous, served_routes }
+import server/scenarios { Reply, TestClient, anonymous, served_routes, stored_rows }
 import ./scenes {
-  define_type, log_core, places_at, readme_example, record_at, sign_up, with_server,
+  define_type, log_core, logged_in, member_with, places_at, readme_example, record_at, sign_up,
+  with_server,
 }
+import ./writes { every_write, Write }
 
 fn refused_field(reply: Reply) -> Text {
   expect reply.status() == 400 and reply.text_at("error") == "bad_request"
@@ -211,5 +213,77 @@ test "a write that has a parameter is refused, and changes nothing" with scenari
     expect chief.get("/cores/C/1").status() == 200
     expect refused_field(chief.post("/cores?x=1&y=2", `{}`)) == "x"
     expect chief.delete("/cores/C/1?").status() == 204
+  })
+}
+
+type Sender = guest | other_site | stranger | reader | chief
+
+// A browser that another site's page has made send a request.
+fn other_site() -> TestClient {
+  anonymous()
+    .with_header("origin", "http://other.example")
+    .with_header("sec-fetch-site", "cross-site")
+    .with_header("cookie", "a=b")
+}
+
+// The refusal that doesn't depend on a write's body, and so comes ahead of its query.
+fn refusal_of(sender: Sender, write: Write) -> Int? {
+  match sender {
+    :guest => if write.path == "/join" or write.path == "/login" { none } else { 401 }
+    :other_site => 403
+    :stranger | :reader => {
+      if write.method == "DELETE" or write.path.starts_with("/members/") { 403 } else { none }
+    }
+    :chief => none
+  }
+}
+
+// Returns a query with at least one parameter, and the name of its first.
+fn any_stray_query(edit rng: random.Rng) -> (Text, Text) {
+  var parts: List<(Text, Text?)> = [("", none), ("?", none)]
+  for _ in 0..=rng.below(3) {
+    name = any_name(edit rng)
+    name_in_body = pick(edit rng, ["name", "password", "based_on", "core"])
+    chosen = pick(edit rng, [name, name_in_body])
+    parts.push((any_spelling(edit rng, chosen) + pick(edit rng, ["", "=", "=1"]), chosen))
+  }
+
+  rng.shuffle(edit parts)
+  (parts.map(part => part.0).join("&"), parts.filter_map(part => part.1)[0])
+}
+
+test "every write names its first parameter, whatever its body, and changes nothing" (seed: u64)
+    with scenarios {
+  set_time_limit(120s)
+  with_server(() => {
+    all = every_write()
+    (stranger, reader, chief) = (sign_up("sam"), member_with("rae", ["reader"]), logged_in("chief"))
+    saved = stored_rows()
+    var rng = random.new(seed)
+    for sender in Sender.all {
+      client = match sender {
+        :guest => anonymous()
+        :other_site => other_site()
+        :stranger => stranger
+        :reader => reader
+        :chief => chief
+      }
+
+      for write in all {
+        (query, first) = any_stray_query(edit rng)
+        body = pick(edit rng, [write.body, write.body, "", `{`, `{}`, " ".repeat(70_000)])
+        reply = Write { ..write, path: "{write.path}?{query}", body }.send(client)
+        match refusal_of(sender, write) {
+          some(status) => expect reply.status() == status
+          none => expect refused_field(reply) == first
+        }
+      }
+    }
+
+    expect stored_rows() == saved
+    for write in all {
+      path = write.path + pick(edit rng, ["?", "?&", "??"])
+      expect Write { ..write, path }.send(logged_in("chief")).status() < 300
+    }
   })
 }
