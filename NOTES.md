@@ -16,7 +16,7 @@
 5. I can have any sample on any scale, and reading page by page gives me each one once, in order of depth. If I change the list on the way, I'm refused.
 6. Once a sample, a scale or a splice refers to a core, the core stays for good, and each point in it keeps its depth on every scale. So a depth that I quoted for a sample, for a tied or matched core, or from a splice is still the same tomorrow. A correction may add points below its bottom. A core that nothing refers to keeps its depths until it's corrected, or removed and logged again.
 7. Only lab leads define measurement types, only technicians record values or correct a core, and only correlators define or revise scales and continuous records. Someone with no role sees nothing.
-8. If a read succeeds, no parameter of my query was ignored. The one exception is an unknown cursor, on a list of anything but samples.
+8. If a read or a write succeeds, no parameter of my query was ignored. The one exception is an unknown cursor, on a list of anything but samples.
 9. Once I've changed my password, neither the old one nor any earlier token gets anyone in. Nobody else can change it for me.
 10. A revised scale gives exactly the depths that it would if I'd sent all of its ties myself.
 11. A carried piece begins and ends at the same sections and offsets as in its base, however often it's carried.
@@ -41,7 +41,7 @@
 - If more than two pieces share the top of the shallowest overlap, the message names the two that begin highest, and of those that begin together, the first that were sent.
 - Reading an unused core doesn't keep it in place. Its depths from `/cores` or `/conversions` are provisional (rule 6), and replies don't say which cores those are.
 - A core is in use even if all of its samples are withdrawn. A scale can move it and a correction can extend it, but its drilled top and its number stay.
-- A correction gets `in_use` only after the checks for 400, 403 and 404. A path that couldn't name any core, such as `/cores/A/0/sections`, gets 404 whatever the member's roles.
+- A correction gets `in_use` only after the checks for 400, 403 and 404. A path that couldn't name any core, such as `/cores/A/0/sections`, gets 404 whatever the member's roles, if it has no query.
 - A correction doesn't extend a splice. A piece that ended at the core's old bottom still ends there, and any gap below it is still reported.
 - A core that's corrected back to its first lengths still shows `corrected`. Earlier lengths aren't kept.
 - A mistaken sample is withdrawn with a reason, and recorded again.
@@ -58,9 +58,10 @@
 - A page of samples ends early once it has 2 MB of text values, and a page of any other list may if its items are large. Only a null `next` means the end.
 - Naming every hole gives another list than naming none, so neither takes the other's cursor. An unknown splice, type, scale or hole gets 404 ahead of `bad_cursor`.
 - A list of anything but samples starts again from its first page if it doesn't know the cursor.
-- A query is refused with 401 or 403 first, then for a parameter that the route doesn't take, and only then for one that's missing or has a bad value, such as another scale on a splice.
+- A read is refused with 401 or 403 first, then for a parameter that the route doesn't take, and only then for one that's missing or has a bad value, such as another scale on a splice.
+- A write's parameter is refused ahead of anything in its path, its body or its key, even a body that's too large. It's also refused ahead of the 403 for a missing role, except on `DELETE /cores/:hole/:core` and `PUT /members/:name/roles`. A 401, or a 403 for another site's request, always comes first.
 - A part of a query that's empty or only `?` is no parameter. Any other `?` after the first is part of a name or a value, so `??scale=ccsf` is refused for `?scale`. A parameter with no name is refused with no `field`.
-- An empty `from_m`, `to_m` or `cursor` is the same as none. A write ignores its query.
+- An empty `from_m`, `to_m` or `cursor` is the same as none.
 - A key is its member's own, and a refused write doesn't use it up. A repeat doesn't make it last longer. One that was saved when keys lasted a day still lapses after a day.
 - Keys are limited by the year, and not by the day. A member who holds 36,600,000 gets 429 for a new one.
 - A repeat gets 409 `already_done` in place of the first reply if the member has lost all their roles since, or if that reply was too large to keep: over 1 MB, or over 2,000 bytes once memory is half full.

@@ -59,7 +59,7 @@ It listens on `HOST` and `PORT` (127.0.0.1:8080), and saves its data in the fold
 - A type, a scale or a splice may have a `description`. None of them can be changed, so a revision takes a new name.
 - A list has `items`, and a `next` to pass as `cursor`. Its `limit` is 1,000, or up to 10,000.
 - A list of samples takes only a `next` from the same list: the same route, splice, type, scale, holes, `from_m` and `to_m`, however they're written. Any other cursor gets 400 `bad_cursor`. `limit` may change between pages, and a cursor outlasts a restart and any withdrawal.
-- Every GET but `/healthz` refuses a query parameter that it doesn't take, with 400 and the first such name in `field`. Names are compared exactly, after percent-decoding.
+- Every route but `/healthz` refuses a query parameter that it doesn't take, with 400 and the first such name in `field`. A write takes none. Names are compared exactly, after percent-decoding.
 - A refusal has an `error` code and a `message`, and often the `field` at fault.
 - A write that's repeated with the same `idempotency-key` header is only done once, for 365 days from the key's first use, through restarts and new tokens. After that the key is new, and the write is done again. Until then, a different request with that key gets 409 `key_reused`. A member may use 100,000 keys a day. `/join`, `/login`, `/logout` and `/password` take no notice of a key.
 - Lengths are exact to 0.1 mm, and a finer one is refused. A measured number is kept as it was written.
@@ -112,6 +112,8 @@ A *point* is a section and an offset. A core is *in use* once a sample, a scale 
 - A carried piece keeps its core and shows the same points for its ends, and each end's depth changes by exactly as much as its point's. Its samples go by depth, so one that's at or right beside an end can still move into or out of it.
 - Carrying an end by way of another scale is the same as carrying it directly, and carrying it back gives its first depth.
 
+**Queries.** No route but `/healthz` succeeds, and no write to the data or to roles begins, until its query has passed the check for stray parameters. Which parameters that refuses is only tested.
+
 These are only tested:
 - Finding, ordering and paging the samples of holes and splices, and the depths and gaps in replies, including conversions between any two scales. src/histories.tests compares the real server with a plain model over random histories, with withdrawals, corrections, power failures and writes between pages.
 - That a list of samples takes its own cursors and no others. src/cursors.tests sends a drawn list's cursor to every list in a grid of queries.
@@ -122,7 +124,7 @@ These are only tested:
 - That samples at one spot come in the order recorded. That rests on the store's ids, and is tested across a restart and a clock that goes back.
 - That a value fits its type.
 - That a repeated write is done once for 365 days. src/repeats.tests tries every route that takes a key. That a member may hold a year's keys is only tried up to 100,001 of them.
-- That no read ignores a parameter. src/queries.tests tries every GET route that the server has.
+- That no read or write ignores a parameter, and which refusal comes first. src/queries.tests tries every route that the server has.
 - Looking up a member's roles, and that someone with none can't read, or tell from a refusal what has been saved.
 - That a change of password shuts out the old one and every earlier token, including across a restart, under crashes, and when a thief logs in or changes it at the same moment.
 - That accepted writes survive crashes and power failures, that refused ones change nothing, and that writes at the same moment don't mix.

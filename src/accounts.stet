@@ -3,10 +3,10 @@ import error
 import json { Json }
 import unicode
 import server/account { Password }
-import server/http { Anyone, NoLimit, Request, Response, SignedIn, Staff }
+import server/http { Anyone, NoLimit, Request, Response, Staff }
 import server/members
 import server/verbs { Verbs }
-import ./access
+import ./access { Writer }
 import ./paging { Listing, Paging }
 import ./queries { Takes }
 import ./state { database, Role }
@@ -25,25 +25,25 @@ pub fn add_routes(edit router: http.Router<Text>) {
 }
 
 // server/members limits the rate of these two itself.
-fn join(_: Anyone<NoLimit>, request: Request) -> Response {
+fn join(_: Writer<Anyone<NoLimit>>, request: Request) -> Response {
   members.sign_up_by_name(request, database)
 }
 
-fn log_in(_: Anyone<NoLimit>, request: Request) -> Response {
+fn log_in(_: Writer<Anyone<NoLimit>>, request: Request) -> Response {
   members.log_in_by_name(request, database)
 }
 
-fn log_out(caller: SignedIn<Text>, request: Request) -> Response {
-  members.log_out(request, caller, database)
+fn log_out(writer: Writer, request: Request) -> Response {
+  members.log_out(request, writer.caller, database)
 }
 
 // These are Text, since a Password can't be compared.
 data PasswordChange is Json { old_password: Text, new_password: Text }
 
 // The library ends all of the caller's sessions, and adds a new one's `token` to the reply.
-fn replace_password(caller: SignedIn<Text>, request: Request, change: PasswordChange) -> Response {
+fn replace_password(writer: Writer, request: Request, change: PasswordChange) -> Response {
   (current, wanted) = (Password(change.old_password), Password(change.new_password))
-  members.new_password(request, caller, current, wanted, database, (_, member) => {
+  members.new_password(request, writer.caller, current, wanted, database, (_, member) => {
     change.check(member.name)
     http.json(200, `{}`)
   })
@@ -80,9 +80,9 @@ fn list(_: Staff<Text>, _: Takes<Paging>, paging: Paging) -> Listing<MemberView>
 data Roles is Json { roles: List<Role> }
 
 // Replaces all of a member's roles, so an empty list takes their access away.
-fn set_roles(caller: Staff<Text>, request: Request, name: Str, wanted: Roles) -> Response {
+fn set_roles(writer: Writer<Staff<Text>>, request: Request, name: Str, wanted: Roles) -> Response {
   roles = Role.all.filter(role => wanted.roles.has(role))
-  database.write(request, caller, (state, tx) => {
+  database.write(request, writer.caller, (state, tx) => {
     access.require_admin(tx)
 
     // `by_name` would leave out anyone whose name is an email address, since none is confirmed

@@ -1,9 +1,9 @@
 // The routes by which technicians log each core as it comes aboard, and put their slips right.
 import error
 import json { Json }
-import server/http { Created, Reply, Request, Response, SignedIn }
+import server/http { Created, Reply, Request, Response }
 import server/verbs { Verbs }
-import ./access { Reader }
+import ./access { Reader, Remover, Writer }
 import ./geometry {
   Core, CoreId, CoreNumber, DrilledDepth, max_core_number, Meters, SectionLengths, Spot,
 }
@@ -77,10 +77,10 @@ fn view(state: State, scale: KnownScale, id: CoreId, stored: LoggedCore) -> Core
 }
 
 // A core may overlap its neighbors, since it expands once it's out of the hole.
-fn add(caller: SignedIn<Text>, request: Request, new: NewCore) -> Response {
+fn add(writer: Writer, request: Request, new: NewCore) -> Response {
   id = CoreId { hole: new.hole, core: new.core }
   core = Core { top: new.top_m, sections: new.section_lengths_cm }
-  database.write(request, caller, (state, tx) => {
+  database.write(request, writer.caller, (state, tx) => {
     stored = LoggedCore { core, logged: access.sign_as(state, tx, :technician) }
     if state.cores.has(id) {
       fail error.conflict("that core is already logged", code: "taken")
@@ -94,14 +94,14 @@ fn add(caller: SignedIn<Text>, request: Request, new: NewCore) -> Response {
 data Correction is Json { section_lengths_cm: SectionLengths }
 
 fn correct(
-  caller: SignedIn<Text>,
+  writer: Writer,
   request: Request,
   hole: Name,
   core: CoreNumber,
   correction: Correction,
 ) -> Response {
   id = CoreId { hole, core }
-  database.write(request, caller, (state, tx) => {
+  database.write(request, writer.caller, (state, tx) => {
     signed = access.sign_as(state, tx, :technician)
     set_sections(edit state, id, correction.section_lengths_cm, signed)
     Reply.respond(view(state, scales.named(state, drilled_scale), id, logged(state, id)))
@@ -137,9 +137,9 @@ fn set_sections(edit state: State, id: CoreId, sections: SectionLengths, signed:
 }
 
 // This is how a core with the wrong hole, number or top is put right, so long as it's unused.
-fn remove(caller: SignedIn<Text>, request: Request, hole: Name, core: CoreNumber) -> Response {
+fn remove(remover: Remover, request: Request, hole: Name, core: CoreNumber) -> Response {
   id = CoreId { hole, core }
-  database.write(request, caller, (state, tx) => {
+  database.write(request, remover.caller, (state, tx) => {
     _ = access.sign_as(state, tx, :technician)
     _ = logged(state, id)
     if state.uses_core(id) {

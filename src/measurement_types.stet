@@ -1,9 +1,9 @@
 // The routes by which lab leads say what can be measured.
 import error
 import json { Json }
-import server/http { Created, Reply, Request, Response, SignedIn }
+import server/http { Created, Reply, Request, Response }
 import server/verbs { Verbs }
-import ./access { Reader }
+import ./access { Reader, Writer }
 import ./names { Name, Remark }
 import ./paging { Listing, Paging }
 import ./queries { Takes }
@@ -27,8 +27,8 @@ fn view(name: Str, stored: MeasurementType) -> TypeView {
   TypeView { name, description: stored.description, values: stored.values, defined: stored.defined }
 }
 
-fn define(caller: SignedIn<Text>, request: Request, new: NewType) -> Response {
-  database.write(request, caller, (state, tx) => {
+fn define(writer: Writer, request: Request, new: NewType) -> Response {
+  database.write(request, writer.caller, (state, tx) => {
     defined = access.sign_as(state, tx, :lab_lead)
     if state.types.has(new.name) { fail error.conflict("that name is in use", code: "taken") }
     stored = MeasurementType { description: new.description, values: new.values, defined }

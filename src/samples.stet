@@ -1,9 +1,9 @@
 // The routes by which technicians record values, and withdraw those that were mistaken.
 import error
 import json { Json }
-import server/http { Created, Reply, Request, Response, SignedIn }
+import server/http { Created, Reply, Request, Response }
 import server/verbs { Verbs }
-import ./access { Reader }
+import ./access { Reader, Writer }
 import ./batches { Batch }
 import ./core_log
 import ./geometry { Centimeters, CoreId, CoreNumber, Meters, Offset, SectionNumber, Spot }
@@ -27,9 +27,9 @@ data NewSamples is Json { type: Name, hole: Name, core: CoreNumber, samples: Bat
 data Recorded is Json { ids: List<Text> }
 
 // Saves all of an instrument's run, or none of it. Two samples may share a spot, as repeats do.
-fn record(caller: SignedIn<Text>, request: Request, new: NewSamples) -> Response {
+fn record(writer: Writer, request: Request, new: NewSamples) -> Response {
   core_id = CoreId { hole: new.hole, core: new.core }
-  database.write(request, caller, (state, tx) => {
+  database.write(request, writer.caller, (state, tx) => {
     recorded = access.sign_as(state, tx, :technician)
     accepted = measurement_types.named(state, new.type).values
     core = core_log.named(state, core_id)
@@ -58,8 +58,8 @@ fn record(caller: SignedIn<Text>, request: Request, new: NewSamples) -> Response
 data NewWithdrawal is Json { samples: Batch<Text>, reason: Remark }
 
 // A sample that's already withdrawn keeps its first reason.
-fn withdraw(caller: SignedIn<Text>, request: Request, new: NewWithdrawal) -> Response {
-  database.write(request, caller, (state, tx) => {
+fn withdraw(writer: Writer, request: Request, new: NewWithdrawal) -> Response {
+  database.write(request, writer.caller, (state, tx) => {
     withdrawal = Withdrawal { reason: new.reason, signed: access.sign_as(state, tx, :technician) }
     for i, id in new.samples {
       exists = state.samples.update(id, sample => {

@@ -1,9 +1,9 @@
 // The routes by which correlators define depth scales, and where a core is on one.
 import error
 import json { Json }
-import server/http { Created, Reply, Request, Response, SignedIn }
+import server/http { Created, Reply, Request, Response }
 import server/verbs { Verbs }
-import ./access { Reader }
+import ./access { Reader, Writer }
 import ./batches
 import ./core_log
 import ./correlation { CoreTies }
@@ -70,10 +70,10 @@ fn summary(name: Str, scale: Scale) -> ScaleSummary {
   ScaleSummary { name, description, based_on, defined }
 }
 
-fn define(caller: SignedIn<Text>, request: Request, new: NewScale) -> Response {
+fn define(writer: Writer, request: Request, new: NewScale) -> Response {
   // With no base, this is a fault in the body alone, and those are reported first.
   if new.based_on is none { batches.check_size("cores", new.cores.size) }
-  database.write(request, caller, (state, tx) => {
+  database.write(request, writer.caller, (state, tx) => {
     defined = access.sign_as(state, tx, :correlator)
     if state.has_scale(new.name) { fail error.conflict("that name is in use", code: "taken") }
     Created(summary(new.name, save(edit state, new, defined))).respond()

@@ -2,9 +2,9 @@
 import error
 import format
 import json { Json }
-import server/http { Created, Reply, Request, Response, SignedIn }
+import server/http { Created, Reply, Request, Response }
 import server/verbs { Verbs }
-import ./access { Reader }
+import ./access { Reader, Writer }
 import ./batches
 import ./core_log
 import ./cursors { SampleList, Selection }
@@ -91,10 +91,10 @@ fn summary(name: Str, saved: SavedSplice) -> SpliceSummary {
   }
 }
 
-fn define(caller: SignedIn<Text>, request: Request, new: NewSplice) -> Response {
+fn define(writer: Writer, request: Request, new: NewSplice) -> Response {
   // With no base, this is a fault in the body alone, and those are reported first.
   if new.based_on is none { batches.check_size("pieces", new.pieces.size) }
-  database.write(request, caller, (state, tx) => {
+  database.write(request, writer.caller, (state, tx) => {
     defined = access.sign_as(state, tx, :correlator)
     if state.splices.has(new.name) { fail error.conflict("that name is in use", code: "taken") }
     all = new.all_pieces(state)
