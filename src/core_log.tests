@@ -2,10 +2,9 @@ import json
 import tasks
 import server/scenarios { TestClient, day, power_loss, start, wait }
 import ./geometry { Centimeters }
-import ./main
 import ./scenes {
   composite_scale, correct_core, drill_two_holes, fault, log_core, logged_in, member_with,
-  places_at, readme_example, record_at, with_server,
+  places_at, readme_example, record_at, with_saved_data, with_server,
 }
 
 test "a technician logs a core once, and it may overlap the next" with scenarios {
@@ -259,14 +258,7 @@ test "the cores of README's example are corrected, and stay so after a power fai
 const old_data = embed "../test/before_corrections/"
 
 test "a core that was saved before there were corrections can be corrected" with scenarios {
-  paths = old_data.map(((name, _)) => "data/{name}")
-  files = List.filled_by(paths.size, i => (paths[i][..], old_data[i].1[..]))
-
-  // A scene fakes the hashing of passwords, so the chief's saved one doesn't work.
-  new_admin = ["ADMIN_NAME=ann", "ADMIN_PASSWORD=ann password"]
-  scenarios.run(main.main, settings: new_admin, files: files, () => {
-    ann = logged_in("ann")
-    expect ann.put("/members/ann/roles", `{"roles":["technician"]}`).status() == 200
+  with_saved_data(old_data, "ann", ann => {
     expect not ann.get("/cores").contains("corrected")
     add_core_catcher(ann, "ann")
   })

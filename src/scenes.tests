@@ -8,6 +8,19 @@ pub fn with_server(scene: fn()) {
   scenarios.run(main.main, settings: ["ADMIN_NAME=chief", "ADMIN_PASSWORD=chief password"], scene)
 }
 
+// Starts the server on files that an earlier build saved. A scene fakes the hashing of passwords,
+// so the saved ones don't work, and it's given a new admin, who is a technician too.
+pub fn with_saved_data(saved: [(Str, [u8])], admin: Str, scene: fn(TestClient)) {
+  paths = saved.map(((name, _)) => "data/{name}")
+  files = List.filled_by(paths.size, i => (paths[i][..], saved[i].1))
+  (name, password) = ("ADMIN_NAME={admin}", "ADMIN_PASSWORD={admin} password")
+  scenarios.run(main.main, settings: [name, password], files: files, () => {
+    client = logged_in(admin)
+    expect client.put("/members/{admin}/roles", `{"roles":["technician"]}`).status() == 200
+    scene(client)
+  })
+}
+
 pub fn sign_up(name: Str) -> TestClient {
   as_user(name).with_login(anonymous().post("/join", "name={name}&password={name}+password", :form))
 }
@@ -162,7 +175,10 @@ pub fn readme_example() -> TestClient {
   define_type(chief, "caco3")
   log_core(chief, "A", 1, 0)
   log_core(chief, "B", 1, 2)
-  _ = record_at(chief, "caco3", "B", 1, [(1, 20), (1, 100)])
+  samples = `
+    {"type":"caco3","hole":"B","core":1,"samples":[
+      {"section":1,"offset_cm":20,"value":41.50},{"section":1,"offset_cm":100,"value":63.2}]}
+    `
   scale = `
     {"name":"ccsf","cores":[{"hole":"B","core":1,"ties":[
       {"section":1,"offset_cm":0,"matches":{"hole":"A","core":1,"section":2,"offset_cm":100}},
@@ -172,6 +188,7 @@ pub fn readme_example() -> TestClient {
     {"name":"main","scale":"ccsf","pieces":[
       {"hole":"A","core":1,"top_m":0,"bottom_m":3},{"hole":"B","core":1,"top_m":3.5,"bottom_m":6.5}]}
     `
+  expect chief.post("/samples", samples).status() == 201
   expect chief.post("/scales", scale).status() == 201
   expect chief.post("/splices", splice).status() == 201
   chief
