@@ -1,4 +1,5 @@
 // Tests that a list of samples takes its own cursors, and no others.
+import json
 import random
 import server/scenarios { Reply, TestClient, power_loss, start }
 import ./geometry { Centimeters, Meters }
@@ -32,6 +33,7 @@ test "a cursor is refused by any list but its own, where it outlasts a restart" 
       "/measurements?type=ms&scale=ccsf",
       "{list}&hole=B",
       "{list}&to_m=3",
+      "{list}&withdrawn=true",
       "/splices/main/measurements?type=caco3&scale=ccsf",
     ]
     for other in others { expect is_bad_cursor(chief.get("{other}&cursor={next}")) }
@@ -44,7 +46,7 @@ test "a cursor works however its list is asked for" with scenarios {
     chief = three_samples()
     first = chief.get("/measurements?type=caco3&hole=A&hole=B&from_m=1&limit=1")
     expect depths_in(first) == [2.2]
-    same = "/measurements?from_m=1.00&hole=B&hole=A&hole=B&scale=drilled&type=caco3"
+    same = "/measurements?from_m=1.00&hole=B&hole=A&hole=B&scale=drilled&withdrawn=false&type=caco3"
     expect depths_in(chief.get("{same}&cursor={first.text_at("next")}")) == [2.5, 3]
 
     spliced = "/splices/main/measurements?type=caco3"
@@ -55,7 +57,15 @@ test "a cursor works however its list is asked for" with scenarios {
 }
 
 // Two of these are equal only if they mean the same list.
-data Asked { splice: Text?, holes: List<Text>, scale: Text, type: Text, from: Int?, to: Int? }
+data Asked {
+  splice: Text?,
+  holes: List<Text>,
+  scale: Text,
+  type: Text,
+  from: Int?,
+  to: Int?,
+  is_withdrawn: Bool = false,
+}
 
 // Some have the same samples as others, such as the two splices, and are still other lists.
 fn every_list() -> List<Asked> {
@@ -79,6 +89,7 @@ fn every_list() -> List<Asked> {
   }
 
   all
+    + all.filter(asked => asked.splice is none).map(asked => Asked { ..asked, is_withdrawn: true })
 }
 
 // Writes the query in any of the ways that mean the same, with any limit.
@@ -86,6 +97,10 @@ fn Asked.any_path(self, edit rng: random.Rng, cursor: Str) -> Text {
   var parts: List<Text> = ["type={@type}", "cursor={cursor}", "limit={1 + rng.below(3)}"]
   is_usual_scale = @splice is not none or @scale == "drilled"
   if not is_usual_scale or rng.below(2) == 0 { parts.push("scale={@scale}") }
+  if @is_withdrawn or (@splice is none and rng.below(2) == 0) {
+    parts.push("withdrawn={@is_withdrawn}")
+  }
+
   for hole in @holes { parts.append(List.filled(1 + rng.below(2), "hole={hole}")) }
   for (name, end) in [("from_m", @from), ("to_m", @to)] {
     match (end, rng.below(2) == 0) {
@@ -107,7 +122,9 @@ fn fill_lists() -> TestClient {
   for type_name in ["caco3", "ms"] {
     for hole in ["A", "B"] {
       for (section, offset) in [(1, 0), (2, 150)] {
-        _ = record_at(chief, type_name, hole, 1, List.filled(4, (section, Centimeters(offset))))
+        ids = record_at(chief, type_name, hole, 1, List.filled(8, (section, Centimeters(offset))))
+        withdrawal = json.object().put("samples", ids[..4]).put("reason", "wet").finish()
+        expect chief.post("/withdrawals", withdrawal).status() == 204
       }
     }
   }

@@ -90,14 +90,16 @@ fn History.record(edit self) {
   }
 }
 
-// It's often the sample that someone's cursor names.
+// One of them is often the sample that someone's cursor names.
 fn History.withdraw(edit self) {
   if @model.samples.is_empty() { return }
   cursors = @pagers.filter_map(pager => pager.last.map(rank => rank.4))
-  i = pick(edit @rng, cursors + [@rng.below(@model.samples.size)])
-  body = json.object().put("samples", [@model.samples[i].id]).put("reason", "cracked").finish()
-  expect @ann.post("/withdrawals", body).status() == 204
-  @model.samples[i].is_withdrawn = true
+  var chosen = List.filled_by(@between(0, 5), _ => @rng.below(@model.samples.size))
+  chosen.push(pick(edit @rng, cursors + [@rng.below(@model.samples.size)]))
+  body =
+    json.object().put("samples", chosen.map(i => @model.samples[i].id)).put("reason", "cracked")
+  expect @ann.post("/withdrawals", body.finish()).status() == 204
+  for i in chosen { @model.samples[i].is_withdrawn = true }
 }
 
 // Says a tie again, as it was or in other words: from the other side of a break between sections,
@@ -451,11 +453,13 @@ fn History.any_query(edit self) -> Query {
     source: :holes(List.filled_by(@between(0, 2), _ => @any_core().0)),
     from: if @rng.below(3) == 0 { some(@between(-2, 10)) } else { none },
     to: if @rng.below(3) == 0 { some(@between(10, 20)) } else { none },
+    is_withdrawn: @rng.below(3) == 0,
   }
 
   if not @model.splices.is_empty() and @rng.below(3) > 0 {
     name = pick(edit @rng, @model.splices.keys())
     query.source = :splice(name)
+    query.is_withdrawn = false
     query.scale = @model.splices[name].scale
   }
 
@@ -470,6 +474,7 @@ fn path_of(query: Query) -> Text {
 
   if query.from is some(from) { path.add("from_m={Meters.units(from)}&") }
   if query.to is some(to) { path.add("to_m={Meters.units(to)}&") }
+  if query.is_withdrawn { path.add("withdrawn=true&") }
   path + "type={query.type}"
 }
 
@@ -503,6 +508,20 @@ fn History.turn_pages(edit self) {
   @pagers = @pagers.filter_map(pager => @compare_page(pager, limit))
 }
 
+// This only asks the model for the ids that were accepted.
+fn History.check_none_is_lost(self, scale: Str) {
+  var listed = List<Text>()
+  for type_name in ["ms", "ms2"] {
+    for withdrawn in [false, true] {
+      reply = @ann.get("/measurements?type={type_name}&scale={scale}&withdrawn={withdrawn}")
+      expect reply.status() == 200
+      listed.append(json.decode<Page>(reply.body).items.map(item => item.id))
+    }
+  }
+
+  expect listed.sorted() == @model.samples.map(sample => sample.id).sorted()
+}
+
 fn History.write(edit self) {
   match @rng.below(40) {
     0..=2 => @log_core()
@@ -523,13 +542,14 @@ test "the server agrees with a plain model, whatever is written" (seed: u64) wit
     ann = member_with("ann", ["lab_lead", "technician", "correlator"])
     for name in ["ms", "ms2"] { define_type(ann, name) }
     var history = History { ann, rng: random.new(seed) }
-    for _ in 0..80 {
+    for step in 1..=80 {
       while history.model.cores.size < 3 { history.log_core() }
       history.write()
       history.turn_pages()
       history.compare_sample()
       history.compare_conversion()
       history.compare_cores(history.any_scale())
+      if step % 10 == 0 { history.check_none_is_lost(history.any_scale()) }
     }
   })
 }

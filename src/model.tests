@@ -196,7 +196,7 @@ pub fn Splice.gaps(self) -> List<(Int, Int)> {
 // No holes means all of them.
 pub type Source = holes(List<Text>) | splice(Text)
 
-pub data Query { type: Text, scale: Text, source: Source, from: Int?, to: Int? }
+pub data Query { type: Text, scale: Text, source: Source, from: Int?, to: Int?, is_withdrawn: Bool }
 
 // A sample's depth, core, section, offset, and index in `samples`.
 pub type Rank = (Int, CoreKey, Int, Int, Int)
@@ -212,7 +212,8 @@ pub fn Model.answer(self, query: Query) -> List<Rank> {
     }
 
     is_in_range = (query.from else depth) <= depth <= (query.to else depth)
-    if is_in_source and is_in_range and sample.type == query.type and not sample.is_withdrawn {
+    is_wanted = sample.type == query.type and sample.is_withdrawn == query.is_withdrawn
+    if is_in_source and is_in_range and is_wanted {
       ranks.push((depth, at.core, at.section, at.offset, i))
     }
   }

@@ -70,7 +70,11 @@ fn read_of(pattern: Str, sample_id: Str) -> Read {
     "/cores" => Read { path: pattern, takes: paging + ["scale"] }
     "/cores/:hole/:core" => Read { path: "/cores/B/1", takes: ["scale"] }
     "/samples/:id" => Read { path: "/samples/{sample_id}", takes: ["scale"] }
-    "/measurements" => Read { path: pattern, needs: ["type=caco3"], takes: search + ["hole"] }
+    "/measurements" => Read {
+      path: pattern,
+      needs: ["type=caco3"],
+      takes: search + ["hole", "withdrawn"],
+    }
     "/splices/:name/measurements" => Read {
       path: "/splices/main/measurements",
       needs: ["type=caco3"],
@@ -112,6 +116,7 @@ fn parameters(cursor: Str) -> List<(Text, Text)> {
     ("depth_m", "3"),
     ("from", "deep"),
     ("to", "deep"),
+    ("withdrawn", "true"),
     ("limit", "1"),
     ("cursor", cursor),
   ]
