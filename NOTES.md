@@ -23,6 +23,7 @@
 12. A revision changes nothing about its base, and obeys every rule for scales and splices.
 13. A corrected core keeps its hole, its number, its drilled top and `logged`. A correction that's accepted survives a restart, and one that's refused changes nothing.
 14. A write to the data or to roles that I repeat with its key within 365 days is done once.
+15. Every accepted sample is listed either as standing or as withdrawn, and never as both.
 
 ## Other rules
 - Reading needs a role, since shipboard data is usually held back from the public. Everyone who has a role sees everything.
@@ -54,14 +55,14 @@
 - A depth on a scale may be negative, as when the first core is shifted up.
 - Samples at the same depth are listed by hole, core, section and offset, and then in the order that they were recorded.
 - Several samples of one type may share a section and offset.
-- A sample that's recorded while someone is paging is on a later page only if it comes after their cursor.
-- A page of samples ends early once it has 2 MB of text values, and a page of any other list may if its items are large. Only a null `next` means the end.
+- A sample that joins a list while someone is paging, by being recorded or withdrawn, is on a later page only if it comes after their cursor.
+- A page of samples ends early once it has 2 MB of text values and reasons for withdrawal, and a page of any other list may if its items are large. Only a null `next` means the end.
 - Naming every hole gives another list than naming none, so neither takes the other's cursor. An unknown splice, type, scale or hole gets 404 ahead of `bad_cursor`.
 - A list of anything but samples starts again from its first page if it doesn't know the cursor.
 - A read is refused with 401 or 403 first, then for a parameter that the route doesn't take, and only then for one that's missing or has a bad value, such as another scale on a splice.
 - A write's parameter is refused ahead of anything in its path, its body or its key, even a body that's too large. It's also refused ahead of the 403 for a missing role, except on `DELETE /cores/:hole/:core` and `PUT /members/:name/roles`. A 401, or a 403 for another site's request, always comes first.
 - A part of a query that's empty or only `?` is no parameter. Any other `?` after the first is part of a name or a value, so `??scale=ccsf` is refused for `?scale`. A parameter with no name is refused with no `field`.
-- An empty `from_m`, `to_m` or `cursor` is the same as none.
+- An empty `from_m`, `to_m` or `cursor` is the same as none, but an empty `withdrawn` gets 400.
 - A key is its member's own, and a refused write doesn't use it up. A repeat doesn't make it last longer. One that was saved when keys lasted a day still lapses after a day.
 - Keys are limited by the year, and not by the day. A member who holds 36,600,000 gets 429 for a new one.
 - A repeat gets 409 `already_done` in place of the first reply if the member has lost all their roles since, or if that reply was too large to keep: over 1 MB, or over 2,000 bytes once memory is half full.

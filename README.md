@@ -47,18 +47,18 @@ It listens on `HOST` and `PORT` (127.0.0.1:8080), and saves its data in the fold
 | `PUT /cores/:hole/:core/sections` | technician | Corrects a core's `section_lengths_cm`, as described below |
 | `DELETE /cores/:hole/:core` | technician | Removes a core, unless a sample, a scale or a splice refers to it |
 | `POST /samples` | technician | Records a batch from one core, all or none, and returns their `ids` |
-| `POST /withdrawals` | technician | Takes `samples` (ids) and a `reason`. Those are then only served by id |
+| `POST /withdrawals` | technician | Takes `samples` (ids) and a `reason`. Those then leave every list but the one of withdrawn samples |
 | `POST /scales`, `/splices` | correlator | Defines or revises one, as described below |
 | `GET /types`, `/scales`, `/splices` | any role | Lists them. Add `/:name` for one in full |
 | `GET /cores`, `/cores/:hole/:core`, `/samples/:id` | any role | Shows them on `?scale=` |
-| `GET /measurements?type=` | any role | Lists samples by depth on `scale`, from each `hole` that's given or else all, and from `from_m` through `to_m` |
-| `GET /splices/:name/measurements?type=` | any role | The same along a splice, with all of its `gaps`. It takes `from_m` and `to_m` |
+| `GET /measurements?type=` | any role | Lists samples by depth on `scale`, from each `hole` that's given or else all, and from `from_m` through `to_m`. With `withdrawn=true` it lists only the withdrawn ones, each with its `withdrawal` |
+| `GET /splices/:name/measurements?type=` | any role | The same along a splice, with all of its `gaps`. It takes `from_m` and `to_m`, but not `hole` or `withdrawn` |
 | `GET /conversions?hole=&depth_m=&from=&to=` | any role | Returns a point for each of the hole's cores that has that depth: two in an overlap, and none in a gap |
 | `GET /healthz` | anyone | Says that the server is up |
 
 - A type, a scale or a splice may have a `description`. None of them can be changed, so a revision takes a new name.
 - A list has `items`, and a `next` to pass as `cursor`. Its `limit` is 1,000, or up to 10,000.
-- A list of samples takes only a `next` from the same list: the same route, splice, type, scale, holes, `from_m` and `to_m`, however they're written. Any other cursor gets 400 `bad_cursor`. `limit` may change between pages, and a cursor outlasts a restart and any withdrawal.
+- A list of samples takes only a `next` from the same list: the same route, splice, type, scale, holes, `from_m`, `to_m` and `withdrawn`, however they're written. Any other cursor gets 400 `bad_cursor`. `limit` may change between pages, and a cursor outlasts a restart and any withdrawal.
 - Every route but `/healthz` refuses a query parameter that it doesn't take, with 400 and the first such name in `field`. A write takes none. Names are compared exactly, after percent-decoding.
 - A refusal has an `error` code and a `message`, and often the `field` at fault.
 - A write that's repeated with the same `idempotency-key` header is only done once, for 365 days from the key's first use, through restarts and new tokens. After that the key is new, and the write is done again. Until then, a different request with that key gets 409 `key_reused`. A member may use 100,000 keys a day. `/join`, `/login`, `/logout` and `/password` take no notice of a key.
@@ -116,6 +116,7 @@ A *point* is a section and an offset. A core is *in use* once a sample, a scale 
 
 These are only tested:
 - Finding, ordering and paging the samples of holes and splices, and the depths and gaps in replies, including conversions between any two scales. src/histories.tests compares the real server with a plain model over random histories, with withdrawals, corrections, power failures and writes between pages.
+- That every accepted sample is listed either as standing or as withdrawn, and never as both. The histories check that too, and test/before_withdrawn_lists has samples that an earlier build withdrew.
 - That a list of samples takes its own cursors and no others. src/cursors.tests sends a drawn list's cursor to every list in a grid of queries.
 - That a valid sample, scale or splice is accepted and saved as it was sent, and that an unused core can be removed or given any lengths. The same histories check those.
 - That data from before there were corrections opens, and its cores can be corrected. test/before_corrections has the example above, as that build saved it.

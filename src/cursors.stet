@@ -20,7 +20,12 @@ pub fn Source.of_holes(names: [Name]) -> Source { :holes(Set.of(names).keys().so
 
 // All that decides which samples are in a list, and their order. It's what a query means, so it's
 // the same however that's written.
-pub data SampleList is Json { source: Source, scale: Text, wanted: Selection }
+pub data SampleList is Json {
+  source: Source,
+  scale: Text,
+  wanted: Selection,
+  is_withdrawn: Bool = false,
+}
 
 // A cursor is the id of the last sample sent, and a checksum of that id and the list. It catches
 // slips and needs no secret, since a reader may see every sample anyway.

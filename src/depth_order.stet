@@ -11,12 +11,12 @@ import ./state { State }
 // The part of a core to take samples from. Both depths are inclusive.
 pub data Window { id: CoreId, top: Meters, bottom: Meters }
 
-// A sample's rank in the list. Within a core, this is the order of the index `standing`, because no
+// A sample's rank in the list. Within a core, this is the order of the samples' indexes, because no
 // scale reverses a core.
 data Rank { depth: Meters, core: CoreId, spot: Spot, id: Text }
 Rank is Ordered
 
-// A page ends early once its values have this much text.
+// A page ends early once its values, and the reasons for withdrawing them, have this much text.
 const max_page_text = 2_000_000
 
 // The windows are those of the list's source.
@@ -44,7 +44,7 @@ pub fn page(
   windows.sort_by(window => window.top)
 
   // One more than fits shows whether there's another page.
-  ranks = first_ranks(state, scale, windows, wanted.type, after, paging.limit + 1)
+  ranks = first_ranks(state, scale, windows, list, after, paging.limit + 1)
   var items = List<SampleView>(), text_size = 0
   for rank in ranks {
     if items.size == paging.limit or text_size >= max_page_text {
@@ -53,6 +53,7 @@ pub fn page(
 
     sample = state.samples.get(rank.id) else panic("the index had this sample")
     if sample.value is :text(text) { text_size += text.size }
+    if sample.withdrawal is some(withdrawal) { text_size += withdrawal.reason.size }
     items.push(samples.view(rank.id, sample, rank.depth, scale.lists(state, rank.core)))
   }
 
@@ -71,7 +72,7 @@ fn first_ranks(
   state: State,
   scale: KnownScale,
   windows: [Window],
-  type_name: Str,
+  list: SampleList,
   after: Rank?,
   count: Int,
 ) -> List<Rank> {
@@ -80,8 +81,10 @@ fn first_ranks(
     if kept.size == count and kept.peek() is some(last) and last.depth < window.top { break }
     placed = scale.place(state, window.id, core_log.in_use(state, window.id))
     start = placed.first_spot_from(window.top) else continue
-    in_core = state.samples.all_by(it => it.standing).under((window.id, type_name))
-    for row in in_core.from((window.id, type_name, start)) {
+    in_core = state.samples
+      .all_by(it => if list.is_withdrawn { it.withdrawn } else { it.standing })
+      .under((window.id, list.wanted.type))
+    for row in in_core.from((window.id, list.wanted.type, start)) {
       spot = row.value().spot
       rank = Rank { depth: placed.depth_of(spot), core: window.id, spot, id: row.key() }
       if rank.depth > window.bottom { break }

@@ -2,7 +2,7 @@ import ./cursors { Selection }
 import ./geometry { Centimeters, Core }
 import ./names { Name }
 import ./placement { Placement, Tie }
-import ./state { LoggedCore, MeasurementType, Sample, Scale, Signature }
+import ./state { LoggedCore, MeasurementType, Sample, Scale, Signature, Withdrawal }
 import ./values { Value }
 
 // The cores here are a few tenths of a millimeter long, so that samples often share a depth, and
@@ -95,6 +95,21 @@ test "a page of long texts ends early, and the next goes on from there" {
   (state, windows) =
     state_with([DrawnCore { top: 0, stretch: 3, samples: drawn }], :text("a".repeat(4_000)))
   list = list_of(Selection { type: "ms" })
+  first = page(state, list, windows, Paging {})
+  second = page(state, list, windows, Paging { cursor: first.next else "" })
+  expect first.items.size == 500 and second.items.size == 100 and second.next is none
+}
+
+test "a page of withdrawn samples ends early if their reasons are long" {
+  drawn = List.filled(600, DrawnSample { is_lower: false, offset: 0, is_other_type: false })
+  (standing, windows) = state_with([DrawnCore { top: 0, stretch: 3, samples: drawn }], :text(""))
+  var state = copy standing
+  withdrawal = Withdrawal { reason: "a".repeat(4_000), signed: signed() }
+  for id in standing.samples.all().keys() {
+    expect state.samples.update(id, sample => sample.withdrawal = withdrawal)
+  }
+
+  list = SampleList { ..list_of(Selection { type: "ms" }), is_withdrawn: true }
   first = page(state, list, windows, Paging {})
   second = page(state, list, windows, Paging { cursor: first.next else "" })
   expect first.items.size == 500 and second.items.size == 100 and second.next is none

@@ -14,28 +14,27 @@ import ./state { database, State }
 
 pub fn add_routes(edit router: http.Router<Text>) { router.read("GET /measurements", list) }
 
-// With no hole, it's all of them.
-data Holes is http.Query { hole: List<Name> = [] }
+// What this list takes and a splice's doesn't. With no hole, it's all of them.
+data Filter is http.Query { hole: List<Name> = [], withdrawn: Bool = false }
 
 fn list(
   _: Reader,
-  _: Takes<(OnScale, Holes, Selection, Paging)>,
+  _: Takes<(OnScale, Filter, Selection, Paging)>,
   request: Request,
   on: OnScale,
-  holes: Holes,
+  filter: Filter,
   wanted: Selection,
   paging: Paging,
 ) -> Listing<SampleView> {
-  database.read(request, state => page(state, on.scale, holes.hole, wanted, paging))
+  source = Source.of_holes(filter.hole)
+  listed = SampleList { source, scale: on.scale, wanted, is_withdrawn: filter.withdrawn }
+  database.read(request, state => {
+    depth_order.page(state, listed, windows_of(state, on.scale, filter.hole), paging)
+  })
 }
 
-fn page(
-  state: State,
-  scale_name: Str,
-  holes: [Name],
-  wanted: Selection,
-  paging: Paging,
-) -> Listing<SampleView> {
+// A window for the whole of each core in the holes.
+fn windows_of(state: State, scale_name: Str, holes: [Name]) -> List<Window> {
   scale = scales.named(state, scale_name)
   cores = if holes.is_empty() {
     state.cores.all().to_list()
@@ -43,11 +42,8 @@ fn page(
     Set.of(holes).keys().flat_map(hole => core_log.in_hole(state, hole))
   }
 
-  windows = cores.map(((id, row)) => {
+  cores.map(((id, row)) => {
     placed = scale.place(state, id, row.core)
     Window { id, top: placed.top(), bottom: placed.bottom() }
   })
-
-  listed = SampleList { source: Source.of_holes(holes), scale: scale_name, wanted }
-  depth_order.page(state, listed, windows, paging)
 }

@@ -35,18 +35,16 @@ pub data Sample {
 
 pub data Withdrawal { reason: Remark, signed: Signature }
 
+// Both are by core, type and spot.
 pub data SampleIndexes {
-  standing: store.Index<(CoreId, Text, Spot)>,  // by core, type and spot
-  withdrawn: store.Index<CoreId>,
+  standing: store.Index<(CoreId, Text, Spot)>,
+  withdrawn: store.Index<(CoreId, Text, Spot)>,
 }
 
 pub SampleIndexes is store.Indexes<Text, Sample> {
   fn add_keys(edit self, _id: Text, sample: Sample) {
-    if sample.withdrawal is none {
-      @standing.add((sample.core, sample.type, sample.spot))
-    } else {
-      @withdrawn.add(sample.core)
-    }
+    key = (sample.core, sample.type, sample.spot)
+    if sample.withdrawal is none { @standing.add(key) } else { @withdrawn.add(key) }
   }
 }
 
@@ -151,7 +149,7 @@ pub fn State.uses_core(self, id: CoreId) -> Bool {
   claim if @refers_to(id) { result }
 
   not @samples.all_by(it => it.standing).under(id).limit(1).keys().is_empty()
-    or @samples.count_by(it => it.withdrawn, id) > 0
+    or not @samples.all_by(it => it.withdrawn).under(id).limit(1).keys().is_empty()
     or @scales.count_by(it => it.cores, id) > 0
     or @splices.count_by(it => it.cores, id) > 0
 }
