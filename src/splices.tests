@@ -1,6 +1,7 @@
 import server/scenarios { TestClient }
 import ./scenes {
-  composite_scale, drill_two_holes, example_splice, member_with, places_at, record_at, with_server,
+  composite_scale, drill_two_holes, example_splice, log_core, member_with, places_at,
+  readme_example, record_at, with_saved_data, with_server,
 }
 
 // On ccsf, A-1 is at 0 to 3 m, B-1 at 2.5 to 5.5 m, and A-2 at 5 to 10 m.
@@ -100,5 +101,43 @@ test "a refusal names the cores of the shallowest overlap, and the depths that t
     expect reply.status() == 422
     expect reply.body
       == `{"error":"overlap","message":"two of the pieces overlap (A-1 and B-1, from 2.75 m to 3 m)"}`
+  })
+}
+
+fn marks_of(reader: TestClient, splice: Str) -> List<Text> {
+  shown = reader.get("/splices/{splice}")
+  List.filled_by(shown.int_at("pieces.size"), i => shown.json_at("pieces.{i}.is_tied"))
+}
+
+test "each piece says whether the splice's scale placed its core" with scenarios {
+  with_server(() => {
+    chief = readme_example()
+    expect marks_of(chief, "main") == ["false", "true"]
+
+    scale = `
+      {"name":"v2","based_on":"ccsf","cores":[
+        {"hole":"A","core":1,"ties":[{"section":1,"offset_cm":0,"depth_m":1}]}]}
+      `
+    expect chief.post("/scales", scale).status() == 201
+    expect chief.post("/splices", `{"name":"carried","based_on":"main","scale":"v2"}`).status()
+      == 201
+    expect marks_of(chief, "carried") == ["true", "true"]
+
+    log_core(chief, "B", 2, 6)
+    deeper = `
+      {"name":"deeper","scale":"ccsf","pieces":[
+        {"hole":"B","core":1,"top_m":3.5,"bottom_m":6.5},{"hole":"B","core":2,"top_m":6.5,"bottom_m":7}]}
+      `
+    expect chief.post("/splices", deeper).status() == 201
+    expect marks_of(chief, "deeper") == ["true", "false"]
+  })
+}
+
+// This has README's example, as a build saved it that didn't mark pieces.
+const old_data = embed "../test/before_withdrawn_lists/"
+
+test "so does each piece of a splice that an earlier build saved" with scenarios {
+  with_saved_data(old_data, "rae", reader => {
+    expect marks_of(reader, "main") == ["false", "true"]
   })
 }
