@@ -328,12 +328,24 @@ fn History.compare_scale(self, name: Str) {
     == json.encode(@model.scales[name].entries.map(entry => sent_entry(entry)))
 }
 
+data ShownPiece is Json {
+  hole: Text,
+  core: Int,
+  top_m: Meters,
+  bottom_m: Meters,
+  is_tied: Bool,
+  top: Cut,
+  bottom: Cut,
+}
+
 fn History.compare_pieces(self, name: Str) {
-  pieces = @model.splices[name].pieces.sorted_by(piece => piece.top).map(piece => SentPiece {
+  splice = @model.splices[name]
+  pieces = splice.pieces.sorted_by(piece => piece.top).map(piece => ShownPiece {
     hole: piece.core.0,
     core: piece.core.1,
     top_m: Meters.units(piece.top),
     bottom_m: Meters.units(piece.bottom),
+    is_tied: @model.scales[splice.scale].pins.has(piece.core),
     top: cut_at(piece.top_at),
     bottom: cut_at(piece.bottom_at),
   })

@@ -1,3 +1,4 @@
+import json
 import random
 import server/scenarios { Reply, TestClient, anonymous, served_routes, stored_rows }
 import ./scenes {
@@ -136,6 +137,30 @@ test "a parameter either changes a read's reply or gets it refused" with scenari
         reply = chief.get(read.with(["{name}={value}"]))
         expect (reply.status() == 200 and reply.body != plain.body) or refused_field(reply) == name
       }
+    }
+  })
+}
+
+// Whether any object in the reply has a core and a depth, without saying if that core is tied.
+fn has_unmarked_depth(reply: json.Tree) -> Bool {
+  match reply {
+    :list(items) => items.any(item => has_unmarked_depth(item))
+    :object(_) => {
+      names = reply.root().entries().map(entry => copy entry.name)
+      has_depth = names.has("core") and names.any(name => name.ends_with("_m"))
+      (has_depth and not names.any(name => name.starts_with("is_tied")))
+        or names.any(name => reply.get(name) is some(inner) and has_unmarked_depth(inner))
+    }
+    else => false
+  }
+}
+
+test "no read gives a depth in a core without saying whether the core is tied" with scenarios {
+  with_server(() => {
+    chief = readme_example()
+    for read in every_read(chief) {
+      reply = chief.get(read.with([]))
+      expect reply.status() == 200 and not has_unmarked_depth(json.decode<json.Tree>(reply.body))
     }
   })
 }
