@@ -29,7 +29,7 @@
 - Reading needs a role, since shipboard data is usually held back from the public. Everyone who has a role sees everything.
 - Anyone who can reach the server may join, under any free name or email address, and nothing confirms it. A name can look just like another's, so an admin has to find out whose account it is before giving it a role.
 - No admin is removed, and one whose roles are taken away can give them back.
-- A core that a scale doesn't list stays at its drilled depth, and each depth that's worked out in it is marked as not tied. A splice's pieces are shown with no such mark. A scale isn't limited to one site.
+- A core that a scale doesn't list stays at its drilled depth, and each depth that's worked out in it is marked as not tied. A scale isn't limited to one site.
 - Scales and splices never change, so that a depth that someone has quoted stays true.
 - Only a revision shows `based_on`. A `without` may name a core twice. With no base, any core that it names gets 400.
 - A revision with a well-formed body is refused for the caller's role first, then for a name that's in use, an unknown scale or base, its `without`, its size, and only then its ties or pieces.

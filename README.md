@@ -69,7 +69,7 @@ It listens on `HOST` and `PORT` (127.0.0.1:8080), and saves its data in the fold
 
 **Scales.** The default scale, `drilled`, is a core's drilled top plus the length of core above the sample. Any other lists cores with *ties*. A tie pins a section and offset to a `depth_m`, or to the point that it `matches` in another core. The cores may come in any order, but matches that go round in a circle, or a core that matches itself, are refused with `circular`. A core is stretched evenly between its ties, rounding down to 0.1 mm, and is only shifted outside them, so one tie is a plain shift. Ties of one core that give the same point exactly the same depth count as one, as when one section's bottom and the next one's top are both tied. Otherwise ties have to go strictly deeper as they go down the core, or the scale is refused with `reverses_order`. A scale reads back with all of its ties as they were sent. A core that isn't listed stays at its drilled depth, with `is_tied` false. A conversion takes the highest point in the core that's at least as deep as the depth given, and says whether each scale lists that core, in `is_tied_on_from` and `is_tied_on_to`.
 
-**Splices.** Each piece is a range of depths on the splice's scale, and has to lie within its core. Each end is given either as a depth, `top_m` or `bottom_m`, or as a point, `top` or `bottom`, with `section` and `offset_cm`. `/splices/:name` shows both, and what was sent reads back as sent. A point's depth is its depth on the scale, and a depth's point is the one that `/conversions` gives. A piece whose top isn't shallower than its bottom gets 400 if both were sent as depths, and otherwise 422 `empty_piece`. Pieces may touch but not overlap, and where two touch, that depth is the lower one's. An `overlap` message names the cores of the shallowest overlap, and the depths that they share. Each space between two pieces is a gap, which doesn't include its own ends. `/splices/:name` and its measurements take `scale`, and refuse any but the splice's own with 400.
+**Splices.** Each piece is a range of depths on the splice's scale, and has to lie within its core. Each end is given either as a depth, `top_m` or `bottom_m`, or as a point, `top` or `bottom`, with `section` and `offset_cm`. `/splices/:name` shows both, and what was sent reads back as sent. It also shows each piece's `is_tied`, which is false if the splice's scale doesn't list its core, so that its depths are the drilled ones. A point's depth is its depth on the scale, and a depth's point is the one that `/conversions` gives. A piece whose top isn't shallower than its bottom gets 400 if both were sent as depths, and otherwise 422 `empty_piece`. Pieces may touch but not overlap, and where two touch, that depth is the lower one's. An `overlap` message names the cores of the shallowest overlap, and the depths that they share. Each space between two pieces is a gap, which doesn't include its own ends. `/splices/:name` and its measurements take `scale`, and refuse any but the splice's own with 400.
 
 **Revisions.** A scale may be `based_on` another, even `drilled`, and a splice on another splice. It has all of its base's cores or pieces, and those that are sent are added, or replace what the base had for the same core. `without`, a list of `{hole, core}`, drops cores, each of which has to be in the base and not also sent. The result has to have 1 to 10,000 cores or pieces, but none need be sent. It reads back whole, with `based_on`, and its base doesn't change. If an inherited tie or piece is at fault by itself, a refusal's `field` is `based_on`, and its message names the core, as `B-1`.
 - Every match of a revised scale is worked out afresh, so moving a core moves all that's matched to it. A `depth_m` tie stays. The cores read back in the base's order, with replaced ones in place, and then the new ones as sent.
@@ -123,6 +123,7 @@ These are only tested:
 - That a scale's cores may come in any order and only a circle gets `circular`, the order in which a revision reads back, which pieces a splice inherits and between which scales, the depth and point of an end that's sent, and what a refusal names. The histories check most of those, and src/revision.tests and src/pieces.tests have examples.
 - That a chain of 10,000 cores is revised, and its pieces carried, within seconds.
 - That samples at one spot come in the order recorded. That rests on the store's ids, and is tested across a restart and a clock that goes back.
+- That each depth in a core is shown with the right `is_tied`.
 - That a value fits its type.
 - That a repeated write is done once for 365 days. src/repeats.tests tries every route that takes a key. That a member may hold a year's keys is only tried up to 100,001 of them.
 - That no read or write ignores a parameter, and which refusal comes first. src/queries.tests tries every route that the server has.

@@ -99,6 +99,7 @@ pub data PieceView {
   core: CoreNumber,
   top_m: Depth,
   bottom_m: Depth,
+  is_tied: Bool,  // whether the splice's scale lists its core
   top: Cut,
   bottom: Cut,
 }
@@ -110,6 +111,7 @@ pub fn view(state: State, scale: KnownScale, piece: Piece) -> PieceView {
     core: piece.core.core,
     top_m: piece.top,
     bottom_m: piece.bottom,
+    is_tied: scale.lists(state, piece.core),
     top: cut_at(End.top_of(piece).spot_in(placed)),
     bottom: cut_at(End.bottom_of(piece).spot_in(placed)),
   }
