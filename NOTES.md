@@ -1,11 +1,6 @@
 # Notes
 
 ## Open questions about the spec
-- **May a correction move or cut off points of a core that's in use?** The ticket on corrections says that the core needn't be unused, but doesn't mention rule 6, and none of its cases does either. So rule 6 is kept: such a core can have its last section lengthened and sections added, and any other change gets 409 `in_use`. That leaves two slips that can't be put right once a core is in use:
-  - A wrong length in any section but the last, such as 15, 150 for 150, 150. Correcting it would move every point below, with any samples, ties and pieces there.
-  - A last section that's too long or shouldn't be there, even if a correction made it so. Its lowest points would lose their depths.
-
-  If rule 6 only covered the points that samples, ties and pieces use, both could be allowed wherever none of those is affected.
 - **Should `/join`, `/login`, `/logout` and `/password` remember an idempotency key?** The ticket on repeats says that every write's key is remembered, but these four have never looked at one, and still don't. Their first reply can't be given again, since tokens aren't saved and rule 9 ends them, and a skipped `/logout` would leave a token working. So a repeated `/join` gets 409 `taken`, `/login` gives another token, and `/logout` ends the token that it's sent with. A repeated `/password` gets 403, unless the member has gone back to the old password, and then it's changed again.
 
 ## What must always hold

@@ -65,7 +65,7 @@ It listens on `HOST` and `PORT` (127.0.0.1:8080), and saves its data in the fold
 - Lengths are exact to 0.1 mm, and a finer one is refused. A measured number is kept as it was written.
 - A request may have 10,000 samples, cores or pieces, in 4 MB. A core may have 100 sections of up to 10 m, and a depth may be up to 100 km.
 
-**Corrections.** A correction takes the whole list of lengths, as it should have been logged, and returns the core on `drilled`. The new lengths count at once, on every scale. The core keeps its top and `logged`, and from then on also shows `corrected`, with the `by` and `at` of its latest correction. Sending the lengths that it already has changes nothing. An unused core may be given any lengths. One that a sample, a scale or a splice refers to can only be *extended*: its last section may be lengthened, and sections added below. Any other change would move or cut off a point whose depth someone may have quoted, and gets 409 `in_use`.
+**Corrections.** A correction takes the whole list of lengths, as it should have been logged, and returns the core on `drilled`. The new lengths count at once, on every scale. The core keeps its top and `logged`, and from then on also shows `corrected`, with the `by` and `at` of its latest correction. Sending the lengths that it already has changes nothing. An unused core may be given any lengths. One that a sample, a scale or a splice refers to can only be *extended*: its last section may be lengthened, and sections added below. Any other change would move or cut off a point whose depth someone may have quoted, and gets 409 `in_use`. So once a core is in use, a wrong drilled top, a wrong length in any section but the last, or a last section that's too long can't be put right.
 
 **Scales.** The default scale, `drilled`, is a core's drilled top plus the length of core above the sample. Any other lists cores with *ties*. A tie pins a section and offset to a `depth_m`, or to the point that it `matches` in another core. The cores may come in any order, but matches that go round in a circle, or a core that matches itself, are refused with `circular`. A core is stretched evenly between its ties, rounding down to 0.1 mm, and is only shifted outside them, so one tie is a plain shift. Ties of one core that give the same point exactly the same depth count as one, as when one section's bottom and the next one's top are both tied. Otherwise ties have to go strictly deeper as they go down the core, or the scale is refused with `reverses_order`. A scale reads back with all of its ties as they were sent. A core that isn't listed stays at its drilled depth, with `is_tied` false. A conversion takes the highest point in the core that's at least as deep as the depth given, and says whether each scale lists that core, in `is_tied_on_from` and `is_tied_on_to`.
 
