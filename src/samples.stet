@@ -61,7 +61,13 @@ data NewWithdrawal is Json { samples: Batch<Text>, reason: Remark }
 fn withdraw(writer: Writer, request: Request, new: NewWithdrawal) -> Response {
   database.write(request, writer.caller, (state, tx) => {
     withdrawal = Withdrawal { reason: new.reason, signed: access.sign_as(state, tx, :technician) }
+    spec before = state.samples
     for i, id in new.samples {
+      // No sample is added, so the rule on new ones has nothing to check.
+      invariant every key: Text {
+        (state.samples.row(key) is none) == (before.row(key) is none)
+      }
+
       exists = state.samples.update(id, sample => {
         if sample.withdrawal is none { sample.withdrawal = withdrawal }
       })
