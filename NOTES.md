@@ -58,6 +58,7 @@
 - A write's parameter is refused ahead of anything in its path, its body or its key, even a body that's too large. It's also refused ahead of the 403 for a missing role, except on `DELETE /cores/:hole/:core` and `PUT /members/:name/roles`. A 401, or a 403 for another site's request, always comes first.
 - A part of a query that's empty or only `?` is no parameter. Any other `?` after the first is part of a name or a value, so `??scale=ccsf` is refused for `?scale`. A parameter with no name is refused with no `field`.
 - An empty `from_m`, `to_m` or `cursor` is the same as none, but an empty `withdrawn` gets 400.
+- `withdrawn` ignores case, and also takes `1`, `yes` or `on` for `true`, and `0`, `no` or `off` for `false`.
 - A key is its member's own, and a refused write doesn't use it up. A repeat doesn't make it last longer. One that was saved when keys lasted a day still lapses after a day.
 - Keys are limited by the year, and not by the day. A member who holds 36,600,000 gets 429 for a new one.
 - A repeat gets 409 `already_done` in place of the first reply if the member has lost all their roles since, or if that reply was too large to keep: over 1 MB, or over 2,000 bytes once memory is half full.

@@ -58,6 +58,16 @@ test "withdrawn is true or false, and a splice doesn't take it" with scenarios {
   })
 }
 
+test "other ways to write true and false mean the same" with scenarios {
+  with_server(() => {
+    chief = readme_example()
+    for (yes, no) in [("TRUE", "False"), ("1", "0"), ("yes", "no"), ("on", "off")] {
+      expect places_at(chief, "{on_ccsf}&withdrawn={yes}") == ""
+      expect places_at(chief, "{on_ccsf}&withdrawn={no}") == "B1 2.8000, B1 4.0000"
+    }
+  })
+}
+
 // The last build that couldn't list withdrawn samples saved these files. It was sent README's
 // example, and then Ann withdrew both samples.
 const old_data = embed "../test/before_withdrawn_lists/"
