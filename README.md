@@ -112,7 +112,7 @@ A *point* is a section and an offset. A core is *in use* once a sample, a scale 
 - A carried piece keeps its core and shows the same points for its ends, and each end's depth changes by exactly as much as its point's. Its samples go by depth, so one that's at or right beside an end can still move into or out of it.
 - Carrying an end by way of another scale is the same as carrying it directly, and carrying it back gives its first depth.
 
-**Queries.** No route but `/healthz` succeeds, and no write to the data or to roles begins, until its query has passed the check for stray parameters. Which parameters that refuses is only tested.
+**Queries.** No route but `/healthz` succeeds, and no write to the data or to roles begins, until the check for stray parameters has passed. That the check is given the whole query, which parameters it refuses, and that it comes before any change to an account or a token are only tested.
 
 These are only tested:
 - Finding, ordering and paging the samples of holes and splices, and the depths and gaps in replies, including conversions between any two scales. src/histories.tests compares the real server with a plain model over random histories, with withdrawals, corrections, power failures and writes between pages.
