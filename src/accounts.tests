@@ -1,9 +1,8 @@
 import json
 import tasks
 import server/scenarios { Reply, TestClient, anonymous, as_user, power_loss, served_routes, start }
-import ./scenes {
-  change_password, give_roles, logged_in, member_with, readme_example, sign_up, with_server,
-}
+import ./readme { readme_example }
+import ./scenes { change_password, give_roles, logged_in, member_with, sign_up, with_server }
 
 test "only an admin gives out roles" with scenarios {
   with_server(() => {

@@ -2,10 +2,11 @@ import json
 import tasks
 import server/scenarios { TestClient, day, power_loss, start, wait }
 import ./geometry { Centimeters }
+import ./readme { readme_example }
 import ./scenes {
-  composite_scale, correct_core, drill_two_holes, fault, log_core, logged_in, member_with,
-  places_at, readme_example, record_at, with_saved_data, with_server,
+  correct_core, fault, log_core, member_with, places_at, record_at, with_saved_data, with_server,
 }
+import ./two_holes { composite_scale, drill_two_holes }
 
 test "a technician logs a core once, and it may overlap the next" with scenarios {
   with_server(() => {
@@ -52,10 +53,10 @@ test "an unused core that's logged again moves on every scale" with scenarios {
     ann = drill_two_holes()
     expect ann.post("/scales", composite_scale).status() == 201
     log_core(ann, "B", 2, 5.1)
-    expect ann.get("/cores/B/2?scale=ccsf").json_at("top_m") == "5.1000"
+    expect ann.get("/cores/B/2?scale=composite").json_at("top_m") == "5.1000"
     expect ann.delete("/cores/B/2").status() == 204
     log_core(ann, "B", 2, 6)
-    expect ann.get("/cores/B/2?scale=ccsf").json_at("top_m") == "6.0000"
+    expect ann.get("/cores/B/2?scale=composite").json_at("top_m") == "6.0000"
   })
 }
 
@@ -70,7 +71,8 @@ fn put_to(use: Use, ann: TestClient) {
       expect ann.post("/withdrawals", body.finish()).status() == 204
     }
     :match_on_scale => expect ann.post("/scales", composite_scale).status() == 201
-    :listed_on_scale => expect ann.post("/scales", scale_shifting_a1("ccsf", 1)).status() == 201
+    :listed_on_scale =>
+      expect ann.post("/scales", scale_shifting_a1("composite", 1)).status() == 201
     :piece => {
       body =
         `{"name":"s","scale":"drilled","pieces":[{"hole":"A","core":1,"top_m":0,"bottom_m":1}]}`
@@ -101,7 +103,7 @@ test "a depth in a core that's in use is the same tomorrow, whatever is tried" w
     other = `{"name":"other","cores":[{"hole":"B","core":1,"ties":[{"section":1,"offset_cm":0,"depth_m":7}]}]}`
     expect ann.post("/scales", other).status() == 201
     names = if use is :match_on_scale | :listed_on_scale {
-      ["other", "ccsf"]
+      ["other", "composite"]
     } else {
       ["other", "drilled"]
     }

@@ -3,7 +3,8 @@ import json
 import random
 import server/scenarios { Reply, TestClient, power_loss, start }
 import ./geometry { Centimeters, Meters }
-import ./scenes { define_type, depths_in, readme_example, record_at, with_server }
+import ./readme { readme_example }
+import ./scenes { define_type, depths_in, record_at, with_server }
 
 fn is_bad_cursor(reply: Reply) -> Bool {
   reply.status() == 400 and reply.text_at("error") == "bad_cursor"

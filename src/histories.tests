@@ -7,7 +7,7 @@ import random
 import server/scenarios { TestClient, move_clock, power_loss, start }
 import ./geometry { Centimeters, Meters }
 import ./model { Core, CoreKey, Entry, GivenPiece, Model, Point, Query, Rank, Sample, Splice, Tie }
-import ./scenes { correct_core, define_type, member_with, record_at, with_server }
+import ./scenes { correct_core, define_type, log_core, member_with, record_at, with_server }
 
 const holes: List<Text> = ["A", "B"]
 

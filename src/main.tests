@@ -5,15 +5,19 @@ import server/access_test { Customer }
 import server/request_search
 import server/scenarios { Reply, TestClient, anonymous, as_user, power_loss, start }
 import server/two_worlds
-import ./scenes {
-  change_password, composite_scale, correct_core, define_type, drill_two_holes, places_at,
-  example_splice, give_roles, log_core, logged_in, member_with, record_at, sign_up, with_server,
-}
 import ./geometry { Centimeters }
+import ./scenes {
+  change_password, correct_core, define_type, give_roles, log_core, logged_in, member_with,
+  places_at, record_at, sign_up, with_server,
+}
+import ./two_holes { composite_scale, drill_two_holes, zigzag_splice }
 
 // Both parties share a server, so each needs its own names for the examples' holes and scale.
 fn renamed(body: Str, name: Str) -> Text {
-  body.replace("ccsf", name).replace(`"A"`, json.quote(name)).replace(`"B"`, json.quote("{name}-B"))
+  body
+    .replace("composite", name)
+    .replace(`"A"`, json.quote(name))
+    .replace(`"B"`, json.quote("{name}-B"))
 }
 
 // The searches make up section numbers, and this core has whichever they pick.
@@ -23,25 +27,25 @@ fn core_with_every_section() -> Text {
 }
 
 const text_sample = `
-  {"type":"ccsf-notes","hole":"A","core":1,"samples":[{"section":1,"offset_cm":1,"value":"ash"}]}
+  {"type":"composite-notes","hole":"A","core":1,"samples":[{"section":1,"offset_cm":1,"value":"ash"}]}
   `
 
 const one_tie_scale = `
-  {"name":"ccsf-shifted","description":"ccsf","cores":[
+  {"name":"composite-shifted","description":"composite","cores":[
     {"hole":"A","core":1,"ties":[{"section":1,"offset_cm":0,"depth_m":1}]}]}
   `
 
 const one_piece_splice = `
-  {"name":"short","scale":"ccsf-shifted","pieces":[{"hole":"A","core":1,"top_m":1,"bottom_m":2}]}
+  {"name":"short","scale":"composite-shifted","pieces":[{"hole":"A","core":1,"top_m":1,"bottom_m":2}]}
   `
 
 const revised_scale = `
-  {"name":"ccsf-revised","based_on":"ccsf","without":[{"hole":"B","core":1}],"cores":[
+  {"name":"composite-revised","based_on":"composite","without":[{"hole":"B","core":1}],"cores":[
     {"hole":"A","core":1,"ties":[{"section":1,"offset_cm":0,"depth_m":0.1}]}]}
   `
 
 const revised_splice = `
-  {"name":"ccsf-revised","based_on":"ccsf","scale":"ccsf-revised","without":[{"hole":"B","core":1}],
+  {"name":"composite-revised","based_on":"composite","scale":"composite-revised","without":[{"hole":"B","core":1}],
     "pieces":[{"hole":"A","core":1,"top":{"section":1,"offset_cm":0},"bottom":{"section":2,"offset_cm":0}}]}
   `
 
@@ -50,7 +54,7 @@ const revised_splice = `
 fn set_up_party(name: Str) -> Customer {
   scientist = member_with(name, ["lab_lead", "technician", "correlator"])
   for (path, body) in [
-    ("/types", `{"name":"ccsf-notes","values":{"kind":"text"}}`),
+    ("/types", `{"name":"composite-notes","values":{"kind":"text"}}`),
     ("/cores", core_with_every_section()),
     ("/samples", text_sample),
     ("/scales", one_tie_scale),
@@ -67,7 +71,7 @@ fn set_up_party(name: Str) -> Customer {
   expect scientist.post("/scales", renamed(composite_scale, name)).status() == 201
   expect scientist.get("/measurements?type={name}&scale={name}&hole={name}").status() == 200
   expect scientist.get("/conversions?hole={name}&depth_m=4&from=drilled&to={name}").status() == 200
-  splice = example_splice.replace(`"main"`, `"ccsf","description":"ccsf"`)
+  splice = zigzag_splice.replace(`"zigzag"`, `"composite","description":"composite"`)
   expect scientist.post("/splices", renamed(splice, name)).status() == 201
   expect scientist.get("/splices/{name}/measurements?type={name}").status() == 200
   _ = record_at(scientist, name, name, 1, [(1, 60), (1, 70)])
@@ -133,12 +137,12 @@ test "someone with no role can't tell whether there's any data" with scenarios {
     give_roles("dee", [])
     outsiders = [stranger, dismissed, anonymous()]
     writes: List<(Str, Str)> = [
-      ("/types", `{"name":"ccsf-notes","values":{"kind":"text"}}`),
+      ("/types", `{"name":"composite-notes","values":{"kind":"text"}}`),
       ("/cores", `{"hole":"A","core":1,"top_m":0,"section_lengths_cm":[150]}`),
       ("/samples", text_sample),
       ("/scales", one_tie_scale),
       ("/splices", one_piece_splice),
-      ("/scales", `{"name":"again","based_on":"ccsf-shifted"}`),
+      ("/scales", `{"name":"again","based_on":"composite-shifted"}`),
       ("/splices", `{"name":"again","based_on":"short","scale":"drilled"}`),
     ]
 
@@ -162,11 +166,12 @@ test "a splice serves the same samples at the same depths after a power failure"
     }
 
     expect ann.post("/scales", composite_scale).status() == 201
-    expect ann.post("/splices", example_splice).status() == 201
+    expect ann.post("/splices", zigzag_splice).status() == 201
 
     power_loss()
     start([])
-    expect places_at(ann, "/splices/main/measurements?type=ms") == "A1 1.7500, B1 4.2500, A2 8.5000"
+    expect places_at(ann, "/splices/zigzag/measurements?type=ms")
+      == "A1 1.7500, B1 4.2500, A2 8.5000"
     expect ann.delete("/cores/B/1").status() == 409
   })
 }
@@ -202,7 +207,7 @@ test "whatever fails, a batch is saved whole or not at all, and a retry doesn't 
 test "when two correlators give their scales one name, one of them gets it whole" with scenarios {
   with_server(() => {
     (ann, bo) = (drill_two_holes(), member_with("bo", ["correlator"]))
-    rival = `{"name":"ccsf","cores":[{"hole":"A","core":1,"ties":[{"section":1,"offset_cm":0,"depth_m":1}]}]}`
+    rival = `{"name":"composite","cores":[{"hole":"A","core":1,"ties":[{"section":1,"offset_cm":0,"depth_m":1}]}]}`
     statuses = simulate(only: [], () => tasks.map_index(2, i => {
       if i == 0 {
         ann.post("/scales", composite_scale).status()
@@ -211,7 +216,7 @@ test "when two correlators give their scales one name, one of them gets it whole
       }
     }))
 
-    cores = ann.get("/cores?scale=ccsf")
+    cores = ann.get("/cores?scale=composite")
     tops = (cores.json_at("items.0.top_m"), cores.json_at("items.1.top_m"))
     expect (statuses == [201, 409] and tops == ("0.0000", "5.0000"))
       or (statuses == [409, 201] and tops == ("1.0000", "3.0000"))

@@ -1,6 +1,7 @@
 import json
 import server/scenarios { TestClient }
-import ./scenes { composite_scale, drill_two_holes, places_at, record_at, with_server }
+import ./scenes { places_at, record_at, with_server }
+import ./two_holes { composite_scale, drill_two_holes }
 
 // Each core has samples 0.5 m and 2.75 m from its top.
 fn sampled_holes() -> TestClient {
@@ -18,14 +19,14 @@ test "measurements come in order of depth on the scale that's asked for" with sc
     ann = sampled_holes()
     expect places_at(ann, "/measurements?type=ms")
       == "A1 0.5000, B1 2.5000, A1 2.7500, A2 3.5000, B1 4.7500, A2 5.7500"
-    expect places_at(ann, "/measurements?type=ms&scale=ccsf")
+    expect places_at(ann, "/measurements?type=ms&scale=composite")
       == "A1 0.5000, A1 2.7500, B1 3.0000, B1 5.2500, A2 6.0000, A2 9.7500"
   })
 }
 
 test "a reader can pick holes and an inclusive range of depths" with scenarios {
   with_server(() => {
-    (ann, path) = (sampled_holes(), "/measurements?type=ms&scale=ccsf")
+    (ann, path) = (sampled_holes(), "/measurements?type=ms&scale=composite")
     expect places_at(ann, "{path}&hole=B&hole=B") == "B1 3.0000, B1 5.2500"
     expect places_at(ann, "{path}&hole=A&hole=B&from_m=3&to_m=6")
       == "B1 3.0000, B1 5.2500, A2 6.0000"
@@ -36,7 +37,7 @@ test "a reader can pick holes and an inclusive range of depths" with scenarios {
 test "a misspelled name is refused, and isn't taken for having no data" with scenarios {
   with_server(() => {
     ann = sampled_holes()
-    for query in ["type=sm", "type=ms&scale=ccfs", "type=ms&hole=A&hole=C"] {
+    for query in ["type=sm", "type=ms&scale=compsite", "type=ms&hole=A&hole=C"] {
       expect ann.get("/measurements?{query}").status() == 404
     }
 

@@ -1,5 +1,6 @@
 import server/scenarios { Reply, TestClient }
-import ./scenes { fault, log_core, pieces_of, readme_example, with_server }
+import ./readme { readme_example }
+import ./scenes { fault, log_core, pieces_of, with_server }
 
 test "an end that's given as a depth shows the point that a conversion gives" with scenarios {
   with_server(() => {

@@ -1,11 +1,11 @@
 import json
 import random
 import server/scenarios { Reply, TestClient, anonymous, served_routes, stored_rows }
+import ./readme { readme_example }
 import ./scenes {
-  define_type, log_core, logged_in, member_with, places_at, readme_example, record_at, sign_up,
-  with_server,
+  define_type, log_core, logged_in, member_with, places_at, record_at, sign_up, with_server,
 }
-import ./writes { every_write, Write }
+import ./writes { Write, every_write }
 
 fn refused_field(reply: Reply) -> Text {
   expect reply.status() == 400 and reply.text_at("error") == "bad_request"

@@ -1,7 +1,8 @@
 // Tests of writes that are sent again with the same idempotency key.
 import server/scenarios { Reply, TestClient, day, power_loss, start, stored_rows, wait }
-import ./scenes { give_roles, logged_in, member_with, places_at, readme_example, with_server }
-import ./writes { every_write, Write }
+import ./readme { readme_example }
+import ./scenes { give_roles, logged_in, member_with, places_at, with_server }
+import ./writes { Write, every_write }
 
 fn upload(technician: TestClient, value: Str) -> Reply {
   body = `{"type":"caco3","hole":"A","core":1,"samples":[{"section":2,"offset_cm":100,"value":V}]}`

@@ -2,9 +2,8 @@
 import json
 import tasks
 import server/scenarios { Reply, TestClient, power_loss, start }
-import ./scenes {
-  fault, log_core, member_with, pieces_of, places_at, readme_example, record_at, with_server,
-}
+import ./readme { readme_example }
+import ./scenes { fault, log_core, member_with, pieces_of, places_at, record_at, with_server }
 
 const v2 = `
   {"name":"v2","based_on":"ccsf","cores":[{"hole":"A","core":2,"ties":[

@@ -1,9 +1,8 @@
 import json
 import server/scenarios
-import ./scenes {
-  composite_scale, drill_two_holes, log_core, member_with, places_at, readme_example, record_at,
-  with_server,
-}
+import ./readme { readme_example }
+import ./scenes { log_core, member_with, places_at, record_at, with_server }
+import ./two_holes { composite_scale, drill_two_holes }
 
 test "a correlator defines a scale once, and it reads back as it was sent" with scenarios {
   with_server(() => {
@@ -11,9 +10,9 @@ test "a correlator defines a scale once, and it reads back as it was sent" with 
     expect tech.post("/scales", composite_scale).status() == 403
     expect ann.post("/scales", composite_scale).status() == 201
     expect ann.post("/scales", composite_scale).status() == 409
-    expect ann.post("/scales", composite_scale.replace("ccsf", "drilled")).status() == 409
+    expect ann.post("/scales", composite_scale.replace("composite", "drilled")).status() == 409
 
-    shown = tech.get("/scales/ccsf")
+    shown = tech.get("/scales/composite")
     expect shown.json_at("cores.0.ties.0.matches")
       == `{"hole":"A","core":1,"section":2,"offset_cm":100.00}`
     expect tech.get("/scales").text_at("items.0.defined.by") == "ann"
@@ -30,9 +29,9 @@ test "a scale's description is shown wherever the scale is, and has a limit" wit
     (ann, description) = (drill_two_holes(), "Tied on \"ms\" peaks, to ±1 cm")
     expect ann.post("/scales", described_as("a".repeat(4_001))).status() == 400
     expect ann.post("/scales", described_as(description)).text_at("description") == description
-    expect ann.post("/scales", composite_scale.replace("ccsf", "plain")).status() == 201
+    expect ann.post("/scales", composite_scale.replace("composite", "plain")).status() == 201
 
-    expect ann.get("/scales/ccsf").text_at("description") == description
+    expect ann.get("/scales/composite").text_at("description") == description
     expect ann.get("/scales").text_at("items.0.description") == description
     expect ann.get("/scales/plain").text_at("description") == ""
   })
@@ -44,7 +43,7 @@ test "a scale that would reverse one core is refused whole" with scenarios {
     reply = ann.post("/scales", composite_scale.replace(`"depth_m":9`, `"depth_m":4`))
     expect reply.status() == 422 and reply.text_at("error") == "reverses_order"
     expect reply.text_at("field") == "cores[1]"
-    expect ann.get("/scales/ccsf").status() == 404
+    expect ann.get("/scales/composite").status() == 404
     expect ann.post("/scales", composite_scale).status() == 201
   })
 }
@@ -67,14 +66,14 @@ test "a sample has a depth on every scale, and the same spot on each" with scena
     for (query, depth) in [
       ("", "4.0000"),
       ("?scale=drilled", "4.0000"),
-      ("?scale=ccsf", "7.0000"),
+      ("?scale=composite", "7.0000"),
     ] {
       sample = ann.get("/samples/{id}{query}")
       expect sample.json_at("depth_m") == depth
       expect sample.int_at("section") == 1 and sample.json_at("offset_cm") == "100.00"
     }
 
-    expect ann.get("/samples/{id}?scale=ccfs").status() == 404
+    expect ann.get("/samples/{id}?scale=compsite").status() == 404
   })
 }
 
@@ -83,10 +82,10 @@ test "a core that a scale doesn't list stays at its drilled depth" with scenario
     ann = drill_two_holes()
     expect ann.post("/scales", composite_scale).status() == 201
     log_core(ann, "A", 3, 6)
-    (moved, later) = (ann.get("/cores/A/2?scale=ccsf"), ann.get("/cores/A/3?scale=ccsf"))
+    (moved, later) = (ann.get("/cores/A/2?scale=composite"), ann.get("/cores/A/3?scale=composite"))
     expect moved.json_at("bottom_m") == "10.0000" and moved.json_at("is_tied") == "true"
     expect later.json_at("bottom_m") == "9.0000" and later.json_at("is_tied") == "false"
-    expect ann.get("/cores?scale=ccsf").json_at("items.1.top_m") == "5.0000"
+    expect ann.get("/cores?scale=composite").json_at("items.1.top_m") == "5.0000"
   })
 }
 

@@ -93,28 +93,6 @@ pub fn record_at(
   List.filled_by(spots.size, i => reply.text_at("ids.{i}"))
 }
 
-// Logs A-1 at 0 m, B-1 at 2 m and A-2 at 3 m, and defines the type ms. Returns Ann, who has every
-// role.
-pub fn drill_two_holes() -> TestClient {
-  ann = member_with("ann", ["lab_lead", "technician", "correlator"])
-  define_type(ann, "ms")
-  log_core(ann, "A", 1, 0)
-  log_core(ann, "B", 1, 2)
-  log_core(ann, "A", 2, 3)
-  ann
-}
-
-// This leaves A-1 at 0 to 3 m, shifts B-1 to 2.5 to 5.5 m, and puts A-2 at 5 to 10 m by doubling
-// its first two meters.
-pub const composite_scale = `
-  {"name":"ccsf","cores":[
-  {"hole":"B","core":1,"ties":[
-    {"section":1,"offset_cm":0,"matches":{"hole":"A","core":1,"section":2,"offset_cm":100}}]},
-  {"hole":"A","core":2,"ties":[
-    {"section":1,"offset_cm":0,"matches":{"hole":"B","core":1,"section":2,"offset_cm":100}},
-    {"section":2,"offset_cm":50,"depth_m":9}]}]}
-  `
-
 // Reads a list of samples two at a time, and returns each one's core and depth, as in "A1 0.5000".
 pub fn places_at(reader: TestClient, path: Str) -> Text {
   var places = List<Text>(), cursor = ""
@@ -157,39 +135,4 @@ fn end_at(shown: Reply, path: Str) -> Text {
 // A refusal's status, code and field.
 pub fn fault(reply: Reply) -> Text {
   "{reply.status()} {reply.text_at("error")} {reply.text_at("field")}"
-}
-
-// On the scale above, this goes from A-1 to B-1 at 2.75 m, and has a gap from 5.5 to 6 m.
-pub const example_splice = `
-  {"name":"main","scale":"ccsf","pieces":[
-    {"hole":"A","core":2,"top_m":6,"bottom_m":10},
-    {"hole":"A","core":1,"top_m":0.5,"bottom_m":2.75},
-    {"hole":"B","core":1,"top_m":2.75,"bottom_m":5.5}]}
-  `
-
-// Loads the example in README.md, and returns the chief, who has every role. B-1 has two samples,
-// which were drilled at 2.2 m and 3 m, and are at 2.8 m and 4 m on ccsf.
-pub fn readme_example() -> TestClient {
-  give_roles("chief", ["lab_lead", "technician", "correlator"])
-  chief = logged_in("chief")
-  define_type(chief, "caco3")
-  log_core(chief, "A", 1, 0)
-  log_core(chief, "B", 1, 2)
-  samples = `
-    {"type":"caco3","hole":"B","core":1,"samples":[
-      {"section":1,"offset_cm":20,"value":41.50},{"section":1,"offset_cm":100,"value":63.2}]}
-    `
-  scale = `
-    {"name":"ccsf","cores":[{"hole":"B","core":1,"ties":[
-      {"section":1,"offset_cm":0,"matches":{"hole":"A","core":1,"section":2,"offset_cm":100}},
-      {"section":2,"offset_cm":50,"depth_m":5.5}]}]}
-    `
-  splice = `
-    {"name":"main","scale":"ccsf","pieces":[
-      {"hole":"A","core":1,"top_m":0,"bottom_m":3},{"hole":"B","core":1,"top_m":3.5,"bottom_m":6.5}]}
-    `
-  expect chief.post("/samples", samples).status() == 201
-  expect chief.post("/scales", scale).status() == 201
-  expect chief.post("/splices", splice).status() == 201
-  chief
 }

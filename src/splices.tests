@@ -1,30 +1,22 @@
 import server/scenarios { TestClient }
-import ./scenes {
-  composite_scale, drill_two_holes, example_splice, log_core, member_with, places_at,
-  readme_example, record_at, with_saved_data, with_server,
-}
-
-// On ccsf, A-1 is at 0 to 3 m, B-1 at 2.5 to 5.5 m, and A-2 at 5 to 10 m.
-fn correlated_holes() -> TestClient {
-  ann = drill_two_holes()
-  expect ann.post("/scales", composite_scale).status() == 201
-  ann
-}
+import ./readme { readme_example }
+import ./scenes { log_core, member_with, places_at, record_at, with_saved_data, with_server }
+import ./two_holes { correlated_holes, drill_two_holes, zigzag_splice }
 
 const example_gaps = `[{"top_m":5.5000,"bottom_m":6.0000}]`
 
 test "a correlator defines a splice once, and its gaps are shown wherever it is" with scenarios {
   with_server(() => {
     (ann, tech) = (correlated_holes(), member_with("tom", ["technician"]))
-    expect tech.post("/splices", example_splice).status() == 403
-    expect ann.post("/splices", example_splice).json_at("gaps") == example_gaps
-    expect ann.post("/splices", example_splice).status() == 409
+    expect tech.post("/splices", zigzag_splice).status() == 403
+    expect ann.post("/splices", zigzag_splice).json_at("gaps") == example_gaps
+    expect ann.post("/splices", zigzag_splice).status() == 409
 
-    shown = tech.get("/splices/main")
+    shown = tech.get("/splices/zigzag")
     expect shown.json_at("top_m") == "0.5000" and shown.json_at("bottom_m") == "10.0000"
     expect shown.json_at("gaps") == example_gaps and shown.text_at("pieces.1.hole") == "B"
     expect tech.get("/splices").json_at("items.0.gaps") == example_gaps
-    expect tech.get("/splices/main/measurements?type=ms&to_m=1").json_at("gaps") == example_gaps
+    expect tech.get("/splices/zigzag/measurements?type=ms&to_m=1").json_at("gaps") == example_gaps
     expect tech.get("/splices/other").status() == 404
   })
 }
@@ -35,9 +27,9 @@ test "a splice takes each depth from one core, even where pieces touch" with sce
     _ = record_at(ann, "ms", "A", 1, [(1, 49.99), (1, 50), (2, 124.99), (2, 125), (2, 150)])
     _ = record_at(ann, "ms", "B", 1, [(1, 24.99), (1, 25), (2, 150)])
     _ = record_at(ann, "ms", "A", 2, [(1, 25), (1, 49.99), (1, 50), (2, 150)])
-    expect ann.post("/splices", example_splice).status() == 201
+    expect ann.post("/splices", zigzag_splice).status() == 201
 
-    path = "/splices/main/measurements?type=ms"
+    path = "/splices/zigzag/measurements?type=ms"
     expect places_at(ann, path)
       == "A1 0.5000, A1 2.7499, B1 2.7500, B1 5.5000, A2 6.0000, A2 10.0000"
     expect places_at(ann, "{path}&from_m=2.75&to_m=5.9") == "B1 2.7500, B1 5.5000"
@@ -62,7 +54,7 @@ test "a splice may go back to a core that it has left" with scenarios {
 }
 
 fn post_with(client: TestClient, part: Str, replacement: Str) -> scenarios.Reply {
-  client.post("/splices", example_splice.replace(part, replacement))
+  client.post("/splices", zigzag_splice.replace(part, replacement))
 }
 
 test "a splice's description is shown wherever the splice is" with scenarios {
@@ -70,7 +62,7 @@ test "a splice's description is shown wherever the splice is" with scenarios {
     ann = correlated_holes()
     reply = post_with(ann, `"scale"`, `"description":"Avoids the ash","scale"`)
     expect reply.text_at("description") == "Avoids the ash"
-    expect ann.get("/splices/main").text_at("description") == "Avoids the ash"
+    expect ann.get("/splices/zigzag").text_at("description") == "Avoids the ash"
     expect ann.get("/splices").text_at("items.0.description") == "Avoids the ash"
   })
 }
@@ -85,7 +77,7 @@ test "pieces can't overlap, or hide a gap by going beyond their cores" with scen
     expect too_long.contains("2.5000 to 5.5000 m")
 
     expect post_with(ann, `"top_m":6`, `"top_m":10`).status() == 400
-    expect post_with(ann, "ccsf", "mcd").status() == 404
+    expect post_with(ann, "composite", "mcd").status() == 404
     expect post_with(ann, `"B"`, `"C"`).status() == 404
     expect ann.get("/splices").int_at("items.size") == 0
   })
@@ -96,7 +88,7 @@ test "a refusal names the cores of the shallowest overlap, and the depths that t
   with_server(() => {
     ann = correlated_holes()
     twice =
-      example_splice.replace(`"top_m":6`, `"top_m":5`).replace(`"bottom_m":2.75`, `"bottom_m":3`)
+      zigzag_splice.replace(`"top_m":6`, `"top_m":5`).replace(`"bottom_m":2.75`, `"bottom_m":3`)
     reply = ann.post("/splices", twice)
     expect reply.status() == 422
     expect reply.body

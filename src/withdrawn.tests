@@ -1,9 +1,9 @@
 // Tests of the list of withdrawn samples.
 import json
 import server/scenarios { TestClient }
+import ./readme { readme_example }
 import ./scenes {
-  depths_in, fault, member_with, places_at, readme_example, record_at, sign_up, with_saved_data,
-  with_server,
+  depths_in, fault, member_with, places_at, record_at, sign_up, with_saved_data, with_server,
 }
 
 const on_ccsf = "/measurements?type=caco3&scale=ccsf"

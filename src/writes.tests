@@ -1,7 +1,8 @@
 // A request that works for each route that writes, for the tests that try them all.
 import json
 import server/scenarios { Reply, TestClient, served_routes }
-import ./scenes { log_core, readme_example }
+import ./readme { readme_example }
+import ./scenes { log_core }
 
 pub data Write { method: Text, path: Text, body: Text }
 
