@@ -5,6 +5,7 @@ import ./geometry { Centimeters }
 import ./readme { readme_example }
 import ./scenes {
   correct_core, fault, log_core, member_with, places_at, record_at, with_saved_data, with_server,
+  withdraw_samples,
 }
 import ./two_holes { composite_scale, drill_two_holes }
 
@@ -67,8 +68,8 @@ fn put_to(use: Use, ann: TestClient) {
   match use {
     :sample => _ = record_at(ann, "ms", "A", 1, [(1, 0)])
     :withdrawn_sample => {
-      body = json.object().put("samples", record_at(ann, "ms", "A", 1, [(1, 0)])).put("reason", "")
-      expect ann.post("/withdrawals", body.finish()).status() == 204
+      expect withdraw_samples(ann, record_at(ann, "ms", "A", 1, [(1, 0)]), reason: "").status()
+        == 204
     }
     :match_on_scale => expect ann.post("/scales", composite_scale).status() == 201
     :listed_on_scale =>
@@ -295,8 +296,7 @@ test "a core that's in use can be extended, but no point of it moved or cut off"
       [300],
     ]
     for lengths in harmful {
-      reply = correct_core(ann, "A/1", lengths)
-      expect reply.status() == 409 and reply.text_at("error") == "in_use"
+      expect fault(correct_core(ann, "A/1", lengths)) == "409 in_use"
     }
 
     expect ann.get("/cores/A/1").body == before

@@ -1,5 +1,6 @@
+import ./fixtures { signature }
 import ./geometry { DrilledDepth }
-import ./state { LoggedCore, Signature }
+import ./state { LoggedCore }
 
 // Cores of 3 m: A-1 at 0 m, B-1 at 2 m, A-2 at 3 m, and Z-1 as deep as can be.
 fn drilled() -> State {
@@ -11,8 +12,7 @@ fn drilled() -> State {
     ("Z", 1, 100_000),
   ]
   for (hole, number, top) in cores {
-    logged = Signature { by: "tom", at: Moment.epoch() }
-    row = LoggedCore { core: Core { top, sections: [150, 150] }, logged }
+    row = LoggedCore { core: Core { top, sections: [150, 150] }, logged: signature() }
     state.cores.put(CoreId { hole, core: number }, row)
   }
 

@@ -1,14 +1,9 @@
 // Tests that a list of samples takes its own cursors, and no others.
-import json
 import random
-import server/scenarios { Reply, TestClient, power_loss, start }
+import server/scenarios { TestClient, power_loss, start }
 import ./geometry { Centimeters, Meters }
 import ./readme { readme_example }
-import ./scenes { define_type, depths_in, record_at, with_server }
-
-fn is_bad_cursor(reply: Reply) -> Bool {
-  reply.status() == 400 and reply.text_at("error") == "bad_cursor"
-}
+import ./scenes { define_type, depths_in, fault, record_at, with_server, withdraw_samples }
 
 // README.md's example, with a sample in A-1 at 2.5 m and a second type.
 fn three_samples() -> TestClient {
@@ -37,8 +32,11 @@ test "a cursor is refused by any list but its own, where it outlasts a restart" 
       "{list}&withdrawn=true",
       "/splices/main/measurements?type=caco3&scale=ccsf",
     ]
-    for other in others { expect is_bad_cursor(chief.get("{other}&cursor={next}")) }
-    expect is_bad_cursor(chief.get("{list}&cursor={first.text_at("items.0.id")}"))
+    for other in others {
+      expect fault(chief.get("{other}&cursor={next}")) == "400 bad_cursor"
+    }
+
+    expect fault(chief.get("{list}&cursor={first.text_at("items.0.id")}")) == "400 bad_cursor"
   })
 }
 
@@ -124,8 +122,7 @@ fn fill_lists() -> TestClient {
     for hole in ["A", "B"] {
       for (section, offset) in [(1, 0), (2, 150)] {
         ids = record_at(chief, type_name, hole, 1, List.filled(8, (section, Centimeters(offset))))
-        withdrawal = json.object().put("samples", ids[..4]).put("reason", "wet").finish()
-        expect chief.post("/withdrawals", withdrawal).status() == 204
+        expect withdraw_samples(chief, ids[..4]).status() == 204
       }
     }
   }
@@ -146,7 +143,7 @@ test "a list takes a cursor exactly when it's from the same list" (seed: u64) wi
       if first.json_at("next") == "null" { continue }
       for other in lists {
         reply = chief.get(other.any_path(edit rng, first.text_at("next")))
-        expect if other == asked { reply.status() == 200 } else { is_bad_cursor(reply) }
+        expect if other == asked { reply.status() == 200 } else { fault(reply) == "400 bad_cursor" }
       }
 
       return
@@ -167,7 +164,7 @@ test "a cursor that's cut, changed or pieced together from two others is refused
     }
 
     for cursor in damaged.filter(it => it != a and it != b) {
-      expect is_bad_cursor(chief.get("{list}&cursor={cursor}"))
+      expect fault(chief.get("{list}&cursor={cursor}")) == "400 bad_cursor"
     }
   })
 }

@@ -1,8 +1,9 @@
 import ./cursors { Selection }
+import ./fixtures { signature }
 import ./geometry { Centimeters, Core }
 import ./names { Name }
 import ./placement { Placement, Tie }
-import ./state { LoggedCore, MeasurementType, Sample, Scale, Signature, Withdrawal }
+import ./state { LoggedCore, MeasurementType, Sample, Scale, Withdrawal }
 import ./values { Value }
 
 // The cores here are a few tenths of a millimeter long, so that samples often share a depth, and
@@ -15,12 +16,10 @@ data DrawnSample { is_lower: Bool, offset: Three, is_other_type: Bool }
 // The scale puts its top at `top`, and makes it `stretch + 1` long. It's 4 long on the bench.
 data DrawnCore { top: Small, stretch: Small, samples: List<DrawnSample> }
 
-fn signed() -> Signature { Signature { by: "ann", at: Moment.epoch() } }
-
 fn state_with(cores: [DrawnCore], value: Value) -> (State, List<Window>) {
   var state = State {}, windows = List<Window>()
-  state.types.put("ms", MeasurementType { description: "", values: :text, defined: signed() })
-  state.scales.put("s", Scale { description: "", cores: [], defined: signed() })
+  state.types.put("ms", MeasurementType { description: "", values: :text, defined: signature() })
+  state.scales.put("s", Scale { description: "", cores: [], defined: signature() })
   for c, drawn in cores {
     (id, core) = (CoreId { hole: "A", core: c + 1 }, Core { top: 0, sections: [0.02, 0.02] })
     (top, bottom) = (Meters.units(drawn.top), Meters.units(drawn.top + drawn.stretch + 1))
@@ -28,7 +27,7 @@ fn state_with(cores: [DrawnCore], value: Value) -> (State, List<Window>) {
       Tie { position: 0, depth: top },
       Tie { position: 0.0004, depth: bottom },
     ]) else panic("the bottom is below the top")
-    state.cores.put(id, LoggedCore { core, logged: signed() })
+    state.cores.put(id, LoggedCore { core, logged: signature() })
     state.placements.put(("s", id), Frozen.of(placement))
     windows.push(Window { id, top, bottom })
     for s, sample in drawn.samples {
@@ -43,7 +42,7 @@ fn state_with(cores: [DrawnCore], value: Value) -> (State, List<Window>) {
         core: id,
         spot,
         value,
-        recorded: signed(),
+        recorded: signature(),
       })
     }
   }
@@ -104,7 +103,7 @@ test "a page of withdrawn samples ends early if their reasons are long" {
   drawn = List.filled(600, DrawnSample { is_lower: false, offset: 0, is_other_type: false })
   (standing, windows) = state_with([DrawnCore { top: 0, stretch: 3, samples: drawn }], :text(""))
   var state = copy standing
-  withdrawal = Withdrawal { reason: "a".repeat(4_000), signed: signed() }
+  withdrawal = Withdrawal { reason: "a".repeat(4_000), signed: signature() }
   for id in standing.samples.all().keys() {
     expect state.samples.update(id, sample => sample.withdrawal = withdrawal)
   }

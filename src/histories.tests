@@ -5,9 +5,12 @@ import format
 import json { Json }
 import random
 import server/scenarios { TestClient, move_clock, power_loss, start }
+import ./fixtures { pick }
 import ./geometry { Centimeters, Meters }
 import ./model { Core, CoreKey, Entry, GivenPiece, Model, Point, Query, Rank, Sample, Splice, Tie }
-import ./scenes { correct_core, define_type, log_core, member_with, record_at, with_server }
+import ./scenes {
+  correct_core, define_type, log_core, member_with, record_at, with_server, withdraw_samples,
+}
 
 const holes: List<Text> = ["A", "B"]
 
@@ -17,10 +20,6 @@ data Pager { query: Query, cursor: Text = "", last: Rank? = none }
 type History { ann: TestClient, rng: random.Rng, model: Model = Model {}, pagers: List<Pager> = [] }
 
 fn History.between(edit self, low: Int, high: Int) -> Int { low + @rng.below(high - low + 1) }
-
-fn pick<T: Owned + Copy>(edit rng: random.Rng, choices: [T]) -> T {
-  choices[rng.below(choices.size)]
-}
 
 // Core 10 would come before core 9 if their numbers were compared as text.
 fn History.any_key(edit self) -> CoreKey { (pick(edit @rng, holes), @between(9, 11)) }
@@ -96,9 +95,7 @@ fn History.withdraw(edit self) {
   cursors = @pagers.filter_map(pager => pager.last.map(rank => rank.4))
   var chosen = List.filled_by(@between(0, 5), _ => @rng.below(@model.samples.size))
   chosen.push(pick(edit @rng, cursors + [@rng.below(@model.samples.size)]))
-  body =
-    json.object().put("samples", chosen.map(i => @model.samples[i].id)).put("reason", "cracked")
-  expect @ann.post("/withdrawals", body.finish()).status() == 204
+  expect withdraw_samples(@ann, chosen.map(i => @model.samples[i].id)).status() == 204
   for i in chosen { @model.samples[i].is_withdrawn = true }
 }
 

@@ -8,7 +8,7 @@ import server/two_worlds
 import ./geometry { Centimeters }
 import ./scenes {
   change_password, correct_core, define_type, give_roles, log_core, logged_in, member_with,
-  places_at, record_at, sign_up, with_server,
+  places_at, record_at, sign_up, with_server, withdraw_samples,
 }
 import ./two_holes { composite_scale, drill_two_holes, zigzag_splice }
 
@@ -64,8 +64,7 @@ fn set_up_party(name: Str) -> Customer {
 
   define_type(scientist, name)
   ids = record_at(scientist, name, name, 1, [(1, 10), (2, 150)])
-  withdrawal = json.object().put("samples", [ids[0]]).put("reason", name).finish()
-  expect scientist.post("/withdrawals", withdrawal).status() == 204
+  expect withdraw_samples(scientist, [ids[0]], reason: name).status() == 204
   log_core(scientist, "{name}-B", 1, 2)
   log_core(scientist, name, 2, 3)
   expect scientist.post("/scales", renamed(composite_scale, name)).status() == 201

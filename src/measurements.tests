@@ -1,6 +1,5 @@
-import json
 import server/scenarios { TestClient }
-import ./scenes { places_at, record_at, with_server }
+import ./scenes { places_at, record_at, with_server, withdraw_samples }
 import ./two_holes { composite_scale, drill_two_holes }
 
 // Each core has samples 0.5 m and 2.75 m from its top.
@@ -52,8 +51,7 @@ test "a withdrawn sample is left out, but the cursor after it still works" with 
     ann = sampled_holes()
     first = ann.get("/measurements?type=ms&hole=B&limit=1")
     (id, next) = (first.text_at("items.0.id"), first.text_at("next"))
-    body = json.object().put("samples", [id]).put("reason", "cracked").finish()
-    expect ann.post("/withdrawals", body).status() == 204
+    expect withdraw_samples(ann, [id]).status() == 204
     expect places_at(ann, "/measurements?type=ms&hole=B") == "B1 4.7500"
     rest = ann.get("/measurements?type=ms&hole=B&cursor={next}")
     expect rest.int_at("items.size") == 1 and rest.json_at("items.0.depth_m") == "4.7500"

@@ -1,16 +1,12 @@
 import json
 import random
-import server/scenarios { Reply, TestClient, anonymous, served_routes, stored_rows }
+import server/scenarios { TestClient, anonymous, served_routes, stored_rows }
+import ./fixtures { pick }
 import ./readme { readme_example }
 import ./scenes {
-  define_type, log_core, logged_in, member_with, places_at, record_at, sign_up, with_server,
+  define_type, fault, log_core, logged_in, member_with, places_at, record_at, sign_up, with_server,
 }
-import ./writes { Write, every_write }
-
-fn refused_field(reply: Reply) -> Text {
-  expect reply.status() == 400 and reply.text_at("error") == "bad_request"
-  reply.text_at("field")
-}
+import ./writes { every_write, Write }
 
 test "a read refuses the first parameter that it doesn't take" with scenarios {
   with_server(() => {
@@ -25,7 +21,7 @@ test "a read refuses the first parameter that it doesn't take" with scenarios {
       ("/conversions?hole=B&depth_m=4&from=ccsf&to=drilled&core=2", "core"),
       ("/splices/main/measurements?type=caco3&hole=A", "hole"),
     ] {
-      expect refused_field(chief.get(path)) == field
+      expect fault(chief.get(path)) == "400 bad_request {field}"
     }
 
     expect places_at(chief, "/measurements?type=caco3&%73cale=ccsf&") == "B1 2.8000, B1 4.0000"
@@ -40,7 +36,7 @@ test "a splice takes no scale but its own" with scenarios {
     expect chief.get("/splices/main?scale=ccsf").body == chief.get("/splices/main").body
     for path in ["/splices/main?", "/splices/main/measurements?type=caco3&"] {
       for scale in ["drilled", "nope", "CCSF", ""] {
-        expect refused_field(chief.get("{path}scale={scale}")) == "scale"
+        expect fault(chief.get("{path}scale={scale}")) == "400 bad_request scale"
       }
     }
   })
@@ -135,7 +131,8 @@ test "a parameter either changes a read's reply or gets it refused" with scenari
       cursor = if first.contains(`"next":"`) { first.text_at("next") } else { "1" }
       for (name, value) in parameters(cursor) {
         reply = chief.get(read.with(["{name}={value}"]))
-        expect (reply.status() == 200 and reply.body != plain.body) or refused_field(reply) == name
+        expect (reply.status() == 200 and reply.body != plain.body)
+          or fault(reply) == "400 bad_request {name}"
       }
     }
   })
@@ -164,8 +161,6 @@ test "no read gives a depth in a core without saying whether the core is tied" w
     }
   })
 }
-
-fn pick(edit rng: random.Rng, choices: [Text]) -> Text { choices[rng.below(choices.size)] }
 
 // A name that another route takes, or a near miss of one.
 fn any_name(edit rng: random.Rng) -> Text {
@@ -207,7 +202,7 @@ test "every read names the first parameter that it doesn't take, to those who ma
       rng.shuffle(edit parts)
       path = "{read.path}?{parts.map(part => part.0).join("&")}"
       match parts.filter_map(part => part.1).first() {
-        some(wrong) => expect refused_field(chief.get(path)) == wrong
+        some(wrong) => expect fault(chief.get(path)) == "400 bad_request {wrong}"
         none => expect chief.get(path).body == chief.get(read.with([])).body
       }
 
@@ -223,7 +218,7 @@ test "a scale's base is refused in the query, and taken in the body" with scenar
   with_server(() => {
     chief = readme_example()
     _ = record_at(chief, "caco3", "A", 1, [(2, 100)])
-    expect refused_field(chief.post("/scales?based_on=ccsf", scale_v2)) == "based_on"
+    expect fault(chief.post("/scales?based_on=ccsf", scale_v2)) == "400 bad_request based_on"
     expect chief.get("/scales/v2").status() == 404
 
     revision = scale_v2.replace(`"cores"`, `"based_on":"ccsf","cores"`)
@@ -237,11 +232,11 @@ test "a write that has a parameter is refused, and changes nothing" with scenari
   with_server(() => {
     chief = readme_example()
     log_core(chief, "C", 1, 0)
-    expect refused_field(chief.delete("/cores/C/1?dry_run=true")) == "dry_run"
+    expect fault(chief.delete("/cores/C/1?dry_run=true")) == "400 bad_request dry_run"
     expect anonymous().delete("/cores/C/1?dry_run=true").status() == 401
-    expect refused_field(chief.post("/logout?all=", "")) == "all"
+    expect fault(chief.post("/logout?all=", "")) == "400 bad_request all"
     expect chief.get("/cores/C/1").status() == 200
-    expect refused_field(chief.post("/cores?x=1&y=2", `{}`)) == "x"
+    expect fault(chief.post("/cores?x=1&y=2", `{}`)) == "400 bad_request x"
     expect chief.delete("/cores/C/1?").status() == 204
   })
 }
@@ -305,7 +300,7 @@ test "every write names its first parameter, whatever its body, and changes noth
         reply = Write { ..write, path: "{write.path}?{query}", body }.send(client)
         match refusal_of(sender, write) {
           some(status) => expect reply.status() == status
-          none => expect refused_field(reply) == first
+          none => expect fault(reply) == "400 bad_request {first}"
         }
       }
     }

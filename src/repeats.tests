@@ -2,7 +2,7 @@
 import server/scenarios { Reply, TestClient, day, power_loss, start, stored_rows, wait }
 import ./readme { readme_example }
 import ./scenes { give_roles, logged_in, member_with, places_at, with_server }
-import ./writes { Write, every_write }
+import ./writes { every_write, Write }
 
 fn upload(technician: TestClient, value: Str) -> Reply {
   body = `{"type":"caco3","hole":"A","core":1,"samples":[{"section":2,"offset_cm":100,"value":V}]}`

@@ -196,7 +196,7 @@ test "carried pieces that overlap are refused, until one of them is replaced" wi
   with_server(() => {
     chief = with_a2_spliced()
     refused = carry(chief, "s2", "v4", "s4")
-    expect refused.status() == 422 and refused.text_at("error") == "overlap"
+    expect fault(refused) == "422 overlap"
     expect refused.text_at("message").contains("A-1 and B-1, from 2.8333 m to 3 m")
 
     expect chief.post("/splices", s4).json_at("gaps") == "[]"

@@ -1,5 +1,7 @@
 import server/scenarios { TestClient, move_clock, power_loss, start }
-import ./scenes { define_type, log_core, member_with, record_at, with_server }
+import ./scenes {
+  define_type, fault, log_core, member_with, record_at, with_server, withdraw_samples,
+}
 
 // Returns a technician, once there's a type called ms and a core A-1.
 fn ready_technician() -> TestClient {
@@ -37,9 +39,7 @@ test "a batch is refused for one bad sample, and the refusal says which" with sc
       (`{"section":1,"offset_cm":0,"value":-1}`, "bad_value", "samples[1].value"),
       (`{"section":1,"offset_cm":0,"value":"high"}`, "bad_value", "samples[1].value"),
     ] {
-      reply = tech.post("/samples", batch_ending_with(last))
-      expect reply.status() == 422 and reply.text_at("error") == code
-      expect reply.text_at("field") == field
+      expect fault(tech.post("/samples", batch_ending_with(last))) == "422 {code} {field}"
     }
 
     good = batch_ending_with(`{"section":1,"offset_cm":0,"value":1}`)
@@ -52,12 +52,9 @@ test "a withdrawn sample keeps its place, its value and its first reason" with s
   with_server(() => {
     tech = ready_technician()
     id = record_at(tech, "ms", "A", 1, [(2, 40)])[0]
-    half_wrong = json.object().put("samples", [id, "nothing"]).put("reason", "x").finish()
-    expect tech.post("/withdrawals", half_wrong).status() == 404
-
+    expect withdraw_samples(tech, [id, "nothing"]).status() == 404
     for reason in ["wrong section", "again"] {
-      body = json.object().put("samples", [id]).put("reason", reason).finish()
-      expect tech.post("/withdrawals", body).status() == 204
+      expect withdraw_samples(tech, [id], reason).status() == 204
     }
 
     sample = tech.get("/samples/{id}")

@@ -1,7 +1,7 @@
 import json
 import server/scenarios
 import ./readme { readme_example }
-import ./scenes { log_core, member_with, places_at, record_at, with_server }
+import ./scenes { fault, log_core, member_with, places_at, record_at, with_server }
 import ./two_holes { composite_scale, drill_two_holes }
 
 test "a correlator defines a scale once, and it reads back as it was sent" with scenarios {
@@ -41,8 +41,7 @@ test "a scale that would reverse one core is refused whole" with scenarios {
   with_server(() => {
     ann = drill_two_holes()
     reply = ann.post("/scales", composite_scale.replace(`"depth_m":9`, `"depth_m":4`))
-    expect reply.status() == 422 and reply.text_at("error") == "reverses_order"
-    expect reply.text_at("field") == "cores[1]"
+    expect fault(reply) == "422 reverses_order cores[1]"
     expect ann.get("/scales/composite").status() == 404
     expect ann.post("/scales", composite_scale).status() == 201
   })
@@ -112,7 +111,7 @@ test "one point with two depths is refused, and so are two points with one depth
     chief = readme_example()
     for third in [`"offset_cm":0,"depth_m":3.8001`, `"offset_cm":1,"depth_m":3.8`] {
       reply = chief.post("/scales", by_section.replace(`"offset_cm":0,"depth_m":3.8`, third))
-      expect reply.status() == 422 and reply.text_at("error") == "reverses_order"
+      expect fault(reply) == "422 reverses_order cores[0]"
     }
   })
 }

@@ -93,6 +93,10 @@ pub fn record_at(
   List.filled_by(spots.size, i => reply.text_at("ids.{i}"))
 }
 
+pub fn withdraw_samples(technician: TestClient, ids: [Text], reason: Str = "cracked") -> Reply {
+  technician.post("/withdrawals", json.object().put("samples", ids).put("reason", reason).finish())
+}
+
 // Reads a list of samples two at a time, and returns each one's core and depth, as in "A1 0.5000".
 pub fn places_at(reader: TestClient, path: Str) -> Text {
   var places = List<Text>(), cursor = ""
@@ -132,7 +136,12 @@ fn end_at(shown: Reply, path: Str) -> Text {
   "{depth} ({shown.int_at("{path}.section")}, {offset})"
 }
 
-// A refusal's status, code and field.
+data Refusal is Json { error: Text, field: Text? }
+
+// A refusal's status, code and any field, as in "422 outside_core samples[0]" or "409 in_use".
 pub fn fault(reply: Reply) -> Text {
-  "{reply.status()} {reply.text_at("error")} {reply.text_at("field")}"
+  expect reply.status() >= 400
+  refusal = json.decode<Refusal>(reply.body)
+  code = "{reply.status()} {refusal.error}"
+  if refusal.field is some(field) { "{code} {field}" } else { code }
 }

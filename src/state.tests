@@ -1,12 +1,11 @@
 // These tests break each rule in `State.rules` on purpose. The routes never do, so nothing else
 // would notice if a rule were weakened or removed.
 import ./correlation { GivenTie, Point }
+import ./fixtures { signature }
 import ./geometry {
   CoreNumber, Depth, DrilledDepth, Meters, Position, SectionLengths, SectionNumber,
 }
 import ./placement { Tie }
-
-fn signature() -> Signature { Signature { by: "ann", at: Moment.epoch() } }
 
 fn text_type(description: Remark) -> MeasurementType {
   MeasurementType { description, values: :text, defined: signature() }

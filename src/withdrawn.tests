@@ -1,9 +1,9 @@
 // Tests of the list of withdrawn samples.
-import json
 import server/scenarios { TestClient }
 import ./readme { readme_example }
 import ./scenes {
   depths_in, fault, member_with, places_at, record_at, sign_up, with_saved_data, with_server,
+  withdraw_samples,
 }
 
 const on_ccsf = "/measurements?type=caco3&scale=ccsf"
@@ -30,8 +30,7 @@ test "withdrawn samples are listed by themselves, with who withdrew them" with s
     in_b = chief.get(on_ccsf)
     ids = [in_b.text_at("items.0.id"), in_b.text_at("items.1.id")]
     _ = record_at(chief, "caco3", "A", 1, [(2, 100)])
-    body = json.object().put("samples", ids).put("reason", "wrong core").finish()
-    expect member_with("ann", ["technician"]).post("/withdrawals", body).status() == 204
+    expect withdraw_samples(member_with("ann", ["technician"]), ids).status() == 204
 
     expect places_at(chief, on_ccsf) == "A1 2.5000"
     expect places_at(chief, "{on_ccsf}&withdrawn=false") == "A1 2.5000"
