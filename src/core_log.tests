@@ -154,6 +154,7 @@ fn extent_at(reader: TestClient, path: Str) -> Text {
   ["top_m", "bottom_m"].map(end => shown.json_at(end).without_trailing_zeros()).join(" to ")
 }
 
+// Gives B-1 of README's example a third section. `name` is the technician's.
 fn add_core_catcher(tech: TestClient, name: Str) {
   sample = `{"type":"caco3","hole":"B","core":1,"samples":[{"section":3,"offset_cm":10,"value":1}]}`
   expect fault(tech.post("/samples", sample)) == "422 outside_core samples[0]"
@@ -168,92 +169,114 @@ fn add_core_catcher(tech: TestClient, name: Str) {
   expect extent_at(tech, "/cores/B/1?scale=ccsf") == "2.5 to 6.7"
 }
 
-fn use_core_catcher(chief: TestClient) {
-  ids = record_at(chief, "caco3", "B", 1, [(3, 10)])
-  expect chief.get("/samples/{ids[0]}").json_at("depth_m") == "5.1000"
-  expect chief.get("/samples/{ids[0]}?scale=ccsf").json_at("depth_m") == "6.6000"
-  points = chief.get("/conversions?hole=B&depth_m=6.6&from=ccsf&to=drilled").json_at("points")
-  expect points.starts_with(`[{"core":1,"section":3,"offset_cm":10.00,"depth_m":5.1000,`)
-
-  splice = `
-    {"name":"longer","based_on":"main","scale":"ccsf","pieces":[
-      {"hole":"B","core":1,"top_m":3.5,"bottom":{"section":3,"offset_cm":20}}]}
-    `
-  expect chief.post("/splices", splice).status() == 201
-  expect places_at(chief, "/splices/longer/measurements?type=caco3") == "B1 4.0000, B1 6.6000"
+fn check_survives_power_failure(reader: TestClient) {
+  paths = ["/cores", "/measurements?type=caco3", "/measurements?type=caco3&scale=ccsf"]
+  before = paths.map(path => reader.get(path).json_at("items"))
+  power_loss()
+  start([])
+  expect paths.map(path => reader.get(path).json_at("items")) == before
 }
 
-fn lengthen_sampled_section(chief: TestClient) {
-  core = `{"hole":"A","core":2,"top_m":3,"section_lengths_cm":[150,15]}`
-  expect chief.post("/cores", core).status() == 201
-  _ = record_at(chief, "caco3", "A", 2, [(2, 10)])
-  expect correct_core(chief, "A/2", [150, 150]).json_at("bottom_m") == "6.0000"
-  _ = record_at(chief, "caco3", "A", 2, [(2, 100)])
-  expect places_at(chief, "/measurements?type=caco3&hole=A") == "A2 4.6000, A2 5.5000"
+// The cores that the list shows as corrected, as in "A2 B1".
+fn corrected_cores(reader: TestClient) -> Text {
+  listed = reader.get("/cores")
+  List
+    .filled_by(listed.int_at("items.size"), i => "items.{i}")
+    .filter(item => listed.json_at(item).contains("corrected"))
+    .map(item => listed.text_at("{item}.hole") + listed.json_at("{item}.core"))
+    .join(" ")
 }
 
-fn recut_unused_core(chief: TestClient) {
-  core = `{"hole":"C","core":1,"top_m":1,"section_lengths_cm":[15,150,150]}`
-  expect chief.post("/cores", core).status() == 201
-  expect correct_core(chief, "C/1", [150, 140]).json_at("bottom_m") == "3.9000"
-  points = chief.get("/conversions?hole=C&depth_m=3&from=drilled&to=drilled").json_at("points")
-  expect points.starts_with(`[{"core":1,"section":2,"offset_cm":50.00,`)
-
-  expect chief.delete("/cores/C/1").status() == 204 and chief.post("/cores", core).status() == 201
-  expect not chief.get("/cores/C/1").contains("corrected")
-}
-
-fn send_same_lengths(chief: TestClient) {
-  reply = correct_core(chief, "A/1", [150, 150])
-  expect reply.status() == 200 and not reply.contains("corrected")
-  listed = chief.get("/cores")  // A-1, A-2, B-1 and C-1
-  cores = List.filled_by(listed.int_at("items.size"), i => listed.json_at("items.{i}"))
-  expect cores.map(core => core.contains("corrected")) == [false, true, true, false]
-}
-
-fn send_bad_corrections(chief: TestClient) {
-  (cora, before) = (member_with("cora", ["correlator"]), chief.get("/cores").body)
-  bad_bodies: List<Text> = [
-    `{"section_lengths_cm":[]}`,
-    `{"section_lengths_cm":[150,150,0]}`,
-    json.object().put("section_lengths_cm", List.filled(101, 150)).finish(),
-    `{"section_lengths_cm":[150,150,25],"top_m":2}`,
-    `{"section_lengths_cm":[150,150,1000.01]}`,
-    `{"section_lengths_cm":[150,150,25.001]}`,
-    `{}`,
-  ]
-
-  for body in bad_bodies {
-    expect chief.put("/cores/B/1/sections", body).status() == 400
-    expect cora.put("/cores/A/9/sections", body).status() == 400
-  }
-
-  expect correct_core(chief, "A/9", [150, 150, 25]).status() == 404
-  for core in ["B/1", "A/9"] {
-    expect correct_core(cora, core, [150, 150, 25]).status() == 403
-  }
-
-  expect correct_core(cora, "B/1", [150, 150, 20]).status() == 403  // though it has those lengths
-  expect correct_core(cora, "A/0", [150]).status() == 404
-  expect chief.get("/cores").body == before
-}
-
-test "the cores of README's example are corrected, and stay so after a power failure"
-    with scenarios {
+test "a core catcher that's added later can be sampled, converted and spliced" with scenarios {
   with_server(() => {
     chief = readme_example()
     add_core_catcher(chief, "chief")
-    use_core_catcher(chief)
-    lengthen_sampled_section(chief)
-    recut_unused_core(chief)
-    send_same_lengths(chief)
-    send_bad_corrections(chief)
+    ids = record_at(chief, "caco3", "B", 1, [(3, 10)])
+    expect chief.get("/samples/{ids[0]}").json_at("depth_m") == "5.1000"
+    expect chief.get("/samples/{ids[0]}?scale=ccsf").json_at("depth_m") == "6.6000"
+    points = chief.get("/conversions?hole=B&depth_m=6.6&from=ccsf&to=drilled").json_at("points")
+    expect points.starts_with(`[{"core":1,"section":3,"offset_cm":10.00,"depth_m":5.1000,`)
 
-    paths = ["/cores", "/measurements?type=caco3", "/measurements?type=caco3&scale=ccsf"]
-    before = paths.map(path => chief.get(path).json_at("items"))
-    power_loss()
-    start([])
-    expect paths.map(path => chief.get(path).json_at("items")) == before
+    splice = `
+      {"name":"longer","based_on":"main","scale":"ccsf","pieces":[
+        {"hole":"B","core":1,"top_m":3.5,"bottom":{"section":3,"offset_cm":20}}]}
+      `
+    expect chief.post("/splices", splice).status() == 201
+    expect places_at(chief, "/splices/longer/measurements?type=caco3") == "B1 4.0000, B1 6.6000"
+    check_survives_power_failure(chief)
+  })
+}
+
+test "a last section that has a sample can be lengthened" with scenarios {
+  with_server(() => {
+    chief = readme_example()
+    core = `{"hole":"A","core":2,"top_m":3,"section_lengths_cm":[150,15]}`
+    expect chief.post("/cores", core).status() == 201
+    _ = record_at(chief, "caco3", "A", 2, [(2, 10)])
+    expect correct_core(chief, "A/2", [150, 150]).json_at("bottom_m") == "6.0000"
+    _ = record_at(chief, "caco3", "A", 2, [(2, 100)])
+    expect places_at(chief, "/measurements?type=caco3&hole=A") == "A2 4.6000, A2 5.5000"
+    expect corrected_cores(chief) == "A2"
+    check_survives_power_failure(chief)
+  })
+}
+
+test "an unused core takes any lengths, and starts afresh if it's logged again" with scenarios {
+  with_server(() => {
+    chief = readme_example()
+    core = `{"hole":"C","core":1,"top_m":1,"section_lengths_cm":[15,150,150]}`
+    expect chief.post("/cores", core).status() == 201
+    expect correct_core(chief, "C/1", [150, 140]).json_at("bottom_m") == "3.9000"
+    points = chief.get("/conversions?hole=C&depth_m=3&from=drilled&to=drilled").json_at("points")
+    expect points.starts_with(`[{"core":1,"section":2,"offset_cm":50.00,`)
+
+    expect chief.delete("/cores/C/1").status() == 204 and chief.post("/cores", core).status() == 201
+    expect not chief.get("/cores/C/1").contains("corrected")
+    expect corrected_cores(chief) == ""
+    check_survives_power_failure(chief)
+  })
+}
+
+test "a core that's sent the lengths that it has doesn't show as corrected" with scenarios {
+  with_server(() => {
+    chief = readme_example()
+    add_core_catcher(chief, "chief")
+    reply = correct_core(chief, "A/1", [150, 150])
+    expect reply.status() == 200 and not reply.contains("corrected")
+    expect corrected_cores(chief) == "B1"
+    check_survives_power_failure(chief)
+  })
+}
+
+test "a correction is refused for its body, then its sender's role, then its core" with scenarios {
+  with_server(() => {
+    chief = readme_example()
+    add_core_catcher(chief, "chief")
+    (cora, before) = (member_with("cora", ["correlator"]), chief.get("/cores").body)
+    bad_bodies: List<Text> = [
+      `{"section_lengths_cm":[]}`,
+      `{"section_lengths_cm":[150,150,0]}`,
+      json.object().put("section_lengths_cm", List.filled(101, 150)).finish(),
+      `{"section_lengths_cm":[150,150,25],"top_m":2}`,
+      `{"section_lengths_cm":[150,150,1000.01]}`,
+      `{"section_lengths_cm":[150,150,25.001]}`,
+      `{}`,
+    ]
+
+    for body in bad_bodies {
+      expect chief.put("/cores/B/1/sections", body).status() == 400
+      expect cora.put("/cores/A/9/sections", body).status() == 400
+    }
+
+    expect correct_core(chief, "A/9", [150, 150, 25]).status() == 404
+    for core in ["B/1", "A/9"] {
+      expect correct_core(cora, core, [150, 150, 25]).status() == 403
+    }
+
+    expect correct_core(cora, "B/1", [150, 150, 20]).status() == 403  // though it has those lengths
+    expect correct_core(cora, "A/0", [150]).status() == 404
+    expect chief.get("/cores").body == before
+    check_survives_power_failure(chief)
   })
 }
 
