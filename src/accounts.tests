@@ -43,17 +43,6 @@ test "an admin can give and take away roles, whatever name a member joined under
   })
 }
 
-test "a dismissed member can't repeat a write to be shown its reply" with scenarios {
-  with_server(() => {
-    ann = member_with("ann", ["lab_lead"]).with_header("idempotency-key", "first")
-    body = `{"name":"smell","values":{"kind":"text"}}`
-    expect ann.post("/types", body).status() == 201 and ann.post("/types", body).status() == 201
-    give_roles("ann", [])
-    repeated = ann.post("/types", body)
-    expect repeated.status() == 409 and not repeated.contains("smell")
-  })
-}
-
 test "only an admin sees who has which roles" with scenarios {
   with_server(() => {
     (chief, ann) = (logged_in("chief"), member_with("ann", ["lab_lead"]))

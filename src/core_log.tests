@@ -2,10 +2,10 @@ import json
 import tasks
 import server/scenarios { TestClient, day, power_loss, start, wait }
 import ./geometry { Centimeters }
+import ./old_data { before_corrections, with_saved_data }
 import ./readme { readme_example }
 import ./scenes {
-  correct_core, fault, log_core, member_with, places_at, record_at, with_saved_data, with_server,
-  withdraw_samples,
+  correct_core, fault, log_core, member_with, places_at, record_at, with_server, withdraw_samples,
 }
 import ./two_holes { composite_scale, drill_two_holes }
 
@@ -280,11 +280,8 @@ test "a correction is refused for its body, then its sender's role, then its cor
   })
 }
 
-// The last build without corrections saved these files, when it was sent README's example.
-const old_data = embed "../test/before_corrections/"
-
 test "a core that was saved before there were corrections can be corrected" with scenarios {
-  with_saved_data(old_data, "ann", ann => {
+  with_saved_data(before_corrections, "ann", ann => {
     expect not ann.get("/cores").contains("corrected")
     add_core_catcher(ann, "ann")
   })

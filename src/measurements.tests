@@ -1,5 +1,9 @@
 import server/scenarios { TestClient }
-import ./scenes { places_at, record_at, with_server, withdraw_samples }
+import ./old_data { before_withdrawn_lists, with_saved_data }
+import ./readme { readme_example }
+import ./scenes {
+  depths_in, fault, member_with, places_at, record_at, sign_up, with_server, withdraw_samples,
+}
 import ./two_holes { composite_scale, drill_two_holes }
 
 // Each core has samples 0.5 m and 2.75 m from its top.
@@ -46,6 +50,8 @@ test "a misspelled name is refused, and isn't taken for having no data" with sce
   })
 }
 
+// Withdrawn samples
+
 test "a withdrawn sample is left out, but the cursor after it still works" with scenarios {
   with_server(() => {
     ann = sampled_holes()
@@ -55,5 +61,73 @@ test "a withdrawn sample is left out, but the cursor after it still works" with 
     expect places_at(ann, "/measurements?type=ms&hole=B") == "B1 4.7500"
     rest = ann.get("/measurements?type=ms&hole=B&cursor={next}")
     expect rest.int_at("items.size") == 1 and rest.json_at("items.0.depth_m") == "4.7500"
+  })
+}
+
+const on_ccsf = "/measurements?type=caco3&scale=ccsf"
+
+// Both of B-1's samples in README.md's example have to be listed, as Ann withdrew them.
+fn check_both_listed(reader: TestClient) {
+  listed = reader.get("{on_ccsf}&withdrawn=true")
+  expect depths_in(listed) == [2.8, 4]
+  var cursor = ""
+  for i, value in ["41.50", "63.2"] {
+    page = reader.get("{on_ccsf}&withdrawn=true&limit=1&cursor={cursor}")
+    expect page.json_at("items.0.value") == value
+      and page.text_at("items.0.withdrawal.signed.by") == "ann"
+    by_id = reader.get("/samples/{page.text_at("items.0.id")}?scale=ccsf").body
+    expect page.json_at("items") == "[{by_id}]" and listed.json_at("items.{i}") == by_id
+    expect (page.json_at("next") == "null") == (i == 1)
+    if i == 0 { cursor = page.text_at("next") }
+  }
+}
+
+test "withdrawn samples are listed by themselves, with who withdrew them" with scenarios {
+  with_server(() => {
+    chief = readme_example()
+    in_b = chief.get(on_ccsf)
+    ids = [in_b.text_at("items.0.id"), in_b.text_at("items.1.id")]
+    _ = record_at(chief, "caco3", "A", 1, [(2, 100)])
+    expect withdraw_samples(member_with("ann", ["technician"]), ids).status() == 204
+
+    expect places_at(chief, on_ccsf) == "A1 2.5000"
+    expect places_at(chief, "{on_ccsf}&withdrawn=false") == "A1 2.5000"
+    check_both_listed(member_with("rae", ["reader"]))
+    expect places_at(chief, "{on_ccsf}&withdrawn=true&from_m=3") == "B1 4.0000"
+    expect places_at(chief, "{on_ccsf}&withdrawn=true&hole=A") == ""
+    expect sign_up("sam").get("{on_ccsf}&withdrawn=true").status() == 403
+  })
+}
+
+test "withdrawn is true or false, and a splice doesn't take it" with scenarios {
+  with_server(() => {
+    chief = readme_example()
+    for path in [
+      "{on_ccsf}&withdrawn=maybe",
+      "{on_ccsf}&withdrawn",
+      "{on_ccsf}&withdrawn=",
+      "{on_ccsf}&withdrawn=true&withdrawn=false",
+      "/splices/main/measurements?type=caco3&withdrawn=true",
+      "/splices/main/measurements?type=caco3&withdrawn=false",
+    ] {
+      expect fault(chief.get(path)) == "400 bad_request withdrawn"
+    }
+  })
+}
+
+test "other ways to write true and false mean the same" with scenarios {
+  with_server(() => {
+    chief = readme_example()
+    for (yes, no) in [("TRUE", "False"), ("1", "0"), ("yes", "no"), ("on", "off")] {
+      expect places_at(chief, "{on_ccsf}&withdrawn={yes}") == ""
+      expect places_at(chief, "{on_ccsf}&withdrawn={no}") == "B1 2.8000, B1 4.0000"
+    }
+  })
+}
+
+test "samples that were withdrawn before they could be listed are found too" with scenarios {
+  with_saved_data(before_withdrawn_lists, "rae", reader => {
+    check_both_listed(reader)
+    expect places_at(reader, on_ccsf) == ""
   })
 }

@@ -1,10 +1,10 @@
-import json
 import random
-import server/scenarios { TestClient, anonymous, served_routes, stored_rows }
+import server/scenarios { TestClient, anonymous, stored_rows }
 import ./fixtures { pick }
 import ./readme { readme_example }
+import ./reads { every_read }
 import ./scenes {
-  define_type, fault, log_core, logged_in, member_with, places_at, record_at, sign_up, with_server,
+  fault, log_core, logged_in, member_with, places_at, record_at, sign_up, with_server,
 }
 import ./writes { every_write, Write }
 
@@ -29,19 +29,6 @@ test "a read refuses the first parameter that it doesn't take" with scenarios {
   })
 }
 
-test "a splice takes no scale but its own" with scenarios {
-  with_server(() => {
-    chief = readme_example()
-    expect places_at(chief, "/splices/main/measurements?type=caco3&scale=ccsf") == "B1 4.0000"
-    expect chief.get("/splices/main?scale=ccsf").body == chief.get("/splices/main").body
-    for path in ["/splices/main?", "/splices/main/measurements?type=caco3&"] {
-      for scale in ["drilled", "nope", "CCSF", ""] {
-        expect fault(chief.get("{path}scale={scale}")) == "400 bad_request scale"
-      }
-    }
-  })
-}
-
 test "someone who may not read is told so, whatever their query" with scenarios {
   with_server(() => {
     _ = readme_example()
@@ -50,56 +37,6 @@ test "someone who may not read is told so, whatever their query" with scenarios 
       expect anonymous().get(path).status() == 401 and ann.get(path).status() == 403
     }
   })
-}
-
-// A request that works, with the parameters that it needs. `takes` has the names that README.md
-// gives its route.
-data Read { path: Text, needs: List<Text> = [], takes: List<Text> = [] }
-
-fn read_of(pattern: Str, sample_id: Str) -> Read {
-  paging: List<Text> = ["cursor", "limit"]
-  search = paging + ["type", "scale", "from_m", "to_m"]
-  match pattern {
-    "/members" | "/types" | "/scales" | "/splices" => Read { path: pattern, takes: paging }
-    "/types/:name" => Read { path: "/types/caco3" }
-    "/scales/:name" => Read { path: "/scales/ccsf" }
-    "/splices/:name" => Read { path: "/splices/main", takes: ["scale"] }
-    "/cores" => Read { path: pattern, takes: paging + ["scale"] }
-    "/cores/:hole/:core" => Read { path: "/cores/B/1", takes: ["scale"] }
-    "/samples/:id" => Read { path: "/samples/{sample_id}", takes: ["scale"] }
-    "/measurements" => Read {
-      path: pattern,
-      needs: ["type=caco3"],
-      takes: search + ["hole", "withdrawn"],
-    }
-    "/splices/:name/measurements" => Read {
-      path: "/splices/main/measurements",
-      needs: ["type=caco3"],
-      takes: search,
-    }
-    "/conversions" => Read {
-      path: pattern,
-      needs: ["hole=B", "depth_m=4", "from=ccsf", "to=drilled"],
-      takes: ["hole", "depth_m", "from", "to"],
-    }
-    else => panic("add a request for GET {pattern} here")
-  }
-}
-
-// Adds to README.md's example until each list has two items, and returns a read for every GET route
-// that the server has.
-fn every_read(chief: TestClient) -> List<Read> {
-  _ = sign_up("bo")
-  define_type(chief, "ms")
-  ids = record_at(chief, "caco3", "A", 1, [(1, 10)]) + record_at(chief, "caco3", "B", 1, [(2, 0)])
-  scale = `{"name":"deep","cores":[{"hole":"B","core":1,"ties":[{"section":1,"offset_cm":0,"depth_m":9}]}]}`
-  splice = `{"name":"short","scale":"deep","pieces":[{"hole":"A","core":1,"top_m":0,"bottom_m":1}]}`
-  expect chief.post("/scales", scale).status() == 201
-  expect chief.post("/splices", splice).status() == 201
-
-  patterns = served_routes().filter(route => route.0 == "GET").map(route => route.1)
-  expect patterns.has("/measurements")
-  patterns.filter(pattern => pattern != "/healthz").map(pattern => read_of(pattern, ids[1]))
 }
 
 // Each parameter that any route takes, with a value that has to make a difference to the reply.
@@ -119,8 +56,6 @@ fn parameters(cursor: Str) -> List<(Text, Text)> {
   ]
 }
 
-fn Read.with(self, pairs: [Text]) -> Text { "{@path}?{(@needs + pairs).join("&")}" }
-
 // This doesn't look at which parameters a route is meant to take.
 test "a parameter either changes a read's reply or gets it refused" with scenarios {
   with_server(() => {
@@ -134,30 +69,6 @@ test "a parameter either changes a read's reply or gets it refused" with scenari
         expect (reply.status() == 200 and reply.body != plain.body)
           or fault(reply) == "400 bad_request {name}"
       }
-    }
-  })
-}
-
-// Whether any object in the reply has a core and a depth, without saying if that core is tied.
-fn has_unmarked_depth(reply: json.Tree) -> Bool {
-  match reply {
-    :list(items) => items.any(item => has_unmarked_depth(item))
-    :object(_) => {
-      names = reply.root().entries().map(entry => copy entry.name)
-      has_depth = names.has("core") and names.any(name => name.ends_with("_m"))
-      (has_depth and not names.any(name => name.starts_with("is_tied")))
-        or names.any(name => reply.get(name) is some(inner) and has_unmarked_depth(inner))
-    }
-    else => false
-  }
-}
-
-test "no read gives a depth in a core without saying whether the core is tied" with scenarios {
-  with_server(() => {
-    chief = readme_example()
-    for read in every_read(chief) {
-      reply = chief.get(read.with([]))
-      expect reply.status() == 200 and not has_unmarked_depth(json.decode<json.Tree>(reply.body))
     }
   })
 }

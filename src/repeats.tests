@@ -87,6 +87,17 @@ test "every write is done once for 365 days, however often it's repeated" (
   })
 }
 
+test "a dismissed member can't repeat a write to be shown its reply" with scenarios {
+  with_server(() => {
+    ann = member_with("ann", ["lab_lead"]).with_header("idempotency-key", "first")
+    body = `{"name":"smell","values":{"kind":"text"}}`
+    expect ann.post("/types", body).status() == 201 and ann.post("/types", body).status() == 201
+    give_roles("ann", [])
+    repeated = ann.post("/types", body)
+    expect repeated.status() == 409 and not repeated.contains("smell")
+  })
+}
+
 test "a dismissed member's repeat is neither shown nor done, for as long as its key lasts"
     with scenarios {
   with_server(() => {

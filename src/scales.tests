@@ -1,6 +1,7 @@
 import json
 import server/scenarios
 import ./readme { readme_example }
+import ./reads { every_read }
 import ./scenes { fault, log_core, member_with, places_at, record_at, with_server }
 import ./two_holes { composite_scale, drill_two_holes }
 
@@ -85,6 +86,30 @@ test "a core that a scale doesn't list stays at its drilled depth" with scenario
     expect moved.json_at("bottom_m") == "10.0000" and moved.json_at("is_tied") == "true"
     expect later.json_at("bottom_m") == "9.0000" and later.json_at("is_tied") == "false"
     expect ann.get("/cores?scale=composite").json_at("items.1.top_m") == "5.0000"
+  })
+}
+
+// Whether any object in the reply has a core and a depth, without saying if that core is tied.
+fn has_unmarked_depth(reply: json.Tree) -> Bool {
+  match reply {
+    :list(items) => items.any(item => has_unmarked_depth(item))
+    :object(_) => {
+      names = reply.root().entries().map(entry => copy entry.name)
+      has_depth = names.has("core") and names.any(name => name.ends_with("_m"))
+      (has_depth and not names.any(name => name.starts_with("is_tied")))
+        or names.any(name => reply.get(name) is some(inner) and has_unmarked_depth(inner))
+    }
+    else => false
+  }
+}
+
+test "no read gives a depth in a core without saying whether the core is tied" with scenarios {
+  with_server(() => {
+    chief = readme_example()
+    for read in every_read(chief) {
+      reply = chief.get(read.with([]))
+      expect reply.status() == 200 and not has_unmarked_depth(json.decode<json.Tree>(reply.body))
+    }
   })
 }
 

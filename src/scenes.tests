@@ -8,19 +8,6 @@ pub fn with_server(scene: fn()) {
   scenarios.run(main.main, settings: ["ADMIN_NAME=chief", "ADMIN_PASSWORD=chief password"], scene)
 }
 
-// Starts the server on files that an earlier build saved. A scene fakes the hashing of passwords,
-// so the saved ones don't work, and it's given a new admin, who is a technician too.
-pub fn with_saved_data(saved: [(Str, [u8])], admin: Str, scene: fn(TestClient)) {
-  paths = saved.map(((name, _)) => "data/{name}")
-  files = List.filled_by(paths.size, i => (paths[i][..], saved[i].1))
-  (name, password) = ("ADMIN_NAME={admin}", "ADMIN_PASSWORD={admin} password")
-  scenarios.run(main.main, settings: [name, password], files: files, () => {
-    client = logged_in(admin)
-    expect client.put("/members/{admin}/roles", `{"roles":["technician"]}`).status() == 200
-    scene(client)
-  })
-}
-
 pub fn sign_up(name: Str) -> TestClient {
   as_user(name).with_login(anonymous().post("/join", "name={name}&password={name}+password", :form))
 }

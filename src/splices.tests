@@ -1,6 +1,7 @@
 import server/scenarios { TestClient }
+import ./old_data { before_withdrawn_lists, with_saved_data }
 import ./readme { readme_example }
-import ./scenes { log_core, member_with, places_at, record_at, with_saved_data, with_server }
+import ./scenes { fault, log_core, member_with, places_at, record_at, with_server }
 import ./two_holes { correlated_holes, drill_two_holes, zigzag_splice }
 
 const example_gaps = `[{"top_m":5.5000,"bottom_m":6.0000}]`
@@ -96,6 +97,19 @@ test "a refusal names the cores of the shallowest overlap, and the depths that t
   })
 }
 
+test "a splice takes no scale but its own" with scenarios {
+  with_server(() => {
+    chief = readme_example()
+    expect places_at(chief, "/splices/main/measurements?type=caco3&scale=ccsf") == "B1 4.0000"
+    expect chief.get("/splices/main?scale=ccsf").body == chief.get("/splices/main").body
+    for path in ["/splices/main?", "/splices/main/measurements?type=caco3&"] {
+      for scale in ["drilled", "nope", "CCSF", ""] {
+        expect fault(chief.get("{path}scale={scale}")) == "400 bad_request scale"
+      }
+    }
+  })
+}
+
 fn marks_of(reader: TestClient, splice: Str) -> List<Text> {
   shown = reader.get("/splices/{splice}")
   List.filled_by(shown.int_at("pieces.size"), i => shown.json_at("pieces.{i}.is_tied"))
@@ -125,11 +139,8 @@ test "each piece says whether the splice's scale placed its core" with scenarios
   })
 }
 
-// This has README's example, as a build saved it that didn't mark pieces.
-const old_data = embed "../test/before_withdrawn_lists/"
-
-test "so does each piece of a splice that an earlier build saved" with scenarios {
-  with_saved_data(old_data, "rae", reader => {
+test "each piece that an earlier build saved says whether its core is tied" with scenarios {
+  with_saved_data(before_withdrawn_lists, "rae", reader => {
     expect marks_of(reader, "main") == ["false", "true"]
   })
 }
