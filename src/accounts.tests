@@ -1,6 +1,8 @@
 import json
 import tasks
-import server/scenarios { Reply, TestClient, anonymous, as_user, power_loss, served_routes, start }
+import server/scenarios {
+  Reply, TestClient, anonymous, as_user, day, power_loss, served_routes, start, wait,
+}
 import ./readme { readme_example }
 import ./scenes { change_password, give_roles, logged_in, member_with, sign_up, with_server }
 
@@ -51,6 +53,46 @@ test "only an admin sees who has which roles" with scenarios {
     expect first.json_at("items") == `[{"name":"chief","roles":[]}]`
     rest = chief.get("/members?cursor={first.text_at("next")}")
     expect rest.json_at("items") == `[{"name":"ann","roles":["lab_lead"]}]`
+  })
+}
+
+test "starting with a new ADMIN_NAME adds a second admin" with scenarios {
+  with_server(() => {
+    _ = readme_example()
+    start(["ADMIN_NAME=mate", "ADMIN_PASSWORD=mate password"])
+    for admin in ["mate", "chief"] {
+      expect logged_in(admin).get("/members").json_at("items")
+        == `[{"name":"chief","roles":["lab_lead","technician","correlator"]},{"name":"mate","roles":[]}]`
+    }
+
+    expect logged_in("mate").get("/measurements?type=caco3").status() == 403
+  })
+}
+
+test "each login gives a new token, whatever its key, and a member keeps 20" with scenarios {
+  with_server(() => {
+    _ = readme_example()
+    guest = anonymous().with_header("idempotency-key", "same")
+    login = `{"name":"ann","password":"ann password"}`
+    replies = [guest.post("/join", login)] + List.filled_by(20, _ => guest.post("/login", login))
+    expect Set.of(replies.map(reply => reply.text_at("token"))).size == 21
+
+    // She has no role, so a token that works gets 403.
+    statuses = replies.map(reply => as_user("ann").with_login(reply).get("/types").status())
+    expect statuses == [401] + List.filled(20, 403)
+  })
+}
+
+test "a token ends after 30 days, even if it's used daily" with scenarios {
+  with_server(() => {
+    chief = readme_example()
+    for pause in List.filled(29, day) + [23h] {
+      wait(pause)
+      expect chief.get("/types").status() == 200
+    }
+
+    wait(2h)
+    expect chief.get("/types").status() == 401
   })
 }
 

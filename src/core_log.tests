@@ -38,6 +38,18 @@ test "a core that couldn't exist, or is given too finely, is refused" with scena
   })
 }
 
+test "a core's top is within 100 km, though its samples may be deeper" with scenarios {
+  with_server(() => {
+    chief = readme_example()
+    log_core(chief, "D", 1, 99_999)
+    _ = record_at(chief, "caco3", "D", 1, [(2, 150)])
+    expect places_at(chief, "/measurements?type=caco3&hole=D") == "D1 100002.0000"
+
+    too_deep = `{"hole":"D","core":2,"top_m":100000.0001,"section_lengths_cm":[150,150]}`
+    expect fault(chief.post("/cores", too_deep)) == "400 bad_request top_m"
+  })
+}
+
 test "a mistyped core can be removed and logged again" with scenarios {
   with_server(() => {
     ann = drill_two_holes()

@@ -2,6 +2,7 @@
 import random
 import server/scenarios { TestClient, power_loss, start }
 import ./geometry { Centimeters, Meters }
+import ./old_data { before_withdrawn_lists, with_saved_data }
 import ./readme { readme_example }
 import ./scenes { define_type, depths_in, fault, record_at, with_server, withdraw_samples }
 
@@ -52,6 +53,17 @@ test "a cursor works however its list is asked for" with scenarios {
     top = chief.get("{spliced}&limit=1")
     expect depths_in(top) == [2.5]
     expect depths_in(chief.get("{spliced}&scale=ccsf&cursor={top.text_at("next")}")) == [4]
+  })
+}
+
+// If this fails, every cursor that a reader holds has stopped working.
+test "a cursor is the same as an earlier build gave" with scenarios {
+  with_saved_data(before_withdrawn_lists, "rae", reader => {
+    list = "/measurements?type=caco3&scale=ccsf&hole=B&from_m=1&withdrawn=true&limit=1"
+    held = "0664824559b528eb76dd385fe7798ff8.d1a818d33046d4c39d4ce4ad"
+    first = reader.get(list)
+    expect depths_in(first) == [2.8] and first.text_at("next") == held
+    expect depths_in(reader.get("{list}&cursor={held}")) == [4]
   })
 }
 

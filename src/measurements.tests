@@ -50,6 +50,22 @@ test "a misspelled name is refused, and isn't taken for having no data" with sce
   })
 }
 
+test "a list is refused for its scale, then a hole, then its type, then its cursor" with scenarios {
+  with_server(() => {
+    chief = readme_example()
+    for (query, missing) in [
+      ("type=no&scale=no&hole=Z", "scale"),
+      ("type=no&hole=Z", "hole"),
+      ("type=no", "measurement type"),
+    ] {
+      reply = chief.get("/measurements?{query}&cursor=junk")
+      expect reply.status() == 404 and reply.text_at("message") == "there's no such {missing}"
+    }
+
+    expect fault(chief.get("/measurements?type=caco3&cursor=junk")) == "400 bad_cursor"
+  })
+}
+
 // Withdrawn samples
 
 test "a withdrawn sample is left out, but the cursor after it still works" with scenarios {

@@ -55,3 +55,10 @@ test "each end is given one way, is in the core, and leaves something between" w
     expect chief.get("/splices/cut").status() == 404
   })
 }
+
+test "an end's point doesn't name a core" with scenarios {
+  with_server(() => {
+    ends: List<Text> = [`"top":{"section":1,"offset_cm":0,"hole":"A"}`, `"bottom_m":3`]
+    expect fault(cut(readme_example(), "A", ends)) == "400 unknown_name pieces[0].top.hole"
+  })
+}

@@ -126,6 +126,13 @@ test "a refused revision of a scale says what's at fault, and saves nothing" wit
   })
 }
 
+test "only a whole core is dropped" with scenarios {
+  with_server(() => {
+    body = `{"name":"x","based_on":"ccsf","without":[{"hole":"B","core":1,"section":1}]}`
+    expect fault(readme_example().post("/scales", body)) == "400 unknown_name without[0].section"
+  })
+}
+
 const s2 = `
   {"name":"s2","based_on":"main","scale":"v2","pieces":[
     {"hole":"B","core":1,"top_m":3,"bottom":{"section":2,"offset_cm":100}},
@@ -174,6 +181,26 @@ test "a revised splice has its base's pieces of the cores that weren't sent" wit
     expect pieces_of(chief, "main")
       == ["A1 0 (1, 0) to 3 (2, 150)", "B1 3.5 (1, 66.67) to 6.5 (2, 150)"]
     expect not chief.get("/splices/main").contains("based_on")
+  })
+}
+
+test "a piece that's sent replaces all of the base's pieces of its core" with scenarios {
+  with_server(() => {
+    chief = readme_example()
+    base = `
+      {"name":"split","scale":"ccsf","pieces":[
+        {"hole":"A","core":1,"top_m":0,"bottom_m":1},{"hole":"A","core":1,"top_m":1.2,"bottom_m":3},
+        {"hole":"B","core":1,"top_m":3,"bottom_m":6.5}]}
+      `
+    expect chief.post("/splices", base).json_at("gaps") == `[{"top_m":1.0000,"bottom_m":1.2000}]`
+
+    revised = `
+      {"name":"lower","based_on":"split","scale":"ccsf","pieces":[
+        {"hole":"A","core":1,"top_m":1.3,"bottom_m":3}]}
+      `
+    expect chief.post("/splices", revised).json_at("gaps") == "[]"
+    expect pieces_of(chief, "lower")
+      == ["A1 1.3 (1, 130) to 3 (2, 150)", "B1 3 (1, 33.34) to 6.5 (2, 150)"]
   })
 }
 
@@ -238,6 +265,22 @@ test "a refused revision of a splice says what's at fault, and saves nothing" wi
     expect carry(chief, "s2", "v3", "s2").status() == 409
     expect member_with("tom", ["technician"]).post("/splices", s4).status() == 403
     expect chief.get("/splices").body == before
+  })
+}
+
+test "sending no pieces is the first fault with no base, and isn't one with a base" with scenarios {
+  with_server(() => {
+    (chief, reader) = (readme_example(), member_with("rae", ["reader"]))
+    for client in [chief, reader] {
+      expect fault(client.post("/splices", `{"name":"main","scale":"no"}`))
+        == "400 bad_request pieces"
+    }
+
+    expect fault(carry(reader, base: "no", scale: "no", name: "main")) == "403 not_allowed"
+    expect fault(carry(chief, base: "no", scale: "no", name: "main")) == "409 taken"
+    no_scale = carry(chief, base: "no", scale: "no", name: "x")
+    expect no_scale.status() == 404 and no_scale.text_at("message") == "there's no such scale"
+    expect fault(carry(chief, base: "no", scale: "ccsf", name: "x")) == "404 not_found based_on"
   })
 }
 

@@ -58,6 +58,16 @@ test "a tie has a depth or a match, and not both" with scenarios {
   })
 }
 
+test "a match has to be a point in the other core" with scenarios {
+  with_server(() => {
+    body = `
+      {"name":"x","cores":[{"hole":"B","core":1,"ties":[
+        {"section":1,"offset_cm":0,"matches":{"hole":"A","core":1,"section":3,"offset_cm":0}}]}]}
+      `
+    expect fault(readme_example().post("/scales", body)) == "422 outside_core cores[0]"
+  })
+}
+
 test "a sample has a depth on every scale, and the same spot on each" with scenarios {
   with_server(() => {
     ann = drill_two_holes()
