@@ -3,11 +3,10 @@ import json { Json }
 import server/http { Request }
 import server/verbs { Verbs }
 import ./access { Reader }
-import ./core_log
 import ./geometry { Centimeters, Meters }
+import ./lookups
 import ./names { Name }
 import ./queries { Takes }
-import ./scales
 import ./state { database }
 
 pub fn add_routes(edit router: http.Router<Text>) { router.read("GET /conversions", convert) }
@@ -32,8 +31,8 @@ data Answer is Json { points: List<Converted> }
 // in a gap between them.
 fn convert(_: Reader, _: Takes<Question>, request: Request, asked: Question) -> Answer {
   database.read(request, state => {
-    (from, to) = (scales.named(state, asked.from), scales.named(state, asked.to))
-    points = core_log.in_hole(state, asked.hole).filter_map(((id, row)) => {
+    (from, to) = (lookups.scale_named(state, asked.from), lookups.scale_named(state, asked.to))
+    points = lookups.cores_in_hole(state, asked.hole).filter_map(((id, row)) => {
       spot = try from.place(state, id, row.core).spot_at(asked.depth_m)
       Converted {
         core: id.core,

@@ -4,13 +4,11 @@ import json { Json }
 import server/http { Created, Reply, Request, Response }
 import server/verbs { Verbs }
 import ./access { Reader, Remover, Writer }
-import ./geometry {
-  Core, CoreId, CoreNumber, DrilledDepth, max_core_number, Meters, SectionLengths, Spot,
-}
+import ./geometry { Core, CoreId, CoreNumber, DrilledDepth, Meters, SectionLengths }
+import ./lookups { KnownScale, OnScale }
 import ./names { Name }
 import ./paging { Listing, Paging }
 import ./queries { Takes }
-import ./scales { KnownScale, OnScale }
 import ./state { database, drilled_scale, LoggedCore, Signature, State }
 
 pub fn add_routes(edit router: http.Router<Text>) {
@@ -19,28 +17,6 @@ pub fn add_routes(edit router: http.Router<Text>) {
   router.write("DELETE /cores/:hole/:core", remove)
   router.read("GET /cores", list)
   router.read("GET /cores/:hole/:core", show)
-}
-
-pub fn named(state: State, id: CoreId) -> Core { logged(state, id).core }
-
-// For an id that's in another stored row.
-pub fn in_use(state: State, id: CoreId) -> Core {
-  state.cores.get(id)?.core else panic("a core that's in use is never removed")
-}
-
-pub fn in_hole(state: State, hole: Name) -> List<(CoreId, LoggedCore)> {
-  (first, last) = (CoreId { hole, core: 1 }, CoreId { hole, core: max_core_number })
-  cores = state.cores.all().from(first).through(last).to_list()
-  if cores.is_empty() { fail error.not_found("there's no such hole") }
-  cores
-}
-
-pub fn outside_core() -> error.Error {
-  error.new(422, "isn't within one of the core's sections", code: "outside_core")
-}
-
-fn logged(state: State, id: CoreId) -> LoggedCore {
-  state.cores.get(id) else fail error.not_found("there's no such core")
 }
 
 data NewCore is Json {
@@ -87,7 +63,7 @@ fn add(writer: Writer, request: Request, new: NewCore) -> Response {
     }
 
     state.cores.insert(id, stored)
-    Created(view(state, scales.named(state, drilled_scale), id, stored)).respond()
+    Created(view(state, lookups.scale_named(state, drilled_scale), id, stored)).respond()
   })
 }
 
@@ -104,7 +80,9 @@ fn correct(
   database.write(request, writer.caller, (state, tx) => {
     signed = access.sign_as(state, tx, :technician)
     set_sections(edit state, id, correction.section_lengths_cm, signed)
-    Reply.respond(view(state, scales.named(state, drilled_scale), id, logged(state, id)))
+    Reply.respond(
+      view(state, lookups.scale_named(state, drilled_scale), id, lookups.logged_core(state, id))
+    )
   })
 }
 
@@ -120,7 +98,7 @@ fn set_sections(edit state: State, id: CoreId, sections: SectionLengths, signed:
       and now.corrected == if sections == was.core.sections { was.corrected } else { some(signed) }
   }
 
-  stored = logged(state, id)
+  stored = lookups.logged_core(state, id)
   if sections == stored.core.sections { return }
 
   // Rule 6 in NOTES.md. Any other change would move or cut off a point that someone may have
@@ -141,7 +119,7 @@ fn remove(remover: Remover, request: Request, hole: Name, core: CoreNumber) -> R
   id = CoreId { hole, core }
   database.write(request, remover.caller, (state, tx) => {
     _ = access.sign_as(state, tx, :technician)
-    _ = logged(state, id)
+    _ = lookups.logged_core(state, id)
     if state.uses_core(id) {
       fail error.conflict("a sample, a scale or a splice refers to that core", code: "in_use")
     }
@@ -159,7 +137,7 @@ fn list(
   paging: Paging,
 ) -> Listing<CoreView> {
   database.read(request, state => {
-    scale = scales.named(state, wanted.scale)
+    scale = lookups.scale_named(state, wanted.scale)
     rows = state.cores.all()
     Listing(rows.page(paging.cursor, paging.limit, (id, stored) => view(state, scale, id, stored)))
   })
@@ -167,5 +145,5 @@ fn list(
 
 fn show(_: Reader, _: Takes<OnScale>, hole: Name, core: CoreNumber, wanted: OnScale) -> CoreView {
   (state, id) = (database.state(), CoreId { hole, core })
-  view(state, scales.named(state, wanted.scale), id, logged(state, id))
+  view(state, lookups.scale_named(state, wanted.scale), id, lookups.logged_core(state, id))
 }

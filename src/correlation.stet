@@ -2,8 +2,8 @@
 import error
 import graph
 import json { Json }
-import ./core_log
 import ./geometry { Core, CoreId, CoreNumber, Depth, Offset, Position, SectionNumber, Spot }
+import ./lookups
 import ./names { Name }
 import ./placement { Placement, Tie }
 import ./revision { Sent }
@@ -100,7 +100,7 @@ fn Progress.place(self, state: State, entry: CoreTies) -> Placement {
   claim if succeeds { is_made_from(state, @placed, entry, result) }
 
   if @placed.has(entry.id()) { fail error.new(422, "is listed twice", code: "listed_twice") }
-  core = core_log.named(state, entry.id())
+  core = lookups.core_named(state, entry.id())
   ties = entry.ties.map(given => @tie_for(state, core, given))
   Placement.of(ties) else fail error.new(
     422,
@@ -125,7 +125,7 @@ fn Progress.depth_of(self, state: State, point: Point) -> Depth {
   claim if succeeds { is_at(state, @placed, point, result) }
   claim if succeeds { @placed.has(point.id()) or not @listed.has(point.id()) }
 
-  core = core_log.named(state, point.id())
+  core = lookups.core_named(state, point.id())
   position = position_in(core, point.section, point.offset_cm)
   depth = if @placed.get(point.id()) is some(placement) {
     placement.depth_at(position)
@@ -140,7 +140,7 @@ fn Progress.depth_of(self, state: State, point: Point) -> Depth {
 
 fn position_in(core: Core, section: SectionNumber, offset: Offset) -> Position {
   spot = Spot { section, offset }
-  if not core.has(spot) { fail core_log.outside_core() }
+  if not core.has(spot) { fail lookups.outside_core() }
   core.position_of(spot)
 }
 

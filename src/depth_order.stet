@@ -1,11 +1,9 @@
 // Merges the samples of many cores into one list in order of depth, a page at a time.
-import ./core_log
 import ./cursors { SampleList }
 import ./geometry { CoreId, Meters, Spot }
-import ./measurement_types
+import ./lookups { KnownScale }
 import ./paging { Listing, Paging }
 import ./samples { SampleView }
-import ./scales { KnownScale }
 import ./state { State }
 
 // The part of a core to take samples from. Both depths are inclusive.
@@ -26,8 +24,8 @@ pub fn page(
   take windows: List<Window>,
   paging: Paging,
 ) -> Listing<SampleView> {
-  (scale, wanted) = (scales.named(state, list.scale), list.wanted)
-  _ = measurement_types.named(state, wanted.type)
+  (scale, wanted) = (lookups.scale_named(state, list.scale), list.wanted)
+  _ = lookups.type_named(state, wanted.type)
   after = if paging.cursor == "" {
     none
   } else {
@@ -79,7 +77,7 @@ fn first_ranks(
   var kept = Heap<Rank>()  // with the last rank on top
   for window in windows {
     if kept.size == count and kept.peek() is some(last) and last.depth < window.top { break }
-    placed = scale.place(state, window.id, core_log.in_use(state, window.id))
+    placed = scale.place(state, window.id, lookups.referenced_core(state, window.id))
     start = placed.first_spot_from(window.top) else continue
     in_core = state.samples
       .all_by(it => if list.is_withdrawn { it.withdrawn } else { it.standing })

@@ -4,20 +4,17 @@ import json { Json }
 import server/http { Created, Reply, Request, Response }
 import server/verbs { Verbs }
 import ./access { Reader, Writer }
+import ./lookups
 import ./names { Name, Remark }
 import ./paging { Listing, Paging }
 import ./queries { Takes }
-import ./state { database, MeasurementType, Signature, State }
+import ./state { database, MeasurementType, Signature }
 import ./values { Accepted }
 
 pub fn add_routes(edit router: http.Router<Text>) {
   router.write("POST /types", define)
   router.read("GET /types", list)
   router.read("GET /types/:name", show)
-}
-
-pub fn named(state: State, name: Str) -> MeasurementType {
-  state.types.get(name) else fail error.not_found("there's no such measurement type")
 }
 
 data NewType is Json { name: Name, description: Remark = "", values: Accepted }
@@ -46,5 +43,5 @@ fn list(_: Reader, _: Takes<Paging>, request: Request, paging: Paging) -> Listin
 }
 
 fn show(_: Reader, _: Takes<()>, name: Str) -> TypeView {
-  view(name, named(database.state(), name))
+  view(name, lookups.type_named(database.state(), name))
 }

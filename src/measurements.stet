@@ -2,14 +2,13 @@
 import server/http { Request }
 import server/verbs { Verbs }
 import ./access { Reader }
-import ./core_log
 import ./cursors { SampleList, Selection, Source }
 import ./depth_order { Window }
+import ./lookups { OnScale }
 import ./names { Name }
 import ./paging { Listing, Paging }
 import ./queries { Takes }
 import ./samples { SampleView }
-import ./scales { OnScale }
 import ./state { database, State }
 
 pub fn add_routes(edit router: http.Router<Text>) { router.read("GET /measurements", list) }
@@ -35,11 +34,11 @@ fn list(
 
 // A window for the whole of each core in the holes.
 fn windows_of(state: State, scale_name: Str, holes: [Name]) -> List<Window> {
-  scale = scales.named(state, scale_name)
+  scale = lookups.scale_named(state, scale_name)
   cores = if holes.is_empty() {
     state.cores.all().to_list()
   } else {
-    Set.of(holes).keys().flat_map(hole => core_log.in_hole(state, hole))
+    Set.of(holes).keys().flat_map(hole => lookups.cores_in_hole(state, hole))
   }
 
   cores.map(((id, row)) => {

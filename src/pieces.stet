@@ -1,11 +1,10 @@
 // Turns what a correlator says about each piece of a splice into its depths and points, and back.
 import error
-import ./core_log
 import ./ends { End }
 import ./geometry { CoreId, CoreNumber, Depth, Meters, Offset, SectionNumber, Spot }
+import ./lookups { KnownScale }
 import ./names { Name }
 import ./placement { PlacedCore }
-import ./scales { KnownScale }
 import ./splice { Piece }
 import ./state { State }
 
@@ -32,7 +31,7 @@ fn are_in_order(top: Depth?, bottom: Depth?) -> Bool {
 pub fn GivenPiece.id(self) -> CoreId { CoreId { hole: @hole, core: @core } }
 
 pub fn GivenPiece.on_scale(self, state: State, scale: KnownScale) -> Piece {
-  placed = scale.place(state, @id(), core_log.named(state, @id()))
+  placed = scale.place(state, @id(), lookups.core_named(state, @id()))
   between(@id(), placed, given_end(placed, @top_m, @top), given_end(placed, @bottom_m, @bottom))
 }
 
@@ -40,7 +39,7 @@ fn given_end(placed: PlacedCore, depth: Depth?, cut: Cut?) -> End {
   if depth is some(given) { return End { depth: given, spot: none } }
   point = cut else panic("an end has either a depth or a point")
   spot = Spot { section: point.section, offset: point.offset_cm }
-  if not placed.core.has(spot) { fail core_log.outside_core() }
+  if not placed.core.has(spot) { fail lookups.outside_core() }
   End { depth: placed.depth_of(spot), spot }
 }
 
@@ -56,7 +55,7 @@ pub fn carry(state: State, piece: Piece, from: KnownScale, to: KnownScale) -> Pi
       and after.bottom_m - before.bottom_m == shift_of(state, piece.core, before.bottom, from, to)
   }
 
-  core = core_log.in_use(state, piece.core)
+  core = lookups.referenced_core(state, piece.core)
   (was, now) = (from.place(state, piece.core, core), to.place(state, piece.core, core))
   (top, bottom) = (End.top_of(piece), End.bottom_of(piece))
   between(piece.core, now, top.carried(was, now), bottom.carried(was, now))
@@ -105,7 +104,7 @@ pub data PieceView {
 }
 
 pub fn view(state: State, scale: KnownScale, piece: Piece) -> PieceView {
-  placed = scale.place(state, piece.core, core_log.in_use(state, piece.core))
+  placed = scale.place(state, piece.core, lookups.referenced_core(state, piece.core))
   PieceView {
     hole: piece.core.hole,
     core: piece.core.core,

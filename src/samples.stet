@@ -5,12 +5,10 @@ import server/http { Created, Reply, Request, Response }
 import server/verbs { Verbs }
 import ./access { Reader, Writer }
 import ./batches { Batch }
-import ./core_log
 import ./geometry { Centimeters, CoreId, CoreNumber, Meters, Offset, SectionNumber, Spot }
-import ./measurement_types
+import ./lookups { OnScale }
 import ./names { Name, Remark }
 import ./queries { Takes }
-import ./scales { KnownScale, OnScale }
 import ./state { database, Sample, Signature, State, Withdrawal }
 import ./values { Value }
 
@@ -31,13 +29,13 @@ fn record(writer: Writer, request: Request, new: NewSamples) -> Response {
   core_id = CoreId { hole: new.hole, core: new.core }
   database.write(request, writer.caller, (state, tx) => {
     recorded = access.sign_as(state, tx, :technician)
-    accepted = measurement_types.named(state, new.type).values
-    core = core_log.named(state, core_id)
+    accepted = lookups.type_named(state, new.type).values
+    core = lookups.core_named(state, core_id)
     var ids = List<Text>()
     for i, reading in new.samples {
       spot = Spot { section: reading.section, offset: reading.offset_cm }
       if not core.has(spot) {
-        fail error.with_field(core_log.outside_core(), "samples[{i}]")
+        fail error.with_field(lookups.outside_core(), "samples[{i}]")
       }
 
       if not accepted.includes(reading.value) {
@@ -114,6 +112,6 @@ pub fn view(id: Str, sample: Sample, depth_m: Meters, is_tied: Bool) -> SampleVi
 fn show(_: Reader, _: Takes<OnScale>, id: Str, wanted: OnScale) -> SampleView {
   state = database.state()
   sample = state.samples.get(id) else fail no_such_sample()
-  scale = scales.named(state, wanted.scale)
+  scale = lookups.scale_named(state, wanted.scale)
   view(id, sample, scale.depth_of(state, sample), scale.lists(state, sample.core))
 }

@@ -1,49 +1,25 @@
-// The routes by which correlators define depth scales, and where a core is on one.
+// The routes by which correlators define depth scales.
 import error
 import json { Json }
 import server/http { Created, Reply, Request, Response }
 import server/verbs { Verbs }
 import ./access { Reader, Writer }
 import ./batches
-import ./core_log
 import ./correlation { CoreTies }
-import ./geometry { Core, CoreId, Meters }
+import ./geometry { CoreId }
+import ./lookups
 import ./names { Name, Remark }
 import ./paging { Listing, Paging }
-import ./placement { PlacedCore, Placement }
+import ./placement { Placement }
 import ./queries { Takes }
 import ./revision { Dropped, Sent }
-import ./state { database, drilled_scale, Placements, Sample, Scale, Signature, State }
+import ./state { database, drilled_scale, Placements, Scale, Signature, State }
 import ./tie_check
 
 pub fn add_routes(edit router: http.Router<Text>) {
   router.with(batches.options, group => group.write("POST /scales", define))
   router.read("GET /scales", list)
   router.read("GET /scales/:name", show)
-}
-
-pub data OnScale is http.Query { scale: Text = drilled_scale }
-
-// A scale that's known to exist. Without this, a misspelled name would give drilled depths.
-pub check KnownScale { pub readonly name: Text }
-
-pub fn named(state: State, name: Str) -> KnownScale {
-  if not state.has_scale(name) { fail no_such_scale() }
-  KnownScale { name }
-}
-
-fn no_such_scale() -> error.Error { error.not_found("there's no such scale") }
-
-pub fn KnownScale.place(self, state: State, id: CoreId, core: Core) -> PlacedCore {
-  state.place(@name, id, core)
-}
-
-pub fn KnownScale.depth_of(self, state: State, sample: Sample) -> Meters {
-  @place(state, sample.core, core_log.in_use(state, sample.core)).depth_of(sample.spot)
-}
-
-pub fn KnownScale.lists(self, state: State, id: CoreId) -> Bool {
-  state.placements.has((@name, id))
 }
 
 data NewScale is Json {
@@ -122,7 +98,7 @@ spec fn NewScale.asks_for(self, state: State, entry: CoreTies) -> Bool {
 fn cores_of_base(state: State, new: NewScale) -> List<CoreTies> {
   name = new.based_on else return []
   if name == drilled_scale { return [] }
-  state.scales.get(name)?.cores else fail error.with_field(no_such_scale(), "based_on")
+  state.scales.get(name)?.cores else fail error.with_field(lookups.no_such_scale(), "based_on")
 }
 
 fn NewScale.all_entries(self, base: [CoreTies]) -> List<CoreTies> {
@@ -170,7 +146,7 @@ fn show(_: Reader, _: Takes<()>, name: Str) -> ScaleView {
     return ScaleView { name, description, based_on: none, cores: [], defined: none }
   }
 
-  scale = database.state().scales.get(name) else fail no_such_scale()
+  scale = database.state().scales.get(name) else fail lookups.no_such_scale()
   Scale { description, based_on, cores, defined } = take scale
   ScaleView { name, description, based_on, cores, defined }
 }

@@ -6,10 +6,10 @@ import server/http { Created, Reply, Request, Response }
 import server/verbs { Verbs }
 import ./access { Reader, Writer }
 import ./batches
-import ./core_log
 import ./cursors { SampleList, Selection }
 import ./depth_order { Window }
 import ./geometry { CoreId, CoreNumber, Depth, Meters }
+import ./lookups { KnownScale }
 import ./names { Name, Remark }
 import ./paging { Listing, Paging }
 import ./pieces { GivenPiece, PieceView }
@@ -17,7 +17,6 @@ import ./queries { Takes }
 import ./refusals
 import ./revision { Dropped, Sent }
 import ./samples { SampleView }
-import ./scales { KnownScale }
 import ./splice { Piece, Splice }
 import ./state { database, SavedSplice, Signature, State }
 
@@ -108,9 +107,9 @@ fn define(writer: Writer, request: Request, new: NewSplice) -> Response {
 
 // The scale that the base is on, and its pieces.
 fn NewSplice.base(self, state: State) -> (KnownScale, List<Piece>) {
-  name = @based_on else return (scales.named(state, @scale), [])
+  name = @based_on else return (lookups.scale_named(state, @scale), [])
   saved = state.splices.get(name) else fail error.with_field(no_such_splice(), "based_on")
-  (scales.named(state, saved.scale), saved.splice.pieces)
+  (lookups.scale_named(state, saved.scale), saved.splice.pieces)
 }
 
 fn NewSplice.all_pieces(self, state: State) -> List<Piece> {
@@ -118,7 +117,7 @@ fn NewSplice.all_pieces(self, state: State) -> List<Piece> {
     state.has_scale(@scale) and every piece in result { state.has_all_of(piece, @scale) }
   }
 
-  scale = scales.named(state, @scale)
+  scale = lookups.scale_named(state, @scale)
   (base_scale, base) = @base(state)
   inherited = revision.inherited(base, @pieces.map(given => given.id()), @without, it => it.core)
   batches.check_size("pieces", @pieces.size + inherited.size)
@@ -169,7 +168,7 @@ fn show(
 ) -> SpliceView {
   database.read(request, state => {
     saved = named(state, name, expected)
-    scale = scales.named(state, saved.scale)
+    scale = lookups.scale_named(state, saved.scale)
     SpliceView {
       summary: format.Flat(summary(name, saved)),
       pieces: saved.splice.pieces.map(piece => pieces.view(state, scale, piece)),
