@@ -1,5 +1,7 @@
 // Tests that a list of samples takes its own cursors, and no others.
+import codec
 import random
+import sha256
 import server/scenarios { TestClient, power_loss, start }
 import ./geometry { Centimeters, Meters }
 import ./old_data { before_withdrawn_lists, with_saved_data }
@@ -56,7 +58,7 @@ test "a cursor works however its list is asked for" with scenarios {
   })
 }
 
-// If this fails, every cursor that a reader holds has stopped working.
+// If this test or the next fails, every cursor that a reader holds has stopped working.
 test "a cursor is the same as an earlier build gave" with scenarios {
   with_saved_data(before_withdrawn_lists, "rae", reader => {
     list = "/measurements?type=caco3&scale=ccsf&hole=B&from_m=1&withdrawn=true&limit=1"
@@ -64,6 +66,27 @@ test "a cursor is the same as an earlier build gave" with scenarios {
     first = reader.get(list)
     expect depths_in(first) == [2.8] and first.text_at("next") == held
     expect depths_in(reader.get("{list}&cursor={held}")) == [4]
+  })
+}
+
+test "each kind of list puts the same text in its checksum as earlier builds did" with scenarios {
+  with_server(() => {
+    chief = three_samples()
+    for (list, identity) in [
+      (
+        "/splices/main/measurements?type=caco3&to_m=9",
+        `{"source":{"splice":"main"},"scale":"ccsf","wanted":{"type":"caco3","to_m":9.0000},"is_withdrawn":false}`,
+      ),
+      (
+        "/measurements?type=caco3&scale=ccsf&from_m=-1&to_m=9",
+        `{"source":{"holes":[]},"scale":"ccsf","wanted":{"type":"caco3","from_m":-1.0000,"to_m":9.0000},"is_withdrawn":false}`,
+      ),
+    ] {
+      first = chief.get("{list}&limit=1")
+      id = first.text_at("items.0.id")
+      checksum = sha256.sha256(identity + id)
+      expect first.text_at("next") == "{id}.{codec.hex(checksum[..12])}"
+    }
   })
 }
 

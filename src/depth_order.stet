@@ -1,13 +1,11 @@
 // Merges the samples of many cores into one list in order of depth, a page at a time.
-import ./cursors { SampleList }
+import ./cursors
 import ./geometry { CoreId, Meters, Spot }
 import ./lookups { KnownScale }
 import ./paging { Listing, Paging }
+import ./sample_list { SampleList }
 import ./samples { SampleView }
 import ./state { State }
-
-// The part of a core to take samples from. Both depths are inclusive.
-pub data Window { id: CoreId, top: Meters, bottom: Meters }
 
 // A sample's rank in the list. Within a core, this is the order of the samples' indexes, because no
 // scale reverses a core.
@@ -17,67 +15,31 @@ Rank is Ordered
 // A page ends early once its values, and the reasons for withdrawing them, have this much text.
 const max_page_text = 2_000_000
 
-// The windows are those of the list's source.
-pub fn page(
-  state: State,
-  list: SampleList,
-  take windows: List<Window>,
-  paging: Paging,
-) -> Listing<SampleView> {
-  (scale, wanted) = (lookups.scale_named(state, list.scale), list.wanted)
-  _ = lookups.type_named(state, wanted.type)
-  after = if paging.cursor == "" {
-    none
-  } else {
-    some(rank_of(state, scale, list.last_sent(paging.cursor)))
-  }
-
-  for edit window in windows {
-    if wanted.from_m is some(from) { window.top = max(window.top, from) }
-    if wanted.to_m is some(to) { window.bottom = min(window.bottom, to) }
-    if after is some(last) { window.top = max(window.top, last.depth) }
-  }
-
-  windows.retain(window => window.top <= window.bottom)
-  windows.sort_by(window => window.top)
-
+pub fn page(state: State, list: SampleList, paging: Paging) -> Listing<SampleView> {
   // One more than fits shows whether there's another page.
-  ranks = first_ranks(state, scale, windows, list, after, paging.limit + 1)
-  var items = List<SampleView>(), text_size = 0
-  for rank in ranks {
-    if items.size == paging.limit or text_size >= max_page_text {
-      return Listing { items, next: items.last().map(last => list.cursor_after(last.id)) }
-    }
-
-    sample = state.samples.get(rank.id) else panic("the index had this sample")
-    if sample.value is :text(text) { text_size += text.size }
-    if sample.withdrawal is some(withdrawal) { text_size += withdrawal.reason.size }
-    items.push(samples.view(rank.id, sample, rank.depth, scale.lists(state, rank.core)))
-  }
-
-  Listing { items, next: none }
+  ranks = first_ranks(state, list, rank_at(state, list, paging.cursor), paging.limit + 1)
+  items = views_that_fit(state, list.scale, ranks.first_items(paging.limit))
+  if items.size == ranks.size { return Listing { items, next: none } }
+  next = items.last().map(last => cursors.after(list, last.id))
+  Listing { items, next }
 }
 
-// A sample's rank is the same whenever it's worked out, even once it's withdrawn.
-fn rank_of(state: State, scale: KnownScale, id: Str) -> Rank {
+// The rank of the last sample that was sent, or none on the first page. A sample's rank is the same
+// whenever it's worked out, even once it's withdrawn.
+fn rank_at(state: State, list: SampleList, cursor: Str) -> Rank? {
+  if cursor == "" { return none }
+  id = cursors.last_sent(list, cursor)
   sample = state.samples.get(id) else fail cursors.bad_cursor()
-  Rank { depth: scale.depth_of(state, sample), core: sample.core, spot: sample.spot, id }
+  Rank { depth: list.scale.depth_of(state, sample), core: sample.core, spot: sample.spot, id }
 }
 
 // Returns the first `count` ranks past `after`, in order. The windows are sorted by their tops, so
 // it only has to open those that begin above the last of them.
-fn first_ranks(
-  state: State,
-  scale: KnownScale,
-  windows: [Window],
-  list: SampleList,
-  after: Rank?,
-  count: Int,
-) -> List<Rank> {
+fn first_ranks(state: State, list: SampleList, after: Rank?, count: Int) -> List<Rank> {
   var kept = Heap<Rank>()  // with the last rank on top
-  for window in windows {
+  for window in list.windows_from(after?.depth) {
     if kept.size == count and kept.peek() is some(last) and last.depth < window.top { break }
-    placed = scale.place(state, window.id, lookups.referenced_core(state, window.id))
+    placed = list.scale.place(state, window.id, lookups.referenced_core(state, window.id))
     start = placed.first_spot_from(window.top) else continue
     in_core = state.samples
       .all_by(it => if list.is_withdrawn { it.withdrawn } else { it.standing })
@@ -94,4 +56,17 @@ fn first_ranks(
   }
 
   kept.unordered().sorted()
+}
+
+fn views_that_fit(state: State, scale: KnownScale, ranks: [Rank]) -> List<SampleView> {
+  var views = List<SampleView>(), text_size = 0
+  for rank in ranks {
+    if text_size >= max_page_text { break }
+    sample = state.samples.get(rank.id) else panic("the index had this sample")
+    if sample.value is :text(text) { text_size += text.size }
+    if sample.withdrawal is some(withdrawal) { text_size += withdrawal.reason.size }
+    views.push(samples.view(rank.id, sample, rank.depth, scale.lists(state, rank.core)))
+  }
+
+  views
 }

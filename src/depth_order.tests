@@ -1,8 +1,8 @@
-import ./cursors { Selection }
 import ./fixtures { signature }
 import ./geometry { Centimeters, Core }
 import ./names { Name }
 import ./placement { Placement, Tie }
+import ./sample_list { Selection }
 import ./state { LoggedCore, MeasurementType, Sample, Scale, Withdrawal }
 import ./values { Value }
 
@@ -16,8 +16,8 @@ data DrawnSample { is_lower: Bool, offset: Three, is_other_type: Bool }
 // The scale puts its top at `top`, and makes it `stretch + 1` long. It's 4 long on the bench.
 data DrawnCore { top: Small, stretch: Small, samples: List<DrawnSample> }
 
-fn state_with(cores: [DrawnCore], value: Value) -> (State, List<Window>) {
-  var state = State {}, windows = List<Window>()
+fn state_with(cores: [DrawnCore], value: Value) -> State {
+  var state = State {}
   state.types.put("ms", MeasurementType { description: "", values: :text, defined: signature() })
   state.scales.put("s", Scale { description: "", cores: [], defined: signature() })
   for c, drawn in cores {
@@ -29,7 +29,6 @@ fn state_with(cores: [DrawnCore], value: Value) -> (State, List<Window>) {
     ]) else panic("the bottom is below the top")
     state.cores.put(id, LoggedCore { core, logged: signature() })
     state.placements.put(("s", id), Frozen.of(placement))
-    windows.push(Window { id, top, bottom })
     for s, sample in drawn.samples {
       spot = Spot {
         section: if sample.is_lower { 2 } else { 1 },
@@ -47,11 +46,11 @@ fn state_with(cores: [DrawnCore], value: Value) -> (State, List<Window>) {
     }
   }
 
-  (state, windows)
+  state
 }
 
-fn list_of(wanted: Selection) -> SampleList {
-  SampleList { source: :holes([]), scale: "s", wanted }
+fn list_of(state: State, wanted: Selection, is_withdrawn: Bool = false) -> SampleList {
+  SampleList.of_holes(state, [], lookups.scale_named(state, "s"), wanted, is_withdrawn)
 }
 
 // Works out every sample's depth by hand, and sorts them all.
@@ -76,11 +75,11 @@ test "the pages together have each wanted sample once, in order" (
   span: Small,
   extra: Three,
 ) {
-  (state, windows) = state_with(cores, :text("gray"))
+  state = state_with(cores, :text("gray"))
   wanted = Selection { type: "ms", from_m: Meters.units(from), to_m: Meters.units(from + span) }
   var served = List<(Int, Text)>(), paging = Paging { limit: 1 + extra * extra }
   loop {
-    listing = page(state, list_of(wanted), windows, paging)
+    listing = page(state, list_of(state, wanted), paging)
     served.append(listing.items.map(item => (item.depth_m.units, item.id)))
     paging.cursor = listing.next else break
     expect listing.items.size == paging.limit
@@ -91,25 +90,24 @@ test "the pages together have each wanted sample once, in order" (
 
 test "a page of long texts ends early, and the next goes on from there" {
   drawn = List.filled(600, DrawnSample { is_lower: false, offset: 0, is_other_type: false })
-  (state, windows) =
-    state_with([DrawnCore { top: 0, stretch: 3, samples: drawn }], :text("a".repeat(4_000)))
-  list = list_of(Selection { type: "ms" })
-  first = page(state, list, windows, Paging {})
-  second = page(state, list, windows, Paging { cursor: first.next else "" })
+  state = state_with([DrawnCore { top: 0, stretch: 3, samples: drawn }], :text("a".repeat(4_000)))
+  list = list_of(state, Selection { type: "ms" })
+  first = page(state, list, Paging {})
+  second = page(state, list, Paging { cursor: first.next else "" })
   expect first.items.size == 500 and second.items.size == 100 and second.next is none
 }
 
 test "a page of withdrawn samples ends early if their reasons are long" {
   drawn = List.filled(600, DrawnSample { is_lower: false, offset: 0, is_other_type: false })
-  (standing, windows) = state_with([DrawnCore { top: 0, stretch: 3, samples: drawn }], :text(""))
+  standing = state_with([DrawnCore { top: 0, stretch: 3, samples: drawn }], :text(""))
   var state = copy standing
   withdrawal = Withdrawal { reason: "a".repeat(4_000), signed: signature() }
   for id in standing.samples.all().keys() {
     expect state.samples.update(id, sample => sample.withdrawal = withdrawal)
   }
 
-  list = SampleList { ..list_of(Selection { type: "ms" }), is_withdrawn: true }
-  first = page(state, list, windows, Paging {})
-  second = page(state, list, windows, Paging { cursor: first.next else "" })
+  list = list_of(state, Selection { type: "ms" }, is_withdrawn: true)
+  first = page(state, list, Paging {})
+  second = page(state, list, Paging { cursor: first.next else "" })
   expect first.items.size == 500 and second.items.size == 100 and second.next is none
 }

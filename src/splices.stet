@@ -6,8 +6,7 @@ import server/http { Created, Reply, Request, Response }
 import server/verbs { Verbs }
 import ./access { Reader, Writer }
 import ./batches
-import ./cursors { SampleList, Selection }
-import ./depth_order { Window }
+import ./depth_order
 import ./geometry { CoreId, CoreNumber, Depth, Meters }
 import ./lookups { KnownScale }
 import ./names { Name, Remark }
@@ -16,6 +15,7 @@ import ./pieces { GivenPiece, PieceView }
 import ./queries { Takes }
 import ./refusals
 import ./revision { Dropped, Sent }
+import ./sample_list { SampleList, Selection }
 import ./samples { SampleView }
 import ./splice { Piece, Splice }
 import ./state { database, SavedSplice, Signature, State }
@@ -187,31 +187,15 @@ fn measurements(
 ) -> Record {
   database.read(request, state => {
     saved = named(state, name, expected)
-    listed = SampleList { source: :splice(name), scale: saved.scale, wanted }
-    page = depth_order.page(state, listed, windows_of(saved.splice), paging)
+    page = depth_order.page(state, SampleList.along_splice(state, name, saved, wanted), paging)
     Record { coverage: coverage(saved), items: page.items, next: page.next }
-  })
-}
-
-// Where to look for the splice's samples: a window for each piece, in that piece's core.
-fn windows_of(splice: Splice) -> List<Window> {
-  claim result.size == splice.pieces.size
-  claim every i, window in result {
-    window.id == splice.pieces[i].core
-      and window.top == splice.pieces[i].top
-      and window.bottom == splice.last_depth_from(i)
-  }
-
-  List.filled_by(splice.pieces.size, i => {
-    piece = splice.pieces[i]
-    Window { id: piece.core, top: piece.top, bottom: splice.last_depth_from(i) }
   })
 }
 
 // Rules 3 and 4, for what a reader is sent. Each depth from the top to the bottom that a reply
 // gives is either searched for samples in one window, or is in one of the reply's gaps.
 pub proof fn each_depth_is_searched_once_or_reported(saved: SavedSplice, depth: Meters) {
-  spec windows = windows_of(saved.splice)
+  spec windows = sample_list.windows_along(saved.splice)
   spec shown = coverage(saved).value
   spec is_searched = any window in windows { window.top <= depth <= window.bottom }
   spec is_reported = any gap in shown.gaps { gap.top_m < depth < gap.bottom_m }
