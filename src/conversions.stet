@@ -33,12 +33,12 @@ fn convert(_: Reader, _: Takes<Question>, request: Request, asked: Question) -> 
   database.read(request, state => {
     (from, to) = (lookups.scale_named(state, asked.from), lookups.scale_named(state, asked.to))
     points = lookups.cores_in_hole(state, asked.hole).filter_map(((id, row)) => {
-      spot = try from.place(state, id, row.core).spot_at(asked.depth_m)
+      point = try from.place(state, id, row.core).point_at(asked.depth_m)
       Converted {
         core: id.core,
-        section: spot.section,
-        offset_cm: spot.offset,
-        depth_m: to.place(state, id, row.core).depth_of(spot),
+        section: point.section,
+        offset_cm: point.offset,
+        depth_m: to.place(state, id, row.core).depth_of(point),
         is_tied_on_from: from.lists(state, id),
         is_tied_on_to: to.lists(state, id),
       }

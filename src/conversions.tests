@@ -37,7 +37,7 @@ test "a depth converts between two scales that stretch its core differently" wit
   with_server(() => {
     ann = correlated_holes()
     expect ann.post("/scales", rival_scale).status() == 201
-    for (spot, on_composite, on_mcd) in [
+    for (point, on_composite, on_mcd) in [
       ("1 0.00", "5.0000", "20.0000"),
       ("1 50.00", "6.0000", "20.2500"),
       ("1 100.00", "7.0000", "20.5000"),
@@ -46,8 +46,8 @@ test "a depth converts between two scales that stretch its core differently" wit
       ("2 100.00", "9.5000", "25.0000"),
       ("2 150.00", "10.0000", "26.5000"),
     ] {
-      expect only_point(ann, on_composite, "composite", "mcd") == "{spot} {on_mcd}"
-      expect only_point(ann, on_mcd, "mcd", "composite") == "{spot} {on_composite}"
+      expect only_point(ann, on_composite, "composite", "mcd") == "{point} {on_mcd}"
+      expect only_point(ann, on_mcd, "mcd", "composite") == "{point} {on_composite}"
     }
 
     // No point has these depths, so each takes the next point down.

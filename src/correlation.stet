@@ -2,7 +2,7 @@
 import error
 import graph
 import json { Json }
-import ./geometry { Core, CoreId, CoreNumber, Depth, Offset, Position, SectionNumber, Spot }
+import ./geometry { Core, CoreId, CoreNumber, Depth, Offset, Point, Position, SectionNumber }
 import ./lookups
 import ./names { Name }
 import ./placement { Placement, Tie }
@@ -18,14 +18,15 @@ pub data GivenTie {
   section: SectionNumber,
   offset_cm: Offset,
   depth_m: Depth? = none,
-  matches: Point? = none,
+  matches: MatchedPoint? = none,
 } where (depth_m is none) != (matches is none), "must have either depth_m or matches"
 
-pub data Point { hole: Name, core: CoreNumber, section: SectionNumber, offset_cm: Offset }
+// A point in another core, along with which core that is.
+pub data MatchedPoint { hole: Name, core: CoreNumber, section: SectionNumber, offset_cm: Offset }
 
 pub fn CoreTies.id(self) -> CoreId { CoreId { hole: @hole, core: @core } }
 
-pub fn Point.id(self) -> CoreId { CoreId { hole: @hole, core: @core } }
+pub fn MatchedPoint.id(self) -> CoreId { CoreId { hole: @hole, core: @core } }
 
 // The cores that have been placed so far, of all those that the scale lists.
 type Progress { listed: Set<CoreId>, placed: Map<CoreId, Placement> = Map() }
@@ -115,21 +116,21 @@ fn Progress.tie_for(self, state: State, core: Core, given: GivenTie) -> Tie {
   Tie {
     position: position_in(core, given.section, given.offset_cm),
     depth: match given.matches {
-      some(point) => @depth_of(state, point)
+      some(matched) => @depth_of(state, matched)
       none => given.depth_m else panic("a tie has either a depth or a match")
     },
   }
 }
 
-fn Progress.depth_of(self, state: State, point: Point) -> Depth {
-  claim if succeeds { is_at(state, @placed, point, result) }
-  claim if succeeds { @placed.has(point.id()) or not @listed.has(point.id()) }
+fn Progress.depth_of(self, state: State, matched: MatchedPoint) -> Depth {
+  claim if succeeds { is_at(state, @placed, matched, result) }
+  claim if succeeds { @placed.has(matched.id()) or not @listed.has(matched.id()) }
 
-  core = lookups.core_named(state, point.id())
-  position = position_in(core, point.section, point.offset_cm)
-  depth = if @placed.get(point.id()) is some(placement) {
+  core = lookups.core_named(state, matched.id())
+  position = position_in(core, matched.section, matched.offset_cm)
+  depth = if @placed.get(matched.id()) is some(placement) {
     placement.depth_at(position)
-  } else if @listed.has(point.id()) {
+  } else if @listed.has(matched.id()) {
     panic("a core is placed after those that it matches")
   } else {
     core.top + position
@@ -139,18 +140,23 @@ fn Progress.depth_of(self, state: State, point: Point) -> Depth {
 }
 
 fn position_in(core: Core, section: SectionNumber, offset: Offset) -> Position {
-  spot = Spot { section, offset }
-  if not core.has(spot) { fail lookups.outside_core() }
-  core.position_of(spot)
+  point = Point { section, offset }
+  if not core.has(point) { fail lookups.outside_core() }
+  core.position_of(point)
 }
 
 // The point is at this depth, once the cores in `placed` have been moved.
-spec fn is_at(state: State, placed: Map<CoreId, Placement>, point: Point, depth: Depth) -> Bool {
-  spot = Spot { section: point.section, offset: point.offset_cm }
-  row = state.cores.row(point.id()) else return false
-  row.core.has(spot) and match placed.get(point.id()) {
-    some(placement) => depth == placement.depth_at(row.core.position_of(spot))
-    none => depth == row.core.top + row.core.position_of(spot)
+spec fn is_at(
+  state: State,
+  placed: Map<CoreId, Placement>,
+  matched: MatchedPoint,
+  depth: Depth,
+) -> Bool {
+  point = Point { section: matched.section, offset: matched.offset_cm }
+  row = state.cores.row(matched.id()) else return false
+  row.core.has(point) and match placed.get(matched.id()) {
+    some(placement) => depth == placement.depth_at(row.core.position_of(point))
+    none => depth == row.core.top + row.core.position_of(point)
   }
 }
 
@@ -162,9 +168,9 @@ spec fn means(
   given: GivenTie,
   tie: Tie,
 ) -> Bool {
-  spot = Spot { section: given.section, offset: given.offset_cm }
-  core.has(spot) and tie.position == core.position_of(spot) and match given.matches {
-    some(point) => is_at(state, placed, point, tie.depth)
+  point = Point { section: given.section, offset: given.offset_cm }
+  core.has(point) and tie.position == core.position_of(point) and match given.matches {
+    some(matched) => is_at(state, placed, matched, tie.depth)
     none => given.depth_m == tie.depth
   }
 }
@@ -188,6 +194,6 @@ pub spec fn is_made_from(
 // No core that the entry matches is still to be moved.
 spec fn Progress.has_settled(self, entry: CoreTies) -> Bool {
   every given in entry.ties {
-    if given.matches is some(point) { @placed.has(point.id()) or not @listed.has(point.id()) }
+    if given.matches is some(matched) { @placed.has(matched.id()) or not @listed.has(matched.id()) }
   }
 }

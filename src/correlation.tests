@@ -25,7 +25,11 @@ fn pinned(section: SectionNumber, offset_cm: Offset, depth_m: Depth) -> GivenTie
 
 // Matches a core's top to a point 2.5 m down another.
 fn top_matching(hole: Name, core: CoreNumber) -> GivenTie {
-  GivenTie { section: 1, offset_cm: 0, matches: Point { hole, core, section: 2, offset_cm: 100 } }
+  GivenTie {
+    section: 1,
+    offset_cm: 0,
+    matches: MatchedPoint { hole, core, section: 2, offset_cm: 100 },
+  }
 }
 
 fn entry(hole: Name, core: CoreNumber, ties: SomeTies) -> CoreTies { CoreTies { hole, core, ties } }

@@ -1,6 +1,6 @@
 // Merges the samples of many cores into one list in order of depth, a page at a time.
 import ./cursors
-import ./geometry { CoreId, Meters, Spot }
+import ./geometry { CoreId, Meters, Point }
 import ./lookups { KnownScale }
 import ./paging { Listing, Paging }
 import ./sample_list { SampleList }
@@ -9,7 +9,7 @@ import ./state { State }
 
 // A sample's rank in the list. Within a core, this is the order of the samples' indexes, because no
 // scale reverses a core.
-data Rank { depth: Meters, core: CoreId, spot: Spot, id: Text }
+data Rank { depth: Meters, core: CoreId, point: Point, id: Text }
 Rank is Ordered
 
 // A page ends early once its values, and the reasons for withdrawing them, have this much text.
@@ -30,7 +30,7 @@ fn rank_at(state: State, list: SampleList, cursor: Str) -> Rank? {
   if cursor == "" { return none }
   id = cursors.last_sent(list, cursor)
   sample = state.samples.get(id) else fail cursors.bad_cursor()
-  Rank { depth: list.scale.depth_of(state, sample), core: sample.core, spot: sample.spot, id }
+  Rank { depth: list.scale.depth_of(state, sample), core: sample.core, point: sample.point, id }
 }
 
 // Returns the first `count` ranks past `after`, in order. The windows are sorted by their tops, so
@@ -40,13 +40,13 @@ fn first_ranks(state: State, list: SampleList, after: Rank?, count: Int) -> List
   for window in list.windows_from(after?.depth) {
     if kept.size == count and kept.peek() is some(last) and last.depth < window.top { break }
     placed = list.scale.place(state, window.id, lookups.referenced_core(state, window.id))
-    start = placed.first_spot_from(window.top) else continue
+    start = placed.first_point_from(window.top) else continue
     in_core = state.samples
       .all_by(it => if list.is_withdrawn { it.withdrawn } else { it.standing })
       .under((window.id, list.wanted.type))
     for row in in_core.from((window.id, list.wanted.type, start)) {
-      spot = row.value().spot
-      rank = Rank { depth: placed.depth_of(spot), core: window.id, spot, id: row.key() }
+      point = row.value().point
+      rank = Rank { depth: placed.depth_of(point), core: window.id, point, id: row.key() }
       if rank.depth > window.bottom { break }
       if kept.size == count and kept.peek() is some(last) and last < rank { break }
       if after is some(sent) and rank <= sent { continue }

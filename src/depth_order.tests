@@ -30,7 +30,7 @@ fn state_with(cores: [DrawnCore], value: Value) -> State {
     state.cores.put(id, LoggedCore { core, logged: signature() })
     state.placements.put(("s", id), Frozen.of(placement))
     for s, sample in drawn.samples {
-      spot = Spot {
+      point = Point {
         section: if sample.is_lower { 2 } else { 1 },
         offset: Centimeters.units(sample.offset),
       }
@@ -39,7 +39,7 @@ fn state_with(cores: [DrawnCore], value: Value) -> State {
       state.samples.put("{c}-{s}", Sample {
         type: type_name,
         core: id,
-        spot,
+        point,
         value,
         recorded: signature(),
       })

@@ -1,5 +1,6 @@
 // A core as it lies on the bench, cut into sections, and the ways to name a point in it.
 // Every length is a whole number of tenths of a millimeter, so sums and comparisons are exact.
+import json { Json }
 import ./names { Name }
 
 pub type Meters = Decimal(4)
@@ -23,12 +24,13 @@ pub CoreId is Ordered
 
 pub fn CoreId.label(self) -> Text { "{@hole}-{@core}" }
 
-// A point in a core, as a technician records it.
-pub data Spot { section: SectionNumber, offset: Offset }
-pub Spot is Ordered
+// A place in a core, as a technician records it: a section, and an offset from that one's top.
+pub data Point { section: SectionNumber, offset: Offset }
+pub Point is Ordered
+pub Point is Json { offset as "offset_cm" }
 
 // The top of any section but the first is the same point as the bottom of the one above.
-pub spec fn Spot.is_top_of_later_section(self) -> Bool { @section > 1 and @offset == 0 }
+pub spec fn Point.is_top_of_later_section(self) -> Bool { @section > 1 and @offset == 0 }
 
 pub type SectionLengths = List<SectionLength>
   where 1 <= it.size <= 100, "must have 1 to 100 sections"
@@ -36,8 +38,8 @@ pub type SectionLengths = List<SectionLength>
 // `top` is the driller's depth of the core's top, below the seabed.
 pub data Core { top: DrilledDepth, sections: SectionLengths }
 
-pub fn Core.has(self, spot: Spot) -> Bool {
-  spot.section <= @sections.size and spot.offset <= @sections[spot.section - 1]
+pub fn Core.has(self, point: Point) -> Bool {
+  point.section <= @sections.size and point.offset <= @sections[point.section - 1]
 }
 
 // This is the earlier core, with nothing changed above that one's bottom. Its last section may be
@@ -61,9 +63,9 @@ pub fn Core.extends(self, earlier: Core) -> Bool {
 
 // Each point of the earlier core is still there, at the same drilled depth.
 pub spec fn Core.keeps_points_of(self, earlier: Core) -> Bool {
-  @top == earlier.top and every spot: Spot {
-    if earlier.has(spot) {
-      @has(spot) and @position_of(spot) == earlier.position_of(spot)
+  @top == earlier.top and every point: Point {
+    if earlier.has(point) {
+      @has(point) and @position_of(point) == earlier.position_of(point)
     }
   }
 }
@@ -74,10 +76,10 @@ proof fn section_is_kept(earlier: Core, later: Core, i: Size) {
   claim i < later.sections.size and later.sections[i] >= earlier.sections[i]
   claim if i + 1 < earlier.sections.size { later.sections[i] == earlier.sections[i] }
 
-  spec bottom = Spot { section: i + 1, offset: earlier.sections[i] }
+  spec bottom = Point { section: i + 1, offset: earlier.sections[i] }
   prove later.has(bottom) and later.position_of(bottom) == earlier.position_of(bottom)
   if i + 1 < earlier.sections.size {
-    spec next = Spot { section: i + 2, offset: 0 }
+    spec next = Point { section: i + 2, offset: 0 }
     prove later.has(next) and later.position_of(next) == earlier.position_of(next)
   }
 }
@@ -96,15 +98,15 @@ fn Core.length_of(self, count: Size) -> Position {
 
 pub fn Core.length(self) -> Position { @length_of(@sections.size) }
 
-pub fn Core.position_of(self, spot: Spot) -> Position {
-  require @has(spot)
-  claim result.units == @units_in(spot.section - 1) + spot.offset.units
+pub fn Core.position_of(self, point: Point) -> Position {
+  require @has(point)
+  claim result.units == @units_in(point.section - 1) + point.offset.units
 
-  @length_of(spot.section - 1) + Meters.units(spot.offset.units)
+  @length_of(point.section - 1) + Meters.units(point.offset.units)
 }
 
 // Where two sections meet, this returns the bottom of the upper one.
-pub fn Core.spot_at(self, position: Position) -> Spot {
+pub fn Core.point_at(self, position: Position) -> Point {
   require position <= @length()
   claim @has(result) and @position_of(result) == position
   claim not result.is_top_of_later_section()
@@ -114,7 +116,7 @@ pub fn Core.spot_at(self, position: Position) -> Spot {
     invariant left.units == position.units - @units_in(i) and left >= 0
     invariant i == 0 or left > 0
 
-    if left <= length { return Spot { section: i + 1, offset: left } }
+    if left <= length { return Point { section: i + 1, offset: left } }
     left -= length
   }
 
@@ -122,15 +124,15 @@ pub fn Core.spot_at(self, position: Position) -> Spot {
 }
 
 // A later section, or a greater offset in the same one, is never nearer the core's top.
-pub proof fn positions_follow_spots(core: Core, upper: Spot, lower: Spot) {
+pub proof fn positions_follow_points(core: Core, upper: Point, lower: Point) {
   require core.has(upper), core.has(lower)
   require upper.section < lower.section
     or (upper.section == lower.section and upper.offset <= lower.offset)
   claim core.position_of(upper) <= core.position_of(lower)
 }
 
-// Two spots only share a position where sections meet.
-pub proof fn spots_only_meet_at_breaks(core: Core, a: Spot, b: Spot) {
+// Two points only share a position where sections meet.
+pub proof fn points_only_meet_at_breaks(core: Core, a: Point, b: Point) {
   require core.has(a), core.has(b), core.position_of(a) == core.position_of(b)
   claim a == b or a.is_top_of_later_section() or b.is_top_of_later_section()
 }

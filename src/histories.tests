@@ -83,8 +83,8 @@ fn History.remove_core(edit self) {
 fn History.record(edit self) {
   (key, type_name) = (@any_core(), @any_type())
   points = List.filled_by(@between(1, 8), _ => @any_point(key))
-  spots = points.map(point => (point.section, Centimeters.units(point.offset)))
-  for i, id in record_at(@ann, type_name, key.0, key.1, spots) {
+  sent = points.map(point => (point.section, Centimeters.units(point.offset)))
+  for i, id in record_at(@ann, type_name, key.0, key.1, sent) {
     @model.samples.push(Sample { id, type: type_name, at: points[i] })
   }
 }

@@ -49,7 +49,7 @@ pub fn KnownScale.place(self, state: State, id: CoreId, core: Core) -> PlacedCor
 }
 
 pub fn KnownScale.depth_of(self, state: State, sample: Sample) -> Meters {
-  @place(state, sample.core, referenced_core(state, sample.core)).depth_of(sample.spot)
+  @place(state, sample.core, referenced_core(state, sample.core)).depth_of(sample.point)
 }
 
 pub fn KnownScale.lists(self, state: State, id: CoreId) -> Bool {

@@ -1,23 +1,20 @@
 // Turns what a correlator says about each piece of a splice into its depths and points, and back.
 import error
 import ./ends { End }
-import ./geometry { CoreId, CoreNumber, Depth, Meters, Offset, SectionNumber, Spot }
+import ./geometry { CoreId, CoreNumber, Depth, Meters, Point }
 import ./lookups { KnownScale }
 import ./names { Name }
 import ./placement { PlacedCore }
 import ./splice { Piece }
 import ./state { State }
 
-// A point in the piece's core.
-pub data Cut { section: SectionNumber, offset_cm: Offset }
-
 pub data GivenPiece {
   hole: Name,
   core: CoreNumber,
   top_m: Depth? = none,
   bottom_m: Depth? = none,
-  top: Cut? = none,
-  bottom: Cut? = none,
+  top: Point? = none,
+  bottom: Point? = none,
 }
   where (top_m is none) != (top is none), "must have either top_m or top",
     (bottom_m is none) != (bottom is none), "must have either bottom_m or bottom",
@@ -35,12 +32,11 @@ pub fn GivenPiece.on_scale(self, state: State, scale: KnownScale) -> Piece {
   between(@id(), placed, given_end(placed, @top_m, @top), given_end(placed, @bottom_m, @bottom))
 }
 
-fn given_end(placed: PlacedCore, depth: Depth?, cut: Cut?) -> End {
-  if depth is some(given) { return End { depth: given, spot: none } }
-  point = cut else panic("an end has either a depth or a point")
-  spot = Spot { section: point.section, offset: point.offset_cm }
-  if not placed.core.has(spot) { fail lookups.outside_core() }
-  End { depth: placed.depth_of(spot), spot }
+fn given_end(placed: PlacedCore, depth: Depth?, at: Point?) -> End {
+  if depth is some(given) { return End { depth: given, point: none } }
+  point = at else panic("an end has either a depth or a point")
+  if not placed.core.has(point) { fail lookups.outside_core() }
+  End { depth: placed.depth_of(point), point }
 }
 
 pub fn carry(state: State, piece: Piece, from: KnownScale, to: KnownScale) -> Piece {
@@ -62,11 +58,16 @@ pub fn carry(state: State, piece: Piece, from: KnownScale, to: KnownScale) -> Pi
 }
 
 // How much deeper the point is on one scale than on the other, if it exists.
-spec fn shift_of(state: State, id: CoreId, cut: Cut, from: KnownScale, to: KnownScale) -> Meters? {
+spec fn shift_of(
+  state: State,
+  id: CoreId,
+  point: Point,
+  from: KnownScale,
+  to: KnownScale,
+) -> Meters? {
   core = (try state.cores.row(id)).core
-  spot = Spot { section: cut.section, offset: cut.offset_cm }
-  if not core.has(spot) { return none }
-  to.place(state, id, core).depth_of(spot) - from.place(state, id, core).depth_of(spot)
+  if not core.has(point) { return none }
+  to.place(state, id, core).depth_of(point) - from.place(state, id, core).depth_of(point)
 }
 
 // Nothing is trimmed or extended to fit.
@@ -90,7 +91,7 @@ fn between(core: CoreId, placed: PlacedCore, top: End, bottom: End) -> Piece {
 
   (some(upper), some(lower)) = (Depth.of(top.depth), Depth.of(bottom.depth))
     else fail error.new(422, "has an end beyond 100 km", code: "too_deep")
-  Piece { core, top: upper, bottom: lower, top_spot: top.spot, bottom_spot: bottom.spot }
+  Piece { core, top: upper, bottom: lower, top_point: top.point, bottom_point: bottom.point }
 }
 
 pub data PieceView {
@@ -99,8 +100,8 @@ pub data PieceView {
   top_m: Depth,
   bottom_m: Depth,
   is_tied: Bool,  // whether the splice's scale lists its core
-  top: Cut,
-  bottom: Cut,
+  top: Point,
+  bottom: Point,
 }
 
 pub fn view(state: State, scale: KnownScale, piece: Piece) -> PieceView {
@@ -111,9 +112,7 @@ pub fn view(state: State, scale: KnownScale, piece: Piece) -> PieceView {
     top_m: piece.top,
     bottom_m: piece.bottom,
     is_tied: scale.lists(state, piece.core),
-    top: cut_at(End.top_of(piece).spot_in(placed)),
-    bottom: cut_at(End.bottom_of(piece).spot_in(placed)),
+    top: End.top_of(piece).point_in(placed),
+    bottom: End.bottom_of(piece).point_in(placed),
   }
 }
-
-fn cut_at(spot: Spot) -> Cut { Cut { section: spot.section, offset_cm: spot.offset } }

@@ -1,4 +1,5 @@
 import server/scenarios { Reply, TestClient }
+import ./geometry { Offset }
 import ./readme { readme_example }
 import ./scenes { fault, log_core, pieces_of, with_server }
 

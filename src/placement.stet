@@ -1,6 +1,6 @@
 // How a scale shifts and stretches one core, without ever turning any part of it over.
 import server/store
-import ./geometry { Core, Depth, Meters, Position, Spot }
+import ./geometry { Core, Depth, Meters, Point, Position }
 
 // Pins a point in a core to a depth on the scale.
 pub data Tie { position: Position, depth: Depth }
@@ -127,16 +127,16 @@ pub fn PlacedCore.top(self) -> Meters { @placement.depth_at(0) }
 
 pub fn PlacedCore.bottom(self) -> Meters { @placement.depth_at(@core.length()) }
 
-pub fn PlacedCore.depth_of(self, spot: Spot) -> Meters {
-  require @core.has(spot)
+pub fn PlacedCore.depth_of(self, point: Point) -> Meters {
+  require @core.has(point)
 
-  @placement.depth_at(@core.position_of(spot))
+  @placement.depth_at(@core.position_of(point))
 }
 
 pub spec fn PlacedCore.keeps_depths_of(self, earlier: PlacedCore) -> Bool {
-  every spot: Spot {
-    if earlier.core.has(spot) {
-      @core.has(spot) and @depth_of(spot) == earlier.depth_of(spot)
+  every point: Point {
+    if earlier.core.has(point) {
+      @core.has(point) and @depth_of(point) == earlier.depth_of(point)
     }
   }
 }
@@ -145,21 +145,21 @@ pub spec fn PlacedCore.keeps_depths_of(self, earlier: PlacedCore) -> Bool {
 // it would hide a gap. Each is the depth of a point that a technician could record.
 pub proof fn ends_are_in_the_core(placed: PlacedCore) {
   spec sections = placed.core.sections
-  spec first = Spot { section: 1, offset: 0 }
-  spec last = Spot { section: sections.size, offset: sections[sections.size - 1] }
+  spec first = Point { section: 1, offset: 0 }
+  spec last = Point { section: sections.size, offset: sections[sections.size - 1] }
   claim placed.core.has(first) and placed.top() == placed.depth_of(first)
   claim placed.core.has(last) and placed.bottom() == placed.depth_of(last)
 }
 
 // Returns the highest point of the core that's at least this deep, or none if it ends above that.
 // It searches with `depth_at`, so that the two directions can't round differently.
-pub fn PlacedCore.first_spot_from(self, depth: Meters) -> Spot? {
+pub fn PlacedCore.first_point_from(self, depth: Meters) -> Point? {
   claim (result is none) == (@bottom() < depth)
-  claim if result is some(spot) { @core.has(spot) and @depth_of(spot) >= depth }
-  claim if result is some(spot) { not spot.is_top_of_later_section() }
-  claim if result is some(spot) {
+  claim if result is some(point) { @core.has(point) and @depth_of(point) >= depth }
+  claim if result is some(point) { not point.is_top_of_later_section() }
+  claim if result is some(point) {
     every position: Position {
-      if position < @core.position_of(spot) { @placement.depth_at(position) < depth }
+      if position < @core.position_of(point) { @placement.depth_at(position) < depth }
     }
   }
 
@@ -173,27 +173,27 @@ pub fn PlacedCore.first_spot_from(self, depth: Meters) -> Spot? {
     }
   }
 
-  @core.spot_at(Meters.units(units))
+  @core.point_at(Meters.units(units))
 }
 
 // Returns none if the core doesn't have this depth.
-pub fn PlacedCore.spot_at(self, depth: Meters) -> Spot? {
-  claim result == if @top() <= depth <= @bottom() { @first_spot_from(depth) } else { none }
+pub fn PlacedCore.point_at(self, depth: Meters) -> Point? {
+  claim result == if @top() <= depth <= @bottom() { @first_point_from(depth) } else { none }
 
-  if depth < @top() { none } else { @first_spot_from(depth) }
+  if depth < @top() { none } else { @first_point_from(depth) }
 }
 
 // Converting a sample's depth back finds a point with exactly that depth. It's a higher point than
 // the sample only where the scale squeezes them both into the same tenth of a millimeter.
-pub proof fn depths_convert_back(placed: PlacedCore, spot: Spot) {
-  require placed.core.has(spot)
-  claim placed.spot_at(placed.depth_of(spot)) is some(found)
-    and placed.depth_of(found) == placed.depth_of(spot)
+pub proof fn depths_convert_back(placed: PlacedCore, point: Point) {
+  require placed.core.has(point)
+  claim placed.point_at(placed.depth_of(point)) is some(found)
+    and placed.depth_of(found) == placed.depth_of(point)
 
-  position = placed.core.position_of(spot)
+  position = placed.core.position_of(point)
   depths_follow_positions(placed.placement, 0, position)
   depths_follow_positions(placed.placement, position, placed.core.length())
-  if placed.spot_at(placed.depth_of(spot)) is some(found) {
+  if placed.point_at(placed.depth_of(point)) is some(found) {
     prove placed.core.position_of(found) <= position
     depths_follow_positions(placed.placement, placed.core.position_of(found), position)
   }
@@ -203,29 +203,29 @@ pub proof fn depths_convert_back(placed: PlacedCore, spot: Spot) {
 // lies within it, and an end that was given as a depth shows the point that it always did.
 pub proof fn extending_keeps_conversions(earlier: PlacedCore, later: PlacedCore, depth: Meters) {
   require later.core.extends(earlier.core), identical(later.placement, earlier.placement)
-  claim if earlier.spot_at(depth) is some(spot) { later.spot_at(depth) == spot }
+  claim if earlier.point_at(depth) is some(point) { later.point_at(depth) == point }
 
-  if earlier.spot_at(depth) is some(spot) {
-    position = earlier.core.position_of(spot)
-    prove later.core.has(spot) and later.core.position_of(spot) == position
+  if earlier.point_at(depth) is some(point) {
+    position = earlier.core.position_of(point)
+    prove later.core.has(point) and later.core.position_of(point) == position
     depths_follow_positions(later.placement, position, later.core.length())
-    if later.spot_at(depth) is some(found) {
+    if later.point_at(depth) is some(found) {
       prove later.core.position_of(found) == position
-      geometry.spots_only_meet_at_breaks(later.core, spot, found)
+      geometry.points_only_meet_at_breaks(later.core, point, found)
     }
   }
 }
 
 // The spec's rule, for every placement that can exist: a sample that was recorded further down a
 // core is never served at a shallower depth.
-pub proof fn samples_keep_their_order(placed: PlacedCore, upper: Spot, lower: Spot) {
+pub proof fn samples_keep_their_order(placed: PlacedCore, upper: Point, lower: Point) {
   require placed.core.has(upper), placed.core.has(lower)
   require upper.section < lower.section
     or (upper.section == lower.section and upper.offset <= lower.offset)
   claim placed.depth_of(upper) <= placed.depth_of(lower)
 
-  // A spot becomes a position, and that becomes a depth. Each of those steps keeps the order.
-  geometry.positions_follow_spots(placed.core, upper, lower)
+  // A point becomes a position, and that becomes a depth. Each of those steps keeps the order.
+  geometry.positions_follow_points(placed.core, upper, lower)
   depths_follow_positions(
     placed.placement,
     placed.core.position_of(upper),

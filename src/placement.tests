@@ -11,9 +11,9 @@ fn example() -> PlacedCore {
 test "a core is stretched between its ties, and shifted outside them" {
   placed = example()
   expect placed.top() == 9.5 and placed.bottom() == 12.5
-  expect placed.depth_of(Spot { section: 1, offset: 75 }) == 10.5
-  expect placed.depth_of(Spot { section: 2, offset: 0 }) == 11.25
-  expect placed.depth_of(Spot { section: 2, offset: 0.01 }) == 11.25  // 11.25005, rounded down
+  expect placed.depth_of(Point { section: 1, offset: 75 }) == 10.5
+  expect placed.depth_of(Point { section: 2, offset: 0 }) == 11.25
+  expect placed.depth_of(Point { section: 2, offset: 0.01 }) == 11.25  // 11.25005, rounded down
 }
 
 test "ties that reverse, flatten or tear a core are refused" {
@@ -26,11 +26,11 @@ test "ties that reverse, flatten or tear a core are refused" {
 
 test "a depth leads back to the highest point that has it" {
   placed = example()
-  expect placed.first_spot_from(-5) == Spot { section: 1, offset: 0 }
-  expect placed.first_spot_from(10.5) == Spot { section: 1, offset: 75 }
-  expect placed.first_spot_from(11.5) == Spot { section: 2, offset: 50 }
-  expect placed.first_spot_from(12.5) == Spot { section: 2, offset: 150 }
-  expect placed.first_spot_from(12.5001) is none
+  expect placed.first_point_from(-5) == Point { section: 1, offset: 0 }
+  expect placed.first_point_from(10.5) == Point { section: 1, offset: 75 }
+  expect placed.first_point_from(11.5) == Point { section: 2, offset: 50 }
+  expect placed.first_point_from(12.5) == Point { section: 2, offset: 150 }
+  expect placed.first_point_from(12.5001) is none
 }
 
 test "the widest stretch doesn't overflow" {

@@ -5,7 +5,7 @@ import server/http { Created, Reply, Request, Response }
 import server/verbs { Verbs }
 import ./access { Reader, Writer }
 import ./batches { Batch }
-import ./geometry { Centimeters, CoreId, CoreNumber, Meters, Offset, SectionNumber, Spot }
+import ./geometry { Centimeters, CoreId, CoreNumber, Meters, Offset, Point, SectionNumber }
 import ./lookups { OnScale }
 import ./names { Name, Remark }
 import ./queries { Takes }
@@ -24,7 +24,7 @@ data Reading { section: SectionNumber, offset_cm: Offset, value: Value }
 data NewSamples is Json { type: Name, hole: Name, core: CoreNumber, samples: Batch<Reading> }
 data Recorded is Json { ids: List<Text> }
 
-// Saves all of an instrument's run, or none of it. Two samples may share a spot, as repeats do.
+// Saves all of an instrument's run, or none of it. Two samples may share a point, as repeats do.
 fn record(writer: Writer, request: Request, new: NewSamples) -> Response {
   core_id = CoreId { hole: new.hole, core: new.core }
   database.write(request, writer.caller, (state, tx) => {
@@ -33,8 +33,8 @@ fn record(writer: Writer, request: Request, new: NewSamples) -> Response {
     core = lookups.core_named(state, core_id)
     var ids = List<Text>()
     for i, reading in new.samples {
-      spot = Spot { section: reading.section, offset: reading.offset_cm }
-      if not core.has(spot) {
+      point = Point { section: reading.section, offset: reading.offset_cm }
+      if not core.has(point) {
         fail error.with_field(lookups.outside_core(), "samples[{i}]")
       }
 
@@ -44,7 +44,7 @@ fn record(writer: Writer, request: Request, new: NewSamples) -> Response {
       }
 
       id = tx.new_id()
-      sample = Sample { type: new.type, core: core_id, spot, value: reading.value, recorded }
+      sample = Sample { type: new.type, core: core_id, point, value: reading.value, recorded }
       state.samples.insert(id, sample)
       ids.push(id)
     }
@@ -99,8 +99,8 @@ pub fn view(id: Str, sample: Sample, depth_m: Meters, is_tied: Bool) -> SampleVi
     type: sample.type,
     hole: sample.core.hole,
     core: sample.core.core,
-    section: sample.spot.section,
-    offset_cm: sample.spot.offset,
+    section: sample.point.section,
+    offset_cm: sample.point.offset,
     depth_m,
     is_tied,
     value: sample.value,

@@ -68,7 +68,7 @@ data Listed { id: Text }
 data Page is Json { items: List<Listed>, next: Text? }
 
 // This order comes from the ids, which begin with the time.
-test "samples at one spot are listed in the order recorded, even if the clock goes back"
+test "samples at one point are listed in the order recorded, even if the clock goes back"
     with scenarios {
   with_server(() => {
     tech = ready_technician()

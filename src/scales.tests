@@ -68,7 +68,7 @@ test "a match has to be a point in the other core" with scenarios {
   })
 }
 
-test "a sample has a depth on every scale, and the same spot on each" with scenarios {
+test "a sample has a depth on every scale, and the same point on each" with scenarios {
   with_server(() => {
     ann = drill_two_holes()
     id = record_at(ann, "ms", "A", 2, [(1, 100)])[0]

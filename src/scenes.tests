@@ -66,18 +66,18 @@ pub fn record_at(
   type_name: Str,
   hole: Str,
   core: Int,
-  spots: [(Int, Centimeters)],
+  points: [(Int, Centimeters)],
 ) -> List<Text> {
-  samples = List.filled_by(spots.size, i => Reading {
-    section: spots[i].0,
-    offset_cm: spots[i].1,
+  samples = List.filled_by(points.size, i => Reading {
+    section: points[i].0,
+    offset_cm: points[i].1,
     value: i,
   })
 
   body = json.object().put("type", type_name).put("hole", hole).put("core", core)
   reply = technician.post("/samples", body.put("samples", samples).finish())
   expect reply.status() == 201
-  List.filled_by(spots.size, i => reply.text_at("ids.{i}"))
+  List.filled_by(points.size, i => reply.text_at("ids.{i}"))
 }
 
 pub fn withdraw_samples(technician: TestClient, ids: [Text], reason: Str = "cracked") -> Reply {

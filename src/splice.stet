@@ -1,16 +1,22 @@
 // A continuous record, or splice: pieces of cores, laid end to end along one scale.
 import server/store
-import ./geometry { CoreId, Depth, Meters, Spot }
+import ./geometry { CoreId, Depth, Meters, Point }
 
-// The depths are on the splice's scale. An end that was given as a depth is saved with no spot, and
-// src/ends.stet works that out.
+// The depths are on the splice's scale. An end that was given as a depth is saved with no point,
+// and src/ends.stet works that out.
 pub data Piece {
   core: CoreId,
   top: Depth,
   bottom: Depth,
-  top_spot: Spot? = none,
-  bottom_spot: Spot? = none,
+  top_point: Point? = none,
+  bottom_point: Point? = none,
 } where top < bottom
+
+// These are the names that saved data has.
+pub Piece is store.Row {
+  top_point as "top_spot"
+  bottom_point as "bottom_spot"
+}
 
 pub type Splice { pub readonly pieces: List<Piece> }
   claim not @pieces.is_empty()

@@ -2,7 +2,7 @@
 import server/saved_state { Tx }
 import server/store
 import ./correlation { CoreTies }
-import ./geometry { Core, CoreId, Spot }
+import ./geometry { Core, CoreId, Point }
 import ./names { Name, Remark }
 import ./placement { PlacedCore, Placement }
 import ./splice { Piece, Splice }
@@ -23,27 +23,29 @@ pub data MeasurementType { description: Remark, values: Accepted, defined: Signa
 // `corrected` is for the latest correction of its sections' lengths.
 pub data LoggedCore { core: Core, logged: Signature, corrected: Signature? = none }
 
-// A sample has no depth of its own. That's worked out from its spot, for whichever scale is wanted.
+// A sample has no depth of its own. That's worked out from its point, on the scale that's wanted.
 pub data Sample {
   type: Name,
   core: CoreId,
-  spot: Spot,
+  point: Point,
   value: Value,
   recorded: Signature,
   withdrawal: Withdrawal? = none,
 }
 
+pub Sample is store.Row { point as "spot" }  // the name that saved data has
+
 pub data Withdrawal { reason: Remark, signed: Signature }
 
-// Both are by core, type and spot.
+// Both are by core, type and point.
 pub data SampleIndexes {
-  standing: store.Index<(CoreId, Text, Spot)>,
-  withdrawn: store.Index<(CoreId, Text, Spot)>,
+  standing: store.Index<(CoreId, Text, Point)>,
+  withdrawn: store.Index<(CoreId, Text, Point)>,
 }
 
 pub SampleIndexes is store.Indexes<Text, Sample> {
   fn add_keys(edit self, _id: Text, sample: Sample) {
-    key = (sample.core, sample.type, sample.spot)
+    key = (sample.core, sample.type, sample.point)
     if sample.withdrawal is none { @standing.add(key) } else { @withdrawn.add(key) }
   }
 }
@@ -59,7 +61,8 @@ pub data Scale {
 
 spec fn Scale.refers_to(self, id: CoreId) -> Bool {
   any entry in @cores {
-    entry.id() == id or any tie in entry.ties { tie.matches is some(point) and point.id() == id }
+    entry.id() == id
+      or any tie in entry.ties { tie.matches is some(matched) and matched.id() == id }
   }
 }
 
@@ -74,7 +77,7 @@ pub ScaleIndexes is store.Indexes<Text, Scale> {
     for entry in scale.cores {
       @cores.add(entry.id())
       for tie in entry.ties {
-        if tie.matches is some(point) { @cores.add(point.id()) }
+        if tie.matches is some(matched) { @cores.add(matched.id()) }
       }
     }
   }
@@ -155,7 +158,7 @@ pub fn State.uses_core(self, id: CoreId) -> Bool {
 }
 
 fn State.has_place_for(self, sample: Sample) -> Bool {
-  @types.has(sample.type) and @cores.get(sample.core) is some(row) and row.core.has(sample.spot)
+  @types.has(sample.type) and @cores.get(sample.core) is some(row) and row.core.has(sample.point)
 }
 
 pub fn State.has_all_of(self, piece: Piece, scale: Str) -> Bool {
@@ -163,8 +166,8 @@ pub fn State.has_all_of(self, piece: Piece, scale: Str) -> Bool {
   placed = @place(scale, piece.core, row.core)
   placed.top() <= piece.top
     and piece.bottom <= placed.bottom()
-    and (piece.top_spot is not some(top) or row.core.has(top))
-    and (piece.bottom_spot is not some(bottom) or row.core.has(bottom))
+    and (piece.top_point is not some(top) or row.core.has(top))
+    and (piece.bottom_point is not some(bottom) or row.core.has(bottom))
 }
 
 // Rule 6 in NOTES.md. No change moves a core on any scale. It may only remove one, or move or cut

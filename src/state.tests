@@ -1,6 +1,6 @@
 // These tests break each rule in `State.rules` on purpose. The routes never do, so nothing else
 // would notice if a rule were weakened or removed.
-import ./correlation { GivenTie, Point }
+import ./correlation { GivenTie, MatchedPoint }
 import ./fixtures { signature }
 import ./geometry {
   CoreNumber, Depth, DrilledDepth, Meters, Position, SectionLengths, SectionNumber,
@@ -18,8 +18,8 @@ fn core_at(top: DrilledDepth) -> LoggedCore {
 }
 
 fn sample_in(section: SectionNumber) -> Sample {
-  spot = Spot { section, offset: 10 }
-  Sample { type: "color", core: core_id(1), spot, value: :text("gray"), recorded: signature() }
+  point = Point { section, offset: 10 }
+  Sample { type: "color", core: core_id(1), point, value: :text("gray"), recorded: signature() }
 }
 
 fn withdrawn(sample: Sample, reason: Remark = "smeared") -> Sample {
@@ -126,7 +126,7 @@ test "a technician adds or withdraws a sample, which never moves" {
   expect may_save("technician", "s", withdrawn(sample_in(1)))
   expect not may_save("lab_lead", "s", withdrawn(sample_in(1)))
 
-  shifted = Sample { ..sample_in(1), spot: Spot { section: 1, offset: 10.01 } }
+  shifted = Sample { ..sample_in(1), point: Point { section: 1, offset: 10.01 } }
   expect not may_save("technician", "s", each(sample_in(2), shifted, withdrawn(shifted)))
   expect not may_save("technician", "w", each(sample_in(1), withdrawn(sample_in(1), "lost")))
   expect not is_allowed("technician", state => state.samples.remove(each("s", "w")))
@@ -157,7 +157,7 @@ type Pins = List<(Position, Depth)>
 // The scale shifts core 2 to 4 m. It pins core 3's top to 5 m, and matches the top of its second
 // section to the point 2.5 m down core `matched`.
 fn may_place(matched: CoreNumber, placed: [(CoreNumber, Pins)]) -> Bool {
-  point = Point { hole: "A", core: matched, section: 2, offset_cm: 100 }
+  point = MatchedPoint { hole: "A", core: matched, section: 2, offset_cm: 100 }
   pinned = GivenTie { section: 1, offset_cm: 0, depth_m: 5 }
   cores: List<CoreTies> = [
     CoreTies { hole: "A", core: 2, ties: [GivenTie { ..pinned, depth_m: 4 }] },
@@ -225,9 +225,9 @@ test "each piece of a splice lies within its core" {
 }
 
 fn may_cut(top_section: SectionNumber, bottom_section: SectionNumber) -> Bool {
-  top_spot = Spot { section: top_section, offset: 0 }
-  bottom_spot = Spot { section: bottom_section, offset: 150 }
-  piece = Piece { core: core_id(1), top: 0, bottom: 3, top_spot, bottom_spot }
+  top_point = Point { section: top_section, offset: 0 }
+  bottom_point = Point { section: bottom_section, offset: 150 }
+  piece = Piece { core: core_id(1), top: 0, bottom: 3, top_point, bottom_point }
   splice = Splice.of([piece]) else panic("it's one piece")
   saved = SavedSplice { description: "", scale: "drilled", splice, defined: signature() }
   is_allowed("correlator", state => state.splices.put("new", saved))

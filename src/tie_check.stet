@@ -1,24 +1,24 @@
 // The rule that a scale's saved placements are those of the ties that it shows. It reads them from
 // the finished scale, and must not call src/correlation.stet's code, which it checks.
 import ./correlation { CoreTies, GivenTie }
-import ./geometry { Core, CoreId, Depth, Spot }
+import ./geometry { Core, CoreId, Depth, Point }
 import ./placement { Placement, Tie }
 import ./state { State }
 
 // What a correlator's tie means on the finished scale, or none if it names a point that isn't
 // there.
 fn tie_for(state: State, scale: Str, core: Core, given: GivenTie) -> Tie? {
-  spot = Spot { section: given.section, offset: given.offset_cm }
-  if not core.has(spot) { return none }
-  position = core.position_of(spot)
-  point = given.matches else return Tie { position, depth: try given.depth_m }
+  point = Point { section: given.section, offset: given.offset_cm }
+  if not core.has(point) { return none }
+  position = core.position_of(point)
+  matched = given.matches else return Tie { position, depth: try given.depth_m }
 
-  other = try state.cores.get(point.id())
-  matched = Spot { section: point.section, offset: point.offset_cm }
-  if not other.core.has(matched) { return none }
+  other = try state.cores.get(matched.id())
+  in_other = Point { section: matched.section, offset: matched.offset_cm }
+  if not other.core.has(in_other) { return none }
   Tie {
     position,
-    depth: try Depth.of(state.place(scale, point.id(), other.core).depth_of(matched)),
+    depth: try Depth.of(state.place(scale, matched.id(), other.core).depth_of(in_other)),
   }
 }
 
