@@ -114,7 +114,7 @@ fn Progress.tie_for(self, state: State, core: Core, given: GivenTie) -> Tie {
   claim if succeeds { means(state, @placed, core, given, result) }
 
   Tie {
-    position: position_in(core, given.section, given.offset_cm),
+    position: core.position_of(lookups.point_in(core, given.section, given.offset_cm)),
     depth: match given.matches {
       some(matched) => @depth_of(state, matched)
       none => given.depth_m else panic("a tie has either a depth or a match")
@@ -127,7 +127,7 @@ fn Progress.depth_of(self, state: State, matched: MatchedPoint) -> Depth {
   claim if succeeds { @placed.has(matched.id()) or not @listed.has(matched.id()) }
 
   core = lookups.core_named(state, matched.id())
-  position = position_in(core, matched.section, matched.offset_cm)
+  position = core.position_of(lookups.point_in(core, matched.section, matched.offset_cm))
   depth = if @placed.get(matched.id()) is some(placement) {
     placement.depth_at(position)
   } else if @listed.has(matched.id()) {
@@ -137,12 +137,6 @@ fn Progress.depth_of(self, state: State, matched: MatchedPoint) -> Depth {
   }
 
   Depth.of(depth) else fail error.new(422, "matches a point beyond 100 km", code: "too_deep")
-}
-
-fn position_in(core: Core, section: SectionNumber, offset: Offset) -> Position {
-  point = Point { section, offset }
-  if not core.has(point) { fail lookups.outside_core() }
-  core.position_of(point)
 }
 
 // The point is at this depth, once the cores in `placed` have been moved.

@@ -20,7 +20,7 @@ pub const max_core_number = 1_000_000
 pub type Position = Meters where 0 <= it <= 1_000
 
 pub data CoreId { hole: Name, core: CoreNumber }
-pub CoreId is Ordered
+pub CoreId is Ordered, Json
 
 pub fn CoreId.label(self) -> Text { "{@hole}-{@core}" }
 

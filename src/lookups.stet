@@ -1,7 +1,7 @@
-// Finds the types, cores and scales that a request names, and refuses it if one isn't there.
+// Finds the type, core, point or scale that a request names, and refuses it if that isn't there.
 import error
 import server/http
-import ./geometry { Core, CoreId, max_core_number, Meters }
+import ./geometry { Core, CoreId, max_core_number, Meters, Offset, Point, SectionNumber }
 import ./names { Name }
 import ./placement { PlacedCore }
 import ./state { drilled_scale, LoggedCore, MeasurementType, Sample, State }
@@ -28,8 +28,15 @@ pub fn cores_in_hole(state: State, hole: Name) -> List<(CoreId, LoggedCore)> {
   cores
 }
 
-pub fn outside_core() -> error.Error {
-  error.new(422, "isn't within one of the core's sections", code: "outside_core")
+pub fn point_in(core: Core, section: SectionNumber, offset: Offset) -> Point {
+  claim if succeeds { result == Point { section, offset } and core.has(result) }
+
+  point = Point { section, offset }
+  if not core.has(point) {
+    fail error.new(422, "isn't within one of the core's sections", code: "outside_core")
+  }
+
+  point
 }
 
 pub data OnScale is http.Query { scale: Text = drilled_scale }

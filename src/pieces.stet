@@ -32,11 +32,11 @@ pub fn GivenPiece.on_scale(self, state: State, scale: KnownScale) -> Piece {
   between(@id(), placed, given_end(placed, @top_m, @top), given_end(placed, @bottom_m, @bottom))
 }
 
-fn given_end(placed: PlacedCore, depth: Depth?, at: Point?) -> End {
+fn given_end(placed: PlacedCore, depth: Depth?, point: Point?) -> End {
   if depth is some(given) { return End { depth: given, point: none } }
-  point = at else panic("an end has either a depth or a point")
-  if not placed.core.has(point) { fail lookups.outside_core() }
-  End { depth: placed.depth_of(point), point }
+  sent = point else panic("an end has either a depth or a point")
+  found = lookups.point_in(placed.core, sent.section, sent.offset)
+  End { depth: placed.depth_of(found), point: found }
 }
 
 pub fn carry(state: State, piece: Piece, from: KnownScale, to: KnownScale) -> Piece {

@@ -1,41 +1,34 @@
 // What revising a scale has in common with revising a splice. An item is one core's ties, or a
 // piece. A scale or a splice with no base is a revision of one with no items.
 import error
-import ./geometry { CoreId, CoreNumber }
-import ./names { Name }
+import ./geometry { CoreId }
 import ./refusals
-
-pub data Dropped { hole: Name, core: CoreNumber }
-
-pub fn Dropped.id(self) -> CoreId { CoreId { hole: @hole, core: @core } }
 
 // Returns the base's items that are neither replaced nor dropped. `sent` has the core of each item
 // that was sent.
 pub fn inherited<T: Owned + Copy + Equal>(
   base: [T],
   sent: [CoreId],
-  without: [Dropped],
+  without: [CoreId],
   core_of: pure fn(T) -> CoreId,
 ) -> List<T> {
   claim if succeeds {
     every item: T {
       result.has(item)
-        == (base.has(item)
-          and not sent.has(core_of(item))
-          and not any core in without { core.id() == core_of(item) })
+        == (base.has(item) and not sent.has(core_of(item)) and not without.has(core_of(item)))
     }
   }
 
   listed = Set.of(base.map(item => core_of(item)))
   replaced = Set.of(sent)
   for i, core in without {
-    if not listed.has(core.id()) or replaced.has(core.id()) {
+    if not listed.has(core) or replaced.has(core) {
       e = error.bad_request("must be a core that the base lists, and that isn't also sent")
       fail error.with_field(e, "without[{i}]")
     }
   }
 
-  dropped = Set.of(without.map(core => core.id()))
+  dropped = Set.of(without)
   base.filter(item => not replaced.has(core_of(item)) and not dropped.has(core_of(item)))
 }
 

@@ -5,7 +5,7 @@ import server/http { Created, Reply, Request, Response }
 import server/verbs { Verbs }
 import ./access { Reader, Writer }
 import ./batches { Batch }
-import ./geometry { Centimeters, CoreId, CoreNumber, Meters, Offset, Point, SectionNumber }
+import ./geometry { Centimeters, CoreId, CoreNumber, Meters, Offset, SectionNumber }
 import ./lookups { OnScale }
 import ./names { Name, Remark }
 import ./queries { Takes }
@@ -33,9 +33,8 @@ fn record(writer: Writer, request: Request, new: NewSamples) -> Response {
     core = lookups.core_named(state, core_id)
     var ids = List<Text>()
     for i, reading in new.samples {
-      point = Point { section: reading.section, offset: reading.offset_cm }
-      if not core.has(point) {
-        fail error.with_field(lookups.outside_core(), "samples[{i}]")
+      point = lookups.point_in(core, reading.section, reading.offset_cm) catch e {
+        fail error.with_field(e, "samples[{i}]")
       }
 
       if not accepted.includes(reading.value) {

@@ -12,11 +12,12 @@ import ./names { Name, Remark }
 import ./paging { Listing, Paging }
 import ./placement { Placement }
 import ./queries { Takes }
-import ./revision { Dropped, Sent }
+import ./revision { Sent }
 import ./state { database, drilled_scale, Placements, Scale, Signature, State }
 import ./tie_check
 
 pub fn add_routes(edit router: http.Router<Text>) {
+  // allow(mass-assignment): the ids in `without` are only compared, and never saved.
   router.with(batches.options, group => group.write("POST /scales", define))
   router.read("GET /scales", list)
   router.read("GET /scales/:name", show)
@@ -27,7 +28,7 @@ data NewScale is Json {
   description: Remark = "",
   based_on: Name? = none,
   cores: List<CoreTies> = [],
-  without: List<Dropped> = [],
+  without: List<CoreId> = [],
 }
 
 data ScaleSummary is Json { name: Text, description: Text, based_on: Name?, defined: Signature }
@@ -92,7 +93,7 @@ spec fn NewScale.asks_for(self, state: State, entry: CoreTies) -> Bool {
   name != drilled_scale
     and base.cores.has(entry)
     and not (any sent in @cores { sent.id() == entry.id() })
-    and not (any dropped in @without { dropped.id() == entry.id() })
+    and not (any dropped in @without { dropped == entry.id() })
 }
 
 fn cores_of_base(state: State, new: NewScale) -> List<CoreTies> {

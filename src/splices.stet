@@ -7,20 +7,21 @@ import server/verbs { Verbs }
 import ./access { Reader, Writer }
 import ./batches
 import ./depth_order
-import ./geometry { CoreId, CoreNumber, Depth, Meters }
+import ./geometry { CoreId, Meters }
 import ./lookups { KnownScale }
 import ./names { Name, Remark }
 import ./paging { Listing, Paging }
 import ./pieces { GivenPiece, PieceView }
 import ./queries { Takes }
 import ./refusals
-import ./revision { Dropped, Sent }
+import ./revision { Sent }
 import ./sample_list { SampleList, Selection }
 import ./samples { SampleView }
 import ./splice { Piece, Splice }
 import ./state { database, SavedSplice, Signature, State }
 
 pub fn add_routes(edit router: http.Router<Text>) {
+  // allow(mass-assignment): the ids in `without` are only compared, and never saved.
   router.with(batches.options, group => group.write("POST /splices", define))
   router.read("GET /splices", list)
   router.read("GET /splices/:name", show)
@@ -49,7 +50,7 @@ data NewSplice is Json {
   based_on: Name? = none,
   scale: Name,
   pieces: List<GivenPiece> = [],
-  without: List<Dropped> = [],
+  without: List<CoreId> = [],
 }
 
 data GapView { top_m: Meters, bottom_m: Meters }
