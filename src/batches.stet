@@ -2,13 +2,12 @@
 import error
 import server/http
 
-const max_size = 10_000
+pub type Batch<T> = List<T> where 1 <= it.size <= 10_000, "must have 1 to 10,000 items"
 
-pub type Batch<T> = List<T> where 1 <= it.size <= max_size, "must have 1 to 10,000 items"
-
-// The same limit, for a list that isn't all in the request.
-pub fn check_size(field: Str, size: Int) {
-  if not 1 <= size <= max_size {
+// Holds a list that isn't all in the request to a Batch's limit. The message is repeated because a
+// `where` can't take its own from a constant.
+pub fn check_size(field: Str, size: Size) {
+  if Batch<()>.of(List.filled(size, ())) is none {
     fail error.with_field(error.bad_request("must have 1 to 10,000 items"), field)
   }
 }

@@ -1,7 +1,9 @@
 // What revising a scale has in common with revising a splice. An item is one core's ties, or a
 // piece. A scale or a splice with no base is a revision of one with no items.
 import error
+import ./batches
 import ./geometry { CoreId }
+import ./names { Name }
 import ./refusals
 
 // Returns the base's items that are neither replaced nor dropped. `sent` has the core of each item
@@ -35,6 +37,18 @@ pub fn inherited<T: Owned + Copy + Equal>(
 // The request's list of items. A revision checks those as one list with the inherited ones, which
 // come after them.
 pub data Sent { field: Text, count: Size }
+
+// Call this ahead of the change. With no base, what's sent is the whole list, so a wrong size is a
+// fault in the body alone, and those are reported first.
+pub fn Sent.checked(field: Str, count: Size, based_on: Name?) -> Sent {
+  sent = Sent { field, count }
+  if based_on is none { sent.check_size(inherited_count: 0) }
+  sent
+}
+
+pub fn Sent.check_size(self, inherited_count: Size) {
+  batches.check_size(@field, @count + inherited_count)
+}
 
 // Says that item i of that whole list, which is of this core, is at fault.
 pub fn Sent.blame(self, e: error.Error, i: Size, core: CoreId) -> error.Error {

@@ -3,7 +3,9 @@ import json
 import tasks
 import server/scenarios { Reply, TestClient, power_loss, start }
 import ./readme { readme_example }
-import ./scenes { fault, log_core, member_with, pieces_of, places_at, record_at, with_server }
+import ./scenes {
+  fault, log_core, member_with, pieces_of, places_at, record_at, with_server, withdraw_samples,
+}
 
 const v2 = `
   {"name":"v2","based_on":"ccsf","cores":[{"hole":"A","core":2,"ties":[
@@ -123,6 +125,16 @@ test "a refused revision of a scale says what's at fault, and saves nothing" wit
     expect chief.post("/scales", v3.replace("v3", "v2")).status() == 409
     expect member_with("tom", ["technician"]).post("/scales", v3).status() == 403
     expect chief.get("/scales").body == before
+  })
+}
+
+test "a revision with no cores is refused in the same words as an empty batch" with scenarios {
+  with_server(() => {
+    chief = readme_example()
+    words = "must have 1 to 10,000 items"
+    empty = chief.post("/scales", `{"name":"x","based_on":"drilled"}`)
+    expect empty.text_at("message") == "cores: {words}"
+    expect withdraw_samples(chief, []).text_at("message") == "samples: {words}"
   })
 }
 

@@ -48,16 +48,15 @@ fn summary(name: Str, scale: Scale) -> ScaleSummary {
 }
 
 fn define(writer: Writer, request: Request, new: NewScale) -> Response {
-  // With no base, this is a fault in the body alone, and those are reported first.
-  if new.based_on is none { batches.check_size("cores", new.cores.size) }
+  sent = Sent.checked("cores", new.cores.size, new.based_on)
   database.write(request, writer.caller, (state, tx) => {
     defined = access.sign_as(state, tx, :correlator)
     if state.has_scale(new.name) { fail error.conflict("that name is in use", code: "taken") }
-    Created(summary(new.name, save(edit state, new, defined))).respond()
+    Created(summary(new.name, save(edit state, new, sent, defined))).respond()
   })
 }
 
-fn save(edit state: State, new: NewScale, defined: Signature) -> Scale {
+fn save(edit state: State, new: NewScale, sent: Sent, defined: Signature) -> Scale {
   claim if succeeds and (old state).is_valid() {
     tie_check.is_placed_as(state, new.name, result.cores)
   }
@@ -73,8 +72,8 @@ fn save(edit state: State, new: NewScale, defined: Signature) -> Scale {
 
   spec before = state
   base = cores_of_base(state, new)
-  entries = new.all_entries(base)
-  placed = correlation.place_all(state, entries, Sent { field: "cores", count: new.cores.size })
+  entries = new.all_entries(base, sent)
+  placed = correlation.place_all(state, entries, sent)
   cores = in_order_of(base, entries)
   scale = Scale { description: new.description, based_on: new.based_on, cores, defined }
   save_placements(edit state.placements, new.name, placed)
@@ -102,11 +101,10 @@ fn cores_of_base(state: State, new: NewScale) -> List<CoreTies> {
   state.scales.get(name)?.cores else fail error.with_field(lookups.no_such_scale(), "based_on")
 }
 
-fn NewScale.all_entries(self, base: [CoreTies]) -> List<CoreTies> {
-  sent = @cores.map(entry => entry.id())
-  entries = @cores + revision.inherited(base, sent, @without, entry => entry.id())
-  batches.check_size("cores", entries.size)
-  entries
+fn NewScale.all_entries(self, base: [CoreTies], sent: Sent) -> List<CoreTies> {
+  inherited = revision.inherited(base, @cores.map(entry => entry.id()), @without, it => it.id())
+  sent.check_size(inherited.size)
+  @cores + inherited
 }
 
 // Cores that the base doesn't list come last, in the order that they're given.

@@ -92,12 +92,11 @@ fn summary(name: Str, saved: SavedSplice) -> SpliceSummary {
 }
 
 fn define(writer: Writer, request: Request, new: NewSplice) -> Response {
-  // With no base, this is a fault in the body alone, and those are reported first.
-  if new.based_on is none { batches.check_size("pieces", new.pieces.size) }
+  sent = Sent.checked("pieces", new.pieces.size, new.based_on)
   database.write(request, writer.caller, (state, tx) => {
     defined = access.sign_as(state, tx, :correlator)
     if state.splices.has(new.name) { fail error.conflict("that name is in use", code: "taken") }
-    all = new.all_pieces(state)
+    all = new.all_pieces(state, sent)
     splice = Splice.of(all) else fail overlap_in(all)
     NewSplice { description, based_on, scale, .. } = new
     saved = SavedSplice { description, based_on, scale, splice, defined }
@@ -113,7 +112,7 @@ fn NewSplice.base(self, state: State) -> (KnownScale, List<Piece>) {
   (lookups.scale_named(state, saved.scale), saved.splice.pieces)
 }
 
-fn NewSplice.all_pieces(self, state: State) -> List<Piece> {
+fn NewSplice.all_pieces(self, state: State, sent: Sent) -> List<Piece> {
   claim if succeeds {
     state.has_scale(@scale) and every piece in result { state.has_all_of(piece, @scale) }
   }
@@ -121,9 +120,8 @@ fn NewSplice.all_pieces(self, state: State) -> List<Piece> {
   scale = lookups.scale_named(state, @scale)
   (base_scale, base) = @base(state)
   inherited = revision.inherited(base, @pieces.map(given => given.id()), @without, it => it.core)
-  batches.check_size("pieces", @pieces.size + inherited.size)
+  sent.check_size(inherited.size)
 
-  sent = Sent { field: "pieces", count: @pieces.size }
   var all = List<Piece>()
   for given in @pieces {
     piece = given.on_scale(state, scale) catch e { fail sent.blame(e, all.size, given.id()) }
