@@ -6,9 +6,9 @@ import server/account { Password }
 import server/http { Anyone, NoLimit, Request, Response, Staff }
 import server/members
 import server/verbs { Verbs }
-import ./access { Writer }
+import ./access
 import ./paging { Listing, Paging }
-import ./queries { Takes }
+import ./queries { NoQuery, Takes }
 import ./state { database, Role }
 
 pub fn add_routes(edit router: http.Router<Text>) {
@@ -25,15 +25,15 @@ pub fn add_routes(edit router: http.Router<Text>) {
 }
 
 // server/members limits the rate of these two itself.
-fn join(_: Writer<Anyone<NoLimit>>, request: Request) -> Response {
+fn join(_: NoQuery<Anyone<NoLimit>>, request: Request) -> Response {
   members.sign_up_by_name(request, database)
 }
 
-fn log_in(_: Writer<Anyone<NoLimit>>, request: Request) -> Response {
+fn log_in(_: NoQuery<Anyone<NoLimit>>, request: Request) -> Response {
   members.log_in_by_name(request, database)
 }
 
-fn log_out(writer: Writer, request: Request) -> Response {
+fn log_out(writer: NoQuery, request: Request) -> Response {
   members.log_out(request, writer.caller, database)
 }
 
@@ -41,7 +41,7 @@ fn log_out(writer: Writer, request: Request) -> Response {
 data PasswordChange is Json { old_password: Text, new_password: Text }
 
 // The library ends all of the caller's sessions, and adds a new one's `token` to the reply.
-fn replace_password(writer: Writer, request: Request, change: PasswordChange) -> Response {
+fn replace_password(writer: NoQuery, request: Request, change: PasswordChange) -> Response {
   (current, wanted) = (Password(change.old_password), Password(change.new_password))
   members.new_password(request, writer.caller, current, wanted, database, (_, member) => {
     change.check(member.name)
@@ -80,7 +80,7 @@ fn list(_: Staff<Text>, _: Takes<Paging>, paging: Paging) -> Listing<MemberView>
 data Roles is Json { roles: List<Role> }
 
 // Replaces all of a member's roles, so an empty list takes their access away.
-fn set_roles(writer: Writer<Staff<Text>>, request: Request, name: Str, wanted: Roles) -> Response {
+fn set_roles(writer: NoQuery<Staff<Text>>, request: Request, name: Str, wanted: Roles) -> Response {
   roles = Role.all.filter(role => wanted.roles.has(role))
   database.write(request, writer.caller, (state, tx) => {
     access.require_admin(tx)

@@ -2,7 +2,7 @@
 import json { Json }
 import server/http { Request }
 import server/verbs { Verbs }
-import ./access { Reader }
+import ./access { HasAnyRole }
 import ./geometry { Centimeters, Meters }
 import ./lookups
 import ./names { Name }
@@ -29,7 +29,7 @@ data Answer is Json { points: List<Converted> }
 
 // There's a point for each core that has the depth, so there are two where cores overlap, and none
 // in a gap between them.
-fn convert(_: Reader, _: Takes<Question>, request: Request, asked: Question) -> Answer {
+fn convert(_: HasAnyRole, _: Takes<Question>, request: Request, asked: Question) -> Answer {
   database.read(request, state => {
     (from, to) = (lookups.scale_named(state, asked.from), lookups.scale_named(state, asked.to))
     points = lookups.cores_in_hole(state, asked.hole).filter_map(((id, row)) => {

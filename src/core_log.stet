@@ -1,14 +1,14 @@
 // The routes by which technicians log each core as it comes aboard, and put their slips right.
 import error
 import json { Json }
-import server/http { Created, Reply, Request, Response }
+import server/http { Created, Reply, Request, Response, SignedIn }
 import server/verbs { Verbs }
-import ./access { Reader, Remover, Writer }
+import ./access { HasAnyRole, TechnicianFirst }
 import ./geometry { Core, CoreId, CoreNumber, DrilledDepth, Meters, SectionLengths }
 import ./lookups { KnownScale, OnScale }
 import ./names { Name }
 import ./paging { Listing, Paging }
-import ./queries { Takes }
+import ./queries { NoQuery, Takes }
 import ./state { database, drilled_scale, LoggedCore, Signature, State }
 
 pub fn add_routes(edit router: http.Router<Text>) {
@@ -53,7 +53,7 @@ fn view(state: State, scale: KnownScale, id: CoreId, stored: LoggedCore) -> Core
 }
 
 // A core may overlap its neighbors, since it expands once it's out of the hole.
-fn add(writer: Writer, request: Request, new: NewCore) -> Response {
+fn add(writer: NoQuery, request: Request, new: NewCore) -> Response {
   id = CoreId { hole: new.hole, core: new.core }
   core = Core { top: new.top_m, sections: new.section_lengths_cm }
   database.write(request, writer.caller, (state, tx) => {
@@ -70,7 +70,7 @@ fn add(writer: Writer, request: Request, new: NewCore) -> Response {
 data Correction is Json { section_lengths_cm: SectionLengths }
 
 fn correct(
-  writer: Writer,
+  writer: NoQuery,
   request: Request,
   hole: Name,
   core: CoreNumber,
@@ -115,10 +115,16 @@ fn set_sections(edit state: State, id: CoreId, sections: SectionLengths, signed:
 }
 
 // This is how a core with the wrong hole, number or top is put right, so long as it's unused.
-fn remove(remover: Remover, request: Request, hole: Name, core: CoreNumber) -> Response {
+// There's no body to be at fault, so a missing role is reported ahead of a query.
+fn remove(
+  writer: NoQuery<SignedIn<Text>, TechnicianFirst>,
+  request: Request,
+  hole: Name,
+  core: CoreNumber,
+) -> Response {
   id = CoreId { hole, core }
-  database.write(request, remover.caller, (state, tx) => {
-    _ = access.sign_as(state, tx, :technician)
+  database.write(request, writer.caller, (state, tx) => {
+    access.require_role(state, tx, :technician)
     _ = lookups.logged_core(state, id)
     if state.uses_core(id) {
       fail error.conflict("a sample, a scale or a splice refers to that core", code: "in_use")
@@ -130,7 +136,7 @@ fn remove(remover: Remover, request: Request, hole: Name, core: CoreNumber) -> R
 }
 
 fn list(
-  _: Reader,
+  _: HasAnyRole,
   _: Takes<(OnScale, Paging)>,
   request: Request,
   wanted: OnScale,
@@ -143,7 +149,13 @@ fn list(
   })
 }
 
-fn show(_: Reader, _: Takes<OnScale>, hole: Name, core: CoreNumber, wanted: OnScale) -> CoreView {
+fn show(
+  _: HasAnyRole,
+  _: Takes<OnScale>,
+  hole: Name,
+  core: CoreNumber,
+  wanted: OnScale,
+) -> CoreView {
   (state, id) = (database.state(), CoreId { hole, core })
   view(state, lookups.scale_named(state, wanted.scale), id, lookups.logged_core(state, id))
 }

@@ -3,11 +3,11 @@ import error
 import json { Json }
 import server/http { Created, Reply, Request, Response }
 import server/verbs { Verbs }
-import ./access { Reader, Writer }
+import ./access { HasAnyRole }
 import ./lookups
 import ./names { Name, Remark }
 import ./paging { Listing, Paging }
-import ./queries { Takes }
+import ./queries { NoQuery, Takes }
 import ./state { database, MeasurementType, Signature }
 import ./values { Accepted }
 
@@ -24,7 +24,7 @@ fn view(name: Str, stored: MeasurementType) -> TypeView {
   TypeView { name, description: stored.description, values: stored.values, defined: stored.defined }
 }
 
-fn define(writer: Writer, request: Request, new: NewType) -> Response {
+fn define(writer: NoQuery, request: Request, new: NewType) -> Response {
   database.write(request, writer.caller, (state, tx) => {
     defined = access.sign_as(state, tx, :lab_lead)
     if state.types.has(new.name) { fail error.conflict("that name is in use", code: "taken") }
@@ -34,7 +34,7 @@ fn define(writer: Writer, request: Request, new: NewType) -> Response {
   })
 }
 
-fn list(_: Reader, _: Takes<Paging>, request: Request, paging: Paging) -> Listing<TypeView> {
+fn list(_: HasAnyRole, _: Takes<Paging>, request: Request, paging: Paging) -> Listing<TypeView> {
   database.read(request, state => {
     Listing(
       state.types.all().page(paging.cursor, paging.limit, (name, stored) => view(name, stored))
@@ -42,6 +42,6 @@ fn list(_: Reader, _: Takes<Paging>, request: Request, paging: Paging) -> Listin
   })
 }
 
-fn show(_: Reader, _: Takes<()>, name: Str) -> TypeView {
+fn show(_: HasAnyRole, _: Takes<()>, name: Str) -> TypeView {
   view(name, lookups.type_named(database.state(), name))
 }

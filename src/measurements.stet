@@ -1,7 +1,7 @@
 // The route by which readers get one type's measurements on any scale.
 import server/http { Request }
 import server/verbs { Verbs }
-import ./access { Reader }
+import ./access { HasAnyRole }
 import ./depth_order
 import ./lookups { OnScale }
 import ./names { Name }
@@ -17,7 +17,7 @@ pub fn add_routes(edit router: http.Router<Text>) { router.read("GET /measuremen
 data Filter is http.Query { hole: List<Name> = [], withdrawn: Bool = false }
 
 fn list(
-  _: Reader,
+  _: HasAnyRole,
   _: Takes<(OnScale, Filter, Selection, Paging)>,
   request: Request,
   on: OnScale,

@@ -1,10 +1,13 @@
 // Refuses a query parameter that a route doesn't take, which the server library would ignore.
+// That's rule 8 in NOTES.md. Each read has a `Takes` among its inputs, and each write's caller is a
+// `NoQuery`.
 import error
 import format
 import url
-import server/http { Request }
+import server/http { Request, SignedIn }
+import server/verbs
 
-// An input of every read, which lists the records that its handler reads from the query, as in
+// An input that lists the records that a route reads from its query, as in
 // `_: Takes<(OnScale, Paging)>`. Put it right after the caller, so that a misspelled parameter is
 // reported ahead of the one that's then missing.
 pub type Takes<T> {}
@@ -17,6 +20,33 @@ pub Takes<T: Parameters> is http.Input {
     Takes {}
   }
 }
+
+// A caller who sent no parameter. It checks no role. It's a caller and not an input, since a body
+// that's too large is refused ahead of any input.
+pub check NoQuery<By = SignedIn<Text>, First = QueryFirst> { pub caller: By }
+
+pub data EmptyQuery { query: http.Later<Takes<()>> }
+
+pub NoQuery<B: http.Verified<Text>, First: Priority<B>> is verbs.Caller<Text> {
+  checks = []
+
+  fn admit(take by: B, given: EmptyQuery, edit _tx: verbs.NoDatabase) -> NoQuery<B, First> {
+    _ = given.query.read() catch e {
+      First.refuse_first(by)
+      fail e
+    }
+
+    NoQuery { caller: by }
+  }
+}
+
+// Lets a write that's about to be refused for its query be refused for its caller instead.
+pub trait Priority<By> {
+  refuse_first(_by: By) fails error.Error {}
+}
+
+pub type QueryFirst {}
+pub QueryFirst is Priority
 
 // A record that's read from the query, or a tuple of them.
 pub trait Parameters { names() -> List<Str> uses nothing }

@@ -3,12 +3,12 @@ import error
 import json { Json }
 import server/http { Created, Reply, Request, Response }
 import server/verbs { Verbs }
-import ./access { Reader, Writer }
+import ./access { HasAnyRole }
 import ./batches { Batch }
 import ./geometry { Centimeters, CoreId, CoreNumber, Meters, Offset, SectionNumber }
 import ./lookups { OnScale }
 import ./names { Name, Remark }
-import ./queries { Takes }
+import ./queries { NoQuery, Takes }
 import ./state { database, Sample, Signature, State, Withdrawal }
 import ./values { Value }
 
@@ -25,7 +25,7 @@ data NewSamples is Json { type: Name, hole: Name, core: CoreNumber, samples: Bat
 data Recorded is Json { ids: List<Text> }
 
 // Saves all of an instrument's run, or none of it. Two samples may share a point, as repeats do.
-fn record(writer: Writer, request: Request, new: NewSamples) -> Response {
+fn record(writer: NoQuery, request: Request, new: NewSamples) -> Response {
   core_id = CoreId { hole: new.hole, core: new.core }
   database.write(request, writer.caller, (state, tx) => {
     recorded = access.sign_as(state, tx, :technician)
@@ -55,7 +55,7 @@ fn record(writer: Writer, request: Request, new: NewSamples) -> Response {
 data NewWithdrawal is Json { samples: Batch<Text>, reason: Remark }
 
 // A sample that's already withdrawn keeps its first reason.
-fn withdraw(writer: Writer, request: Request, new: NewWithdrawal) -> Response {
+fn withdraw(writer: NoQuery, request: Request, new: NewWithdrawal) -> Response {
   database.write(request, writer.caller, (state, tx) => {
     withdrawal = Withdrawal { reason: new.reason, signed: access.sign_as(state, tx, :technician) }
     spec before = state.samples
@@ -108,7 +108,7 @@ pub fn view(id: Str, sample: Sample, depth_m: Meters, is_tied: Bool) -> SampleVi
   }
 }
 
-fn show(_: Reader, _: Takes<OnScale>, id: Str, wanted: OnScale) -> SampleView {
+fn show(_: HasAnyRole, _: Takes<OnScale>, id: Str, wanted: OnScale) -> SampleView {
   state = database.state()
   sample = state.samples.get(id) else fail no_such_sample()
   scale = lookups.scale_named(state, wanted.scale)

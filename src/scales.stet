@@ -3,7 +3,7 @@ import error
 import json { Json }
 import server/http { Created, Reply, Request, Response }
 import server/verbs { Verbs }
-import ./access { Reader, Writer }
+import ./access { HasAnyRole }
 import ./batches
 import ./correlation { CoreTies }
 import ./geometry { CoreId }
@@ -11,7 +11,7 @@ import ./lookups
 import ./names { Name, Remark }
 import ./paging { Listing, Paging }
 import ./placement { Placement }
-import ./queries { Takes }
+import ./queries { NoQuery, Takes }
 import ./revision { Sent }
 import ./state { database, drilled_scale, Placements, Scale, Signature, State }
 import ./tie_check
@@ -47,7 +47,7 @@ fn summary(name: Str, scale: Scale) -> ScaleSummary {
   ScaleSummary { name, description, based_on, defined }
 }
 
-fn define(writer: Writer, request: Request, new: NewScale) -> Response {
+fn define(writer: NoQuery, request: Request, new: NewScale) -> Response {
   sent = Sent.checked("cores", new.cores.size, new.based_on)
   database.write(request, writer.caller, (state, tx) => {
     defined = access.sign_as(state, tx, :correlator)
@@ -132,13 +132,18 @@ fn save_placements(edit saved: Placements, name: Str, placements: Map<CoreId, Pl
   for id, placement in placements { saved.insert((name, id), Frozen.of(placement)) }
 }
 
-fn list(_: Reader, _: Takes<Paging>, request: Request, paging: Paging) -> Listing<ScaleSummary> {
+fn list(
+  _: HasAnyRole,
+  _: Takes<Paging>,
+  request: Request,
+  paging: Paging,
+) -> Listing<ScaleSummary> {
   database.read(request, state => {
     Listing(state.scales.all().page(paging.cursor, paging.limit, (name, row) => summary(name, row)))
   })
 }
 
-fn show(_: Reader, _: Takes<()>, name: Str) -> ScaleView {
+fn show(_: HasAnyRole, _: Takes<()>, name: Str) -> ScaleView {
   if name == drilled_scale {
     description =
       "The driller's depth of each core's top, plus the length of core above the sample."

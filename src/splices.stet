@@ -4,7 +4,7 @@ import format
 import json { Json }
 import server/http { Created, Reply, Request, Response }
 import server/verbs { Verbs }
-import ./access { Reader, Writer }
+import ./access { HasAnyRole }
 import ./batches
 import ./depth_order
 import ./geometry { CoreId, Meters }
@@ -12,7 +12,7 @@ import ./lookups { KnownScale }
 import ./names { Name, Remark }
 import ./paging { Listing, Paging }
 import ./pieces { GivenPiece, PieceView }
-import ./queries { Takes }
+import ./queries { NoQuery, Takes }
 import ./refusals
 import ./revision { Sent }
 import ./sample_list { SampleList, Selection }
@@ -91,7 +91,7 @@ fn summary(name: Str, saved: SavedSplice) -> SpliceSummary {
   }
 }
 
-fn define(writer: Writer, request: Request, new: NewSplice) -> Response {
+fn define(writer: NoQuery, request: Request, new: NewSplice) -> Response {
   sent = Sent.checked("pieces", new.pieces.size, new.based_on)
   database.write(request, writer.caller, (state, tx) => {
     defined = access.sign_as(state, tx, :correlator)
@@ -150,7 +150,12 @@ fn overlap_in(all: [Piece]) -> error.Error {
 
 fn in_meters(depth: Meters) -> Text { "{depth.text().without_trailing_zeros()} m" }
 
-fn list(_: Reader, _: Takes<Paging>, request: Request, paging: Paging) -> Listing<SpliceSummary> {
+fn list(
+  _: HasAnyRole,
+  _: Takes<Paging>,
+  request: Request,
+  paging: Paging,
+) -> Listing<SpliceSummary> {
   database.read(request, state => {
     Listing(
       state.splices.all().page(paging.cursor, paging.limit, (name, row) => summary(name, row))
@@ -159,7 +164,7 @@ fn list(_: Reader, _: Takes<Paging>, request: Request, paging: Paging) -> Listin
 }
 
 fn show(
-  _: Reader,
+  _: HasAnyRole,
   _: Takes<Expected>,
   request: Request,
   name: Str,
@@ -176,7 +181,7 @@ fn show(
 }
 
 fn measurements(
-  _: Reader,
+  _: HasAnyRole,
   _: Takes<(Expected, Selection, Paging)>,
   request: Request,
   name: Str,
