@@ -2,7 +2,7 @@
 import error
 import graph
 import json { Json }
-import ./geometry { Core, CoreId, CoreNumber, Depth, Offset, Point, Position, SectionNumber }
+import ./geometry { Core, CoreId, CoreNumber, Depth, Offset, Point, SectionNumber }
 import ./lookups
 import ./names { Name }
 import ./placement { Placement, Tie }

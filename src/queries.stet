@@ -1,6 +1,5 @@
 // Refuses a query parameter that a route doesn't take, which the server library would ignore.
-// That's rule 8 in NOTES.md. Each read has a `Takes` among its inputs, and each write's caller is a
-// `NoQuery`.
+// That's rule 8 in NOTES.md. Each read has a `Takes`, and each write's caller is a `NoQuery`.
 import error
 import format
 import url

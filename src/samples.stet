@@ -9,7 +9,7 @@ import ./geometry { Centimeters, CoreId, CoreNumber, Meters, Offset, SectionNumb
 import ./lookups { OnScale }
 import ./names { Name, Remark }
 import ./queries { NoQuery, Takes }
-import ./state { database, Sample, Signature, State, Withdrawal }
+import ./state { database, Sample, Signature, Withdrawal }
 import ./values { Value }
 
 pub fn add_routes(edit router: http.Router<Text>) {
